@@ -1,0 +1,27 @@
+// A published version of the timing file, and how it's cut into pieces.
+import sha256
+import ./refusal { Refusal }
+
+pub const piece_size = 16_384
+
+// The most for which a set of pieces, at four to a character, fits in half of a datagram.
+pub const max_pieces = 2_048
+pub const max_file_size = max_pieces * piece_size
+
+pub type Version = Int where 1 <= it
+pub type FileSize = Int where 1 <= it <= max_file_size
+pub type Digest = [u8; 32]
+
+pub data Release { version: Version, size: FileSize, digest: Digest }
+
+pub fn Release.new(version: Version, contents: [u8]) -> Release {
+  size = FileSize.of(contents.size) else fail Refusal.bad_file_size
+  Release { version, size, digest: sha256.sha256(contents) }
+}
+
+pub fn Release.piece_count(self) -> Size {
+  // The pieces cover the whole file, and none of them is empty.
+  claim (result - 1) * piece_size < @size <= result * piece_size
+
+  @size.ceil_div(piece_size)
+}

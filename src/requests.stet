@@ -1,0 +1,42 @@
+// Carries out each request. One that changes anything is answered only once that's on disk.
+import codec
+import error
+import io
+import server/rules
+import ./protocol
+import ./refusal { Refusal }
+import ./release { max_file_size, Release, Version }
+import ./state { database }
+
+pub data Context { inbox: Path }
+
+pub fn answer(context: Context, body: Str) -> Text {
+  carry_out(context, body) catch e {
+    match e {
+      Refusal(refusal) => "error {refusal.name}"
+      error.Error(failure) => {
+        Log.line("a request failed: {failure}")
+        "error {Refusal.unavailable.name}"
+      }
+    }
+  }
+}
+
+fn carry_out(context: Context, body: Str) -> Text {
+  match protocol.parse(body) else fail Refusal.malformed {
+    :publish(version, file) => publish(context.inbox, version, file)
+  }
+}
+
+fn publish(inbox: Path, version: Version, file: Str) -> Text {
+  path = inbox.inside(file) else fail Refusal.no_such_file
+  contents = io.read(path, max_file_size) catch e {
+    if e.reason is :missing { fail Refusal.no_such_file }
+    if e.reason is :too_large { fail Refusal.bad_file_size }
+    fail e.error()
+  }
+
+  published = Release(version, contents)
+  database.change(rules.no_caller(), (state, _) => state.publish(published, contents))
+  "published {version} {published.size} {codec.hex(published.digest)}"
+}

@@ -1,0 +1,37 @@
+// Receives datagrams, and gives each one a task that answers it.
+import net
+import tasks
+import ./requests { Context }
+
+const max_datagram_size = 8_192
+
+// Past this, datagrams wait in the socket's buffer or are lost, and their senders try again.
+const max_requests_at_once = 256
+
+data Datagram { sender: net.Peer, bytes: List<u8> }
+
+// Runs until it's canceled or the socket fails.
+pub fn serve(socket: net.Socket, context: Context) {
+  tasks.workers<Datagram>(
+    max_tasks: max_requests_at_once,
+    limits: tasks.request_limits,
+    () => next_datagram(socket),
+    datagram => handle_datagram(socket, context, datagram),
+  )
+}
+
+fn next_datagram(socket: net.Socket) -> tasks.Next<Datagram> {
+  var bytes = List<u8>()
+  match Udp.receive(socket, edit bytes, max_datagram_size) {
+    :ok(_, sender) => :ok(Datagram { sender, bytes })
+    :refused | :timed_out => :not_yet
+    :closed | :canceled | :malformed => :done
+  }
+}
+
+fn handle_datagram(socket: net.Socket, context: Context, datagram: Datagram) {
+  body = datagram.bytes.utf8() else return
+
+  // If the reply is lost, the caller asks again.
+  _ = Udp.reply(socket, datagram.sender, requests.answer(context, body))
+}
