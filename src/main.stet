@@ -1,18 +1,27 @@
 // The command line. README.md describes the program and its protocol.
+import arrays
 import cli
+import codec
 import io
 import net
 import serving
+import settings
 import system
 import tasks
 import server/saved_state
+import ./client
+import ./envelope { Key }
 import ./requests { Context }
 import ./server
 import ./state { database }
 
+const min_secret_size = 16
+
 // Gets signal timing files onto buses, by way of roadside units.
 type Command =
-  | serve(ServeOptions)  // run the server
+  | serve(ServeOptions)  // run the server, with the secret in JUNCTIONS_SECRET
+  | key(caller: Text)  // print a caller's key, which comes from JUNCTIONS_SECRET
+  | ask(caller: Text, request: Text, AskOptions)  // send a request, signed with JUNCTIONS_KEY
 
 data ServeOptions {
   listen: net.Address,  // where units call
@@ -20,23 +29,47 @@ data ServeOptions {
   data: cli.File,       // the folder that the server saves its state in
 }
 
+data AskOptions {
+  server: settings.Peer,  // where the server listens
+}
+
 Command is cli.Cli
+
+fn read_secret() -> settings.Secret {
+  secret =
+    settings.secret("JUNCTIONS_SECRET") else fail settings.invalid("JUNCTIONS_SECRET", "isn't set")
+  if secret.expose().size < min_secret_size {
+    fail settings.invalid("JUNCTIONS_SECRET", "must have at least {min_secret_size} bytes")
+  }
+
+  secret
+}
+
+fn read_key() -> Key {
+  hex = settings.secret("JUNCTIONS_KEY") else fail settings.invalid("JUNCTIONS_KEY", "isn't set")
+  if codec.from_hex(hex.expose()) is some(bytes) and bytes.size == 32 {
+    return arrays.filled_by(i => bytes[i])
+  }
+
+  fail settings.invalid("JUNCTIONS_KEY", "must be 64 hex digits")
+}
 
 fn serve(options: ServeOptions) -> u8 {
   system.private_file_modes()
+  secret = read_secret()
   context = Context { inbox: options.inbox.path() }
   with saved_state.Store = database.open_in(options.data.path()) {
-    database.upkeep().run(() => listen(options.listen, context))
+    database.upkeep().run(() => listen(options.listen, secret, context))
   }
 }
 
-fn listen(address: net.Address, context: Context) -> u8 {
+fn listen(address: net.Address, secret: settings.Secret, context: Context) -> u8 {
   _serving = serving.begin()
   socket = net.listen_udp(address.host, address.port)
   Console.line("listening on {address}")
   was_told_to_stop = tasks.cancel_when(
     () => {
-      server.serve(socket, context)
+      server.serve(socket, secret, context)
       tasks.is_canceled()
     },
     () => { _ = Signal.wait_for_term() },
@@ -44,8 +77,22 @@ fn listen(address: net.Address, context: Context) -> u8 {
   if was_told_to_stop { 0 } else { io.report(1, "junctions: the socket failed") }
 }
 
+fn ask(caller: Str, request: Str, options: AskOptions) -> u8 {
+  reply = client.ask(options.server, read_key(), caller, request) else return io.report(
+    1,
+    "junctions: no reply. Check the server's address, the caller and the key",
+  )
+  Console.print(reply.utf8_lossy())
+  if reply.starts_with("error ") { 1 } else { 0 }
+}
+
 fn main() -> u8 {
   match cli.read<Command>("junctions") {
     :serve(options) => serve(options)
+    :key(caller) => {
+      Console.print(codec.hex(envelope.key_for(read_secret(), caller)))
+      0
+    }
+    :ask(caller, request, options) => ask(caller, request, options)
   }
 }

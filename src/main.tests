@@ -2,13 +2,14 @@
 import codec
 import sha256
 import server/scenarios {
-  checkpoint, power_loss, send_sigterm, set_disk_fault, start, udp_connect_to, write_bytes,
-  write_file,
+  checkpoint, power_loss, run_command, send_sigterm, set_disk_fault, start, udp_connect_to,
+  write_bytes, write_file,
 }
 import ./release { piece_size }
 
 with scenarios
 
+const secret = "a secret for the tests"
 const arguments = "serve --listen 127.0.0.1:8090 --inbox inbox --data data"
 
 // The file has eight pieces, and the last one is short.
@@ -19,16 +20,73 @@ fn digest_of(contents: [u8]) -> Text { codec.hex(sha256.sha256(contents)) }
 fn with_server(scenario: fn()) {
   scenarios.run(
     main,
-    settings: arguments.words().list(),
+    settings: ["JUNCTIONS_SECRET={secret}"] + arguments.words().list(),
     files: [("inbox/timings", timing_file()), ("inbox/small", "green"), ("outside", "x")],
     scenario,
   )
 }
 
-// Returns the reply, which is empty if there wasn't one.
-fn call(caller: Str, body: Str) -> Text {
+fn key_of(caller: Str) -> Key { sha256.hmac_bytes(secret, caller) }
+
+// Returns the datagram that comes back, which is empty if none does.
+fn send(caller: Str, datagram: [u8]) -> List<u8> {
   udp_connect_to(caller, 8090)
-  write_bytes(caller, body, 2s).bytes().utf8_lossy()
+  write_bytes(caller, datagram, 2s).bytes()
+}
+
+// Returns the reply's body, which is empty if there was no reply.
+fn call_at(stamp: Moment, caller: Str, body: Str) -> List<u8> {
+  request = envelope.seal_request(key_of(caller), caller, stamp, body)
+  reply = send(caller, request)
+  if reply.is_empty() { return [] }
+  envelope.open_reply(key_of(caller), request, reply) else panic("the reply isn't signed")
+}
+
+fn call(caller: Str, body: Str) -> Text { call_at(Clock.now(), caller, body).utf8_lossy() }
+
+// ## Callers
+
+test "a datagram without its caller's signature gets no reply, and does nothing" {
+  with_server(() => {
+    signed = envelope.seal_request(key_of("operator"), "operator", Clock.now(), "publish 7 small")
+    forged = envelope.seal_request(key_of("a"), "operator", Clock.now(), "publish 7 small")
+    expect send("stranger", forged).is_empty()
+    expect send("stranger", signed.replace("publish 7", "publish 8")).is_empty()
+    expect send("stranger", signed[1..]).is_empty()
+    expect send("stranger", [0xff, ' ', 0, ' ']).is_empty()
+    expect call("operator", "publish 1 small").starts_with("published 1 ")
+  })
+}
+
+test "a reply is good only for its own request, and isn't a request itself" {
+  with_server(() => {
+    key = key_of("operator")
+    now = Clock.now()
+    reply = send("operator", envelope.seal_request(key, "operator", now, "publish 1 small"))
+    other = envelope.seal_request(key, "operator", now, "publish 2 small")
+    expect not reply.is_empty() and envelope.open_reply(key, other, reply) is none
+    expect send("stranger", reply).is_empty()
+  })
+}
+
+test "a request that's stamped long ago or far ahead is refused" {
+  with_server(() => {
+    for offset in [-31s, 31s] {
+      expect call_at(Clock.now() + offset, "operator", "publish 1 small") == "error bad_clock"
+    }
+  })
+}
+
+test "the commands `key` and `ask` reach the server" {
+  with_server(() => {
+    key = run_command("key operator").stdout.trim()
+    ask = "JUNCTIONS_KEY={key} ask --server 127.0.0.1:8090"
+    expect run_command("{ask} operator 'publish 1 small'").stdout
+      == "published 1 5 {digest_of("green")}\n"
+    expect run_command("{ask} operator dance").exit_code == 1
+    expect run_command("{ask} a dance").stderr.contains("no reply")
+    expect run_command("JUNCTIONS_SECRET=short key operator").exit_code == 2
+  })
 }
 
 // ## Publishing
@@ -55,6 +113,10 @@ test "only a file in the inbox that has something in it can be published" {
     expect call("operator", "publish 1 ../outside") == "error no_such_file"
     expect call("operator", "publish 0 small") == "error malformed"
   })
+}
+
+test "only the operator can publish" {
+  with_server(() => { expect call("a", "publish 1 small") == "error forbidden" })
 }
 
 test "a version that can't be saved isn't published" {

@@ -3,15 +3,21 @@ import codec
 import error
 import io
 import server/rules
+import ./envelope { Envelope }
 import ./protocol
 import ./refusal { Refusal }
 import ./release { max_file_size, Release, Version }
 import ./state { database }
 
+const operator = "operator"
+
+// This limits both how wrong a caller's clock can be, and how long a copied request is good for.
+const max_clock_error = 30s
+
 pub data Context { inbox: Path }
 
-pub fn answer(context: Context, body: Str) -> Text {
-  carry_out(context, body) catch e {
+pub fn answer(context: Context, envelope: Envelope) -> Text {
+  carry_out(context, envelope) catch e {
     match e {
       Refusal(refusal) => "error {refusal.name}"
       error.Error(failure) => {
@@ -22,8 +28,15 @@ pub fn answer(context: Context, body: Str) -> Text {
   }
 }
 
-fn carry_out(context: Context, body: Str) -> Text {
-  match protocol.parse(body) else fail Refusal.malformed {
+fn carry_out(context: Context, envelope: Envelope) -> Text {
+  now = Clock.now()
+  if not (now - max_clock_error <= envelope.stamp <= now + max_clock_error) {
+    fail Refusal.bad_clock
+  }
+
+  if envelope.caller != operator { fail Refusal.forbidden }
+
+  match protocol.parse(envelope.body) else fail Refusal.malformed {
     :publish(version, file) => publish(context.inbox, version, file)
   }
 }

@@ -1,6 +1,8 @@
 // Receives datagrams, and gives each one a task that answers it.
 import net
+import settings
 import tasks
+import ./envelope
 import ./requests { Context }
 
 const max_datagram_size = 8_192
@@ -11,12 +13,12 @@ const max_requests_at_once = 256
 data Datagram { sender: net.Peer, bytes: List<u8> }
 
 // Runs until it's canceled or the socket fails.
-pub fn serve(socket: net.Socket, context: Context) {
+pub fn serve(socket: net.Socket, secret: settings.Secret, context: Context) {
   tasks.workers<Datagram>(
     max_tasks: max_requests_at_once,
     limits: tasks.request_limits,
     () => next_datagram(socket),
-    datagram => handle_datagram(socket, context, datagram),
+    datagram => handle_datagram(socket, secret, context, datagram),
   )
 }
 
@@ -29,9 +31,16 @@ fn next_datagram(socket: net.Socket) -> tasks.Next<Datagram> {
   }
 }
 
-fn handle_datagram(socket: net.Socket, context: Context, datagram: Datagram) {
-  body = datagram.bytes.utf8() else return
+fn handle_datagram(
+  socket: net.Socket,
+  secret: settings.Secret,
+  context: Context,
+  datagram: Datagram,
+) {
+  // A stranger gets no reply, since its address may be forged.
+  request = envelope.open_request(secret, datagram.bytes) else return
+  reply = requests.answer(context, request)
 
   // If the reply is lost, the caller asks again.
-  _ = Udp.reply(socket, datagram.sender, requests.answer(context, body))
+  _ = Udp.reply(socket, datagram.sender, request.seal_reply(reply))
 }
