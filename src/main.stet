@@ -11,6 +11,7 @@ import tasks
 import server/saved_state
 import ./client
 import ./envelope { Key }
+import ./network { Network, NetworkFile, Problem }
 import ./requests { Context }
 import ./server
 import ./state { database }
@@ -25,6 +26,7 @@ type Command =
 
 data ServeOptions {
   listen: net.Address,  // where units call
+  network: cli.File,    // the JSON file of units, routes and buses
   inbox: cli.File,      // the folder that files are published from
   data: cli.File,       // the folder that the server saves its state in
 }
@@ -57,7 +59,13 @@ fn read_key() -> Key {
 fn serve(options: ServeOptions) -> u8 {
   system.private_file_modes()
   secret = read_secret()
-  context = Context { inbox: options.inbox.path() }
+  network = Network(
+    settings.json_file<NetworkFile>(options.network.path())
+  ) catch Problem(problem) {
+    return io.report(2, "junctions: {options.network}: {problem}")
+  }
+
+  context = Context { network, inbox: options.inbox.path() }
   with saved_state.Store = database.open_in(options.data.path()) {
     database.upkeep().run(() => listen(options.listen, secret, context))
   }

@@ -6,11 +6,12 @@ import server/scenarios {
   write_bytes, write_file,
 }
 import ./release { piece_size }
+import ./samples { network_json }
 
 with scenarios
 
 const secret = "a secret for the tests"
-const arguments = "serve --listen 127.0.0.1:8090 --inbox inbox --data data"
+const arguments = "serve --listen 127.0.0.1:8090 --network network.json --inbox inbox --data data"
 
 // The file has eight pieces, and the last one is short.
 fn timing_file() -> List<u8> { List.filled_by(7 * piece_size + 1_500, i => u8(i % 251)) }
@@ -21,7 +22,12 @@ fn with_server(scenario: fn()) {
   scenarios.run(
     main,
     settings: ["JUNCTIONS_SECRET={secret}"] + arguments.words().list(),
-    files: [("inbox/timings", timing_file()), ("inbox/small", "green"), ("outside", "x")],
+    files: [
+      ("network.json", network_json),
+      ("inbox/timings", timing_file()),
+      ("inbox/small", "green"),
+      ("outside", "x"),
+    ],
     scenario,
   )
 }
@@ -125,6 +131,17 @@ test "a version that can't be saved isn't published" {
     expect call("operator", "publish 2 timings") == "error unavailable"
     set_disk_fault(:ok)
     expect call("operator", "publish 1 small").starts_with("published 1 ")
+  })
+}
+
+// ## Starting and stopping
+
+test "the server doesn't start on a network that couldn't work, and says why" {
+  with_server(() => {
+    send_sigterm()
+    write_file("network.json", network_json.replace("true", "false"))
+    result = run_command(arguments)
+    expect result.exit_code == 2 and result.stderr.contains("has no terminal")
   })
 }
 

@@ -4,17 +4,16 @@ import error
 import io
 import server/rules
 import ./envelope { Envelope }
+import ./network { Network, operator }
 import ./protocol
 import ./refusal { Refusal }
 import ./release { max_file_size, Release, Version }
 import ./state { database }
 
-const operator = "operator"
-
 // This limits both how wrong a caller's clock can be, and how long a copied request is good for.
 const max_clock_error = 30s
 
-pub data Context { inbox: Path }
+pub data Context { network: Network, inbox: Path }
 
 pub fn answer(context: Context, envelope: Envelope) -> Text {
   carry_out(context, envelope) catch e {
