@@ -1,7 +1,11 @@
 // The network that most tests share. Every radio passes one piece a second, and every drive takes
 // 100 seconds. The route `ring` goes depot, a, b, c, and `shuttle` goes depot, a, end, a.
+import bitset { BitSet }
 import json
+import ./bus { Contact, Receipt }
 import ./network { Network, NetworkFile }
+import ./pieces { Holding }
+import ./release { piece_size, Release }
 
 pub const network_json = """
   \{
@@ -36,3 +40,25 @@ pub const network_json = """
   """
 
 pub fn sample_network() -> Network { Network(json.decode<NetworkFile>(network_json)) }
+
+pub fn sample_release(piece_count: Int) -> Release {
+  Release { version: 1, size: piece_count * piece_size, digest: [7; 32] }
+}
+
+pub fn second(number: Int) -> Moment { Moment.from_seconds(number) }
+
+pub fn receipt(
+  bus: Str,
+  unit: Str,
+  at: Int,
+  pieces: [Size],
+  stopped: Duration = 10s,
+  has_left: Bool = true,
+) -> Receipt {
+  Receipt {
+    bus,
+    contact: Contact { unit, at: second(at), stopped, has_left },
+    running: 0,
+    holding: Holding { version: 1, pieces: BitSet.of(pieces) },
+  }
+}
