@@ -1,5 +1,6 @@
 // These tests run the real main on a simulated network, disk and clock.
 import codec
+import json
 import sha256
 import server/scenarios {
   checkpoint, power_loss, run_command, send_sigterm, set_disk_fault, start, udp_connect_to,
@@ -7,6 +8,7 @@ import server/scenarios {
 }
 import ./release { piece_size }
 import ./samples { network_json }
+import ./status { BusStatus }
 
 with scenarios
 
@@ -49,6 +51,26 @@ fn call_at(stamp: Moment, caller: Str, body: Str) -> List<u8> {
 }
 
 fn call(caller: Str, body: Str) -> Text { call_at(Clock.now(), caller, body).utf8_lossy() }
+
+// Starts a server on which version 1 is the eight-piece file.
+fn with_rollout(scenario: fn()) {
+  with_server(() => {
+    expect call("operator", "publish 1 timings").starts_with("published 1 ")
+    scenario()
+  })
+}
+
+// Sends a report from an empty unit that has room for four pieces.
+fn report(unit: Str, receipts: [Text] = []) -> Text {
+  call(unit, "report {4 * piece_size} 0 0\n{receipts.join("\n")}")
+}
+
+// A receipt from a bus that has just left, after four seconds, with these pieces of version 1.
+fn left(bus: Str, hex: Str) -> Text { "left {bus} {Clock.now().ms()} 4 0 1 {hex}" }
+
+fn status_of(bus: Str) -> BusStatus {
+  json.try_decode<BusStatus>(call("operator", "status {bus}")) else panic("that isn't a status")
+}
 
 // ## Callers
 
@@ -122,7 +144,10 @@ test "only a file in the inbox that has something in it can be published" {
 }
 
 test "only the operator can publish" {
-  with_server(() => { expect call("a", "publish 1 small") == "error forbidden" })
+  with_server(() => {
+    expect call("a", "publish 1 small") == "error malformed"
+    expect call("retired-unit", "publish 1 small") == "error forbidden"
+  })
 }
 
 test "a version that can't be saved isn't published" {
@@ -131,6 +156,67 @@ test "a version that can't be saved isn't published" {
     expect call("operator", "publish 2 timings") == "error unavailable"
     set_disk_fault(:ok)
     expect call("operator", "publish 1 small").starts_with("published 1 ")
+  })
+}
+
+// ## Receipts
+
+test "a receipt confirms pieces, and survives a power cut" {
+  with_rollout(() => {
+    expect status_of("r1").outstanding == 8
+    receipt = left("r1", "e")
+    expect report("a", [receipt]).ends_with("receipts accepted")
+
+    power_loss()
+    start([])
+    expect status_of("r1").outstanding == 5 and status_of("r1").last_seen?.unit == "a"
+    expect status_of("r2").outstanding == 8
+    expect report("a", [receipt]).ends_with("receipts late")
+  })
+}
+
+test "a bad receipt confirms nothing, and doesn't hold up the others" {
+  with_rollout(() => {
+    now = Clock.now().ms()
+    reply = report("a", [
+      left("stranger", "f"),
+      left("r1", "ff8"),
+      "left r1 {now} 4 0 2 f",
+      "left r1 {now + 60_000} 4 0 1 f",
+      left("r2", "f"),
+    ])
+    expect reply.ends_with("receipts unknown_bus impossible impossible impossible accepted")
+    expect status_of("r1").outstanding == 8 and status_of("r2").outstanding == 4
+  })
+}
+
+test "a report that can't be read changes nothing" {
+  with_rollout(() => {
+    expect report("a", [left("r1", "f"), "left r2"]) == "error malformed"
+    expect report("a", List.filled(33, left("r1", "f"))) == "error malformed"
+    expect call("a", "report -1 0 0") == "error malformed"
+    expect status_of("r1").outstanding == 8
+  })
+}
+
+test "a status needs a known bus and a published file" {
+  with_server(() => {
+    expect call("operator", "status r1") == "error no_release"
+    expect call("operator", "status r9") == "error unknown_bus"
+  })
+}
+
+test "when two units report the same bus at once, the newer receipt wins" {
+  with_rollout(() => {
+    now = Clock.now().ms()
+    simulate(only: [], () => {
+      _ = tasks.all(
+        () => report("a", ["left r1 {now - 100_000} 4 0 1 c"]),
+        () => report("b", ["left r1 {now} 4 0 1 f"]),
+      )
+    })
+
+    expect status_of("r1").outstanding == 4
   })
 }
 

@@ -1,13 +1,65 @@
 // Reads the text of a request. README.md describes each one.
+import ./bus { Contact, Receipt }
+import ./envelope { parse_time }
+import ./pieces { Holding }
 import ./release { Version }
 
-pub type Request = publish(version: Version, file: Text)
+// The reply has a word for each receipt, and has to fit in one datagram.
+const max_receipts = 32
 
-pub fn parse(body: Str) -> Request? {
+pub type OperatorRequest = publish(version: Version, file: Text) | bus_status(bus: Text)
+
+pub type UnitRequest = | report(Report)
+
+// `free_bytes` is the room that the unit has beside the pieces that it holds.
+pub data Report { free_bytes: Size, holding: Holding, receipts: List<Receipt> }
+
+pub fn parse_operator_request(body: Str) -> OperatorRequest? {
   match body.words().list() {
     ["publish", version, file] => :publish(try parse_version(version), file)
+    ["status", bus] => :bus_status(bus)
     else => none
   }
 }
 
-fn parse_version(word: Str) -> Version? { Version.of(try word.parse_digits(10)) }
+pub fn parse_unit_request(unit: Str, body: Str) -> UnitRequest? {
+  lines = body.lines()
+  match (try lines.first()).words().list() {
+    ["report", free, version, hex] if lines.size - 1 <= max_receipts => {
+      var receipts = List<Receipt>()
+      for line in lines[1..] { receipts.push(try parse_receipt(unit, line)) }
+
+      :report(Report {
+        free_bytes: try parse_size(free),
+        holding: try parse_holding(version, hex),
+        receipts,
+      })
+    }
+    else => none
+  }
+}
+
+fn parse_receipt(unit: Str, line: Str) -> Receipt? {
+  [kind, bus, at, seconds, running, version, hex] = line.words().list()[..] else return none
+  has_left = match kind {
+    "left" => true
+    "here" => false
+    else => return none
+  }
+
+  stopped = Duration.from_seconds(try parse_size(seconds))
+  Receipt {
+    bus,
+    contact: Contact { unit, at: try parse_time(at), stopped, has_left },
+    running: try parse_size(running),
+    holding: try parse_holding(version, hex),
+  }
+}
+
+fn parse_holding(version: Str, hex: Str) -> Holding? {
+  Holding { version: try parse_size(version), pieces: try pieces.from_hex(hex) }
+}
+
+fn parse_size(word: Str) -> Size? { Size.of(try word.parse_digits(10)) }
+
+fn parse_version(word: Str) -> Version? { Version.of(try parse_size(word)) }

@@ -1,8 +1,10 @@
 // Why a request is refused. The reply is `error` and the case's name.
 pub type Refusal =
-  | malformed      // It isn't a request, or one of its values is out of range.
+  | malformed      // It isn't a request that this caller has, or a value is out of range.
   | bad_clock      // Its stamp is too far from the server's time.
-  | forbidden      // This caller may not make it.
+  | forbidden      // The caller is neither the operator nor a unit of the network.
+  | unknown_bus    // The bus is on no route.
+  | no_release     // Nothing has been published yet.
   | no_such_file   // The inbox has no file of that name.
   | bad_file_size  // The file is empty or too large.
   | version_used   // Versions only go up, and a version's contents never change.

@@ -2,13 +2,16 @@
 import codec
 import error
 import io
+import json
 import server/rules
 import ./envelope { Envelope }
 import ./network { Network, operator }
-import ./protocol
+import ./protocol { Report }
 import ./refusal { Refusal }
 import ./release { max_file_size, Release, Version }
+import ./reports
 import ./state { database }
+import ./status
 
 // This limits both how wrong a caller's clock can be, and how long a copied request is good for.
 const max_clock_error = 30s
@@ -33,10 +36,17 @@ fn carry_out(context: Context, envelope: Envelope) -> Text {
     fail Refusal.bad_clock
   }
 
-  if envelope.caller != operator { fail Refusal.forbidden }
+  if envelope.caller == operator { return answer_operator(context, envelope.body) }
+  if not context.network.units.has(envelope.caller) { fail Refusal.forbidden }
+  answer_unit(context.network, envelope)
+}
 
-  match protocol.parse(envelope.body) else fail Refusal.malformed {
+// ## The operator
+
+fn answer_operator(context: Context, body: Str) -> Text {
+  match protocol.parse_operator_request(body) else fail Refusal.malformed {
     :publish(version, file) => publish(context.inbox, version, file)
+    :bus_status(bus) => json.encode(status.of_bus(database.state(), context.network, bus))
   }
 }
 
@@ -51,4 +61,23 @@ fn publish(inbox: Path, version: Version, file: Str) -> Text {
   published = Release(version, contents)
   database.change(rules.no_caller(), (state, _) => state.publish(published, contents))
   "published {version} {published.size} {codec.hex(published.digest)}"
+}
+
+// ## Units
+
+fn answer_unit(network: Network, envelope: Envelope) -> Text {
+  match protocol.parse_unit_request(envelope.caller, envelope.body) else fail Refusal.malformed {
+    :report(report) => answer_report(network, envelope, report)
+  }
+}
+
+fn answer_report(network: Network, envelope: Envelope, report: Report) -> Text {
+  verdicts = database.change(rules.no_caller(), (state, _) => {
+    reports.take_report(edit state, network, report, envelope.stamp)
+  })
+
+  var reply = "receipts"
+  for verdict in verdicts { reply.add(" {verdict.name}") }
+
+  reply
 }

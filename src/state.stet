@@ -1,6 +1,7 @@
 // The saved data, and the rules that every change to it has to follow.
 import server/saved_state
 import server/store
+import ./bus { Bus, Receipt }
 import ./refusal { Refusal }
 import ./release { piece_size, Release }
 
@@ -9,6 +10,7 @@ data Piece { bytes: List<u8> }
 pub type State {
   pub readonly release: Release? = none,  // the version that's being rolled out
   pieces: store.Table<Int, Piece> = store.Table(),
+  buses: store.Table<Text, Bus> = store.Table(),
 }
 
 pub State is store.Tables
@@ -27,6 +29,10 @@ pub State is saved_state.Stored {
   }
 }
 
+// ## The file
+
+pub fn State.current_release(self) -> Release { @release else fail Refusal.no_release }
+
 // Replaces the version that's being rolled out. Publishing the same one again changes nothing.
 pub fn State.publish(edit self, release: Release, contents: [u8]) {
   require contents.size == release.size
@@ -39,4 +45,17 @@ pub fn State.publish(edit self, release: Release, contents: [u8]) {
   @release = release
   @pieces.clear()
   for index, bytes in contents.chunks(piece_size).list() { @pieces.insert(index, Piece { bytes }) }
+}
+
+// ## Buses
+
+// A bus has no row until its first receipt.
+pub fn State.bus(self, name: Str) -> Bus { @buses.get(name) else Bus.new() }
+
+// Returns false if the receipt isn't the bus's newest.
+pub fn State.accept_receipt(edit self, receipt: Receipt) -> Bool {
+  var bus = @bus(receipt.bus)
+  if not bus.accept(receipt) { return false }
+  @buses.put(receipt.bus, bus)
+  true
 }
