@@ -62,7 +62,7 @@ fn with_rollout(scenario: fn()) {
 
 // Sends a report from an empty unit that has room for four pieces.
 fn report(unit: Str, receipts: [Text] = []) -> Text {
-  call(unit, "report {4 * piece_size} 0 0\n{receipts.join("\n")}")
+  call(unit, "report {4 * piece_size} 0 0 0\n{receipts.join("\n")}")
 }
 
 // A receipt from a bus that has just left, after four seconds, with these pieces of version 1.
@@ -194,7 +194,7 @@ test "a report that can't be read changes nothing" {
   with_rollout(() => {
     expect report("a", [left("r1", "f"), "left r2"]) == "error malformed"
     expect report("a", List.filled(33, left("r1", "f"))) == "error malformed"
-    expect call("a", "report -1 0 0") == "error malformed"
+    expect call("a", "report -1 0 0 0") == "error malformed"
     expect status_of("r1").outstanding == 8
   })
 }
@@ -217,6 +217,38 @@ test "when two units report the same bus at once, the newer receipt wins" {
     })
 
     expect status_of("r1").outstanding == 4
+  })
+}
+
+// ## Stocking
+
+test "a unit is assigned as many whole pieces as its free and used space hold" {
+  with_rollout(() => {
+    expect call("b", "report {piece_size - 1} 0 0 0") == "stock 1 116188 0\nreceipts"
+    expect call("b", "report {3 * piece_size - 1} 0 0 0") == "stock 1 116188 c\nreceipts"
+    expect call("b", "report {piece_size} {2 * piece_size} 1 c") == "stock 1 116188 e\nreceipts"
+    expect call("b", "report 0 {piece_size} 1 2") == "stock 1 116188 2\nreceipts"
+    expect call("b", "report {1 << 56} {1 << 56} 0 0") == "stock 1 116188 ff\nreceipts"
+  })
+}
+
+test "a unit drops the pieces that all of its buses have, until there's a new version" {
+  with_server(() => {
+    expect report("b") == "stock 0 0 0\nreceipts"
+    _ = call("operator", "publish 1 timings")
+    expect report("b", [left("r1", "ff"), left("r2", "fd")]).starts_with("stock 1 116188 02\n")
+    _ = call("operator", "publish 2 small")
+    expect report("b") == "stock 2 5 8\nreceipts"
+  })
+}
+
+test "a report that was repeated or overtaken is refused, even after a restart" {
+  with_rollout(() => {
+    now = Clock.now()
+    expect call_at(now, "b", "report 0 0 0 0").starts_with("stock ")
+    start([])
+    expect call_at(now, "b", "report 0 0 0 0") == "error stale"
+    expect call_at(now - 1s, "b", "report 99999 0 0 0") == "error stale"
   })
 }
 

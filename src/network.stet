@@ -61,6 +61,10 @@ pub fn Network.new(take file: NetworkFile) -> Network {
   Network { units: file.units, routes: file.routes, route_of_bus }
 }
 
+pub fn Network.radio(self, unit: Str) -> Radio {
+  @units.get(unit) else panic("the unit is in the network")
+}
+
 // A name is one word of a datagram.
 fn is_name(text: Str) -> Bool {
   1 <= text.size <= 48 and text.bytes.all(c => name_bytes.has(c))

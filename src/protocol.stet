@@ -3,6 +3,7 @@ import ./bus { Contact, Receipt }
 import ./envelope { parse_time }
 import ./pieces { Holding }
 import ./release { Version }
+import ./unit { Space }
 
 // The reply has a word for each receipt, and has to fit in one datagram.
 const max_receipts = 32
@@ -11,8 +12,7 @@ pub type OperatorRequest = publish(version: Version, file: Text) | bus_status(bu
 
 pub type UnitRequest = | report(Report)
 
-// `free_bytes` is the room that the unit has beside the pieces that it holds.
-pub data Report { free_bytes: Size, holding: Holding, receipts: List<Receipt> }
+pub data Report { space: Space, holding: Holding, receipts: List<Receipt> }
 
 pub fn parse_operator_request(body: Str) -> OperatorRequest? {
   match body.words().list() {
@@ -25,12 +25,12 @@ pub fn parse_operator_request(body: Str) -> OperatorRequest? {
 pub fn parse_unit_request(unit: Str, body: Str) -> UnitRequest? {
   lines = body.lines()
   match (try lines.first()).words().list() {
-    ["report", free, version, hex] if lines.size - 1 <= max_receipts => {
+    ["report", free, used, version, hex] if lines.size - 1 <= max_receipts => {
       var receipts = List<Receipt>()
       for line in lines[1..] { receipts.push(try parse_receipt(unit, line)) }
 
       :report(Report {
-        free_bytes: try parse_size(free),
+        space: Space { free: try parse_size(free), used: try parse_size(used) },
         holding: try parse_holding(version, hex),
         receipts,
       })

@@ -2,6 +2,7 @@
 pub type Refusal =
   | malformed      // It isn't a request that this caller has, or a value is out of range.
   | bad_clock      // Its stamp is too far from the server's time.
+  | stale          // The server has had a report from this unit with the same stamp or a later one.
   | forbidden      // The caller is neither the operator nor a unit of the network.
   | unknown_bus    // The bus is on no route.
   | no_release     // Nothing has been published yet.

@@ -1,8 +1,13 @@
 // What a unit's report does to the saved state.
 import ./bus { Receipt }
 import ./network { Network }
+import ./pieces { Holding }
+import ./planning
 import ./protocol { Report }
+import ./ranking
+import ./refusal { Refusal }
 import ./state { State }
+import ./unit { Caller, Unit }
 
 // What became of a receipt. Whichever it is, the unit needn't send that receipt again.
 pub type Verdict =
@@ -11,19 +16,27 @@ pub type Verdict =
   | unknown_bus
   | impossible  // It's from the future, or names a version or a piece that wasn't published.
 
-// One bad receipt doesn't hold up the others.
-pub fn take_report(
-  edit state: State,
-  network: Network,
-  report: Report,
-  stamp: Moment,
-) -> List<Verdict> {
+pub data Outcome { stock: Holding, file_size: Size, verdicts: List<Verdict> }
+
+// Takes the receipts, and then restocks the unit in the light of them.
+pub fn take_report(edit state: State, network: Network, caller: Caller, report: Report) -> Outcome {
+  // A delayed report would have the unit stocked for space that it may no longer have.
+  if state.unit(caller.unit) is some(unit) and caller.stamp <= unit.stamp { fail Refusal.stale }
+
   var verdicts = List<Verdict>()
   for receipt in report.receipts {
-    verdicts.push(take_receipt(edit state, network, receipt, stamp))
+    verdicts.push(take_receipt(edit state, network, receipt, caller.stamp))
   }
 
-  verdicts
+  wanted = wanted_pieces(state, network, caller.unit, report.holding)
+  unit = Unit(caller, report.space, state.release?.version else 0, wanted)
+  state.put_unit(caller.unit, unit)
+  Outcome { stock: unit.stock, file_size: state.release?.size else 0, verdicts }
+}
+
+fn wanted_pieces(state: State, network: Network, unit: Str, held: Holding) -> List<Size> {
+  release = state.release else return []
+  ranking.rank(planning.demands_at(state, network, release, unit), held.pieces_of(release))
 }
 
 fn take_receipt(edit state: State, network: Network, receipt: Receipt, stamp: Moment) -> Verdict {

@@ -6,12 +6,14 @@ import json
 import server/rules
 import ./envelope { Envelope }
 import ./network { Network, operator }
+import ./pieces
 import ./protocol { Report }
 import ./refusal { Refusal }
 import ./release { max_file_size, Release, Version }
-import ./reports
+import ./reports { Outcome }
 import ./state { database }
 import ./status
+import ./unit { Caller }
 
 // This limits both how wrong a caller's clock can be, and how long a copied request is good for.
 const max_clock_error = 30s
@@ -38,7 +40,11 @@ fn carry_out(context: Context, envelope: Envelope) -> Text {
 
   if envelope.caller == operator { return answer_operator(context, envelope.body) }
   if not context.network.units.has(envelope.caller) { fail Refusal.forbidden }
-  answer_unit(context.network, envelope)
+  answer_unit(
+    context.network,
+    Caller { unit: envelope.caller, stamp: envelope.stamp },
+    envelope.body,
+  )
 }
 
 // ## The operator
@@ -65,18 +71,18 @@ fn publish(inbox: Path, version: Version, file: Str) -> Text {
 
 // ## Units
 
-fn answer_unit(network: Network, envelope: Envelope) -> Text {
-  match protocol.parse_unit_request(envelope.caller, envelope.body) else fail Refusal.malformed {
-    :report(report) => answer_report(network, envelope, report)
+fn answer_unit(network: Network, caller: Caller, body: Str) -> Text {
+  match protocol.parse_unit_request(caller.unit, body) else fail Refusal.malformed {
+    :report(report) => answer_report(network, caller, report)
   }
 }
 
-fn answer_report(network: Network, envelope: Envelope, report: Report) -> Text {
-  verdicts = database.change(rules.no_caller(), (state, _) => {
-    reports.take_report(edit state, network, report, envelope.stamp)
+fn answer_report(network: Network, caller: Caller, report: Report) -> Text {
+  Outcome { stock, file_size, verdicts } = database.change(rules.no_caller(), (state, _) => {
+    reports.take_report(edit state, network, caller, report)
   })
 
-  var reply = "receipts"
+  var reply = "stock {stock.version} {file_size} {pieces.to_hex(stock.pieces)}\nreceipts"
   for verdict in verdicts { reply.add(" {verdict.name}") }
 
   reply

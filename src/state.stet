@@ -4,6 +4,7 @@ import server/store
 import ./bus { Bus, Receipt }
 import ./refusal { Refusal }
 import ./release { piece_size, Release }
+import ./unit { Unit }
 
 data Piece { bytes: List<u8> }
 
@@ -11,6 +12,7 @@ pub type State {
   pub readonly release: Release? = none,  // the version that's being rolled out
   pieces: store.Table<Int, Piece> = store.Table(),
   buses: store.Table<Text, Bus> = store.Table(),
+  units: store.Table<Text, Unit> = store.Table(),
 }
 
 pub State is store.Tables
@@ -59,3 +61,10 @@ pub fn State.accept_receipt(edit self, receipt: Receipt) -> Bool {
   @buses.put(receipt.bus, bus)
   true
 }
+
+// ## Units
+
+// Returns none until the unit's first report.
+pub fn State.unit(self, name: Str) -> Unit? { @units.get(name) }
+
+pub fn State.put_unit(edit self, name: Str, take unit: Unit) { @units.put(name, unit) }

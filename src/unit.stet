@@ -1,0 +1,43 @@
+// What's known about one roadside unit. Other modules can't write its fields, so however pieces are
+// chosen, it's never assigned more than it can store.
+import bitset { BitSet }
+import server/store
+import ./pieces { Holding }
+import ./release { piece_size }
+
+// The unit that sent a request, and when by its own clock.
+pub data Caller { unit: Text, stamp: Moment }
+
+// The bytes that a unit has for pieces: those that are free, and those that its pieces now take.
+pub data Space { free: Size, used: Size }
+
+// A short last piece is counted as a whole one.
+pub fn Space.slots(self) -> Size {
+  claim result * piece_size <= @free + @used < (result + 1) * piece_size
+
+  (@free + @used) / piece_size
+}
+
+pub type Unit {
+  pub readonly stamp: Moment,  // of its latest report
+  pub readonly space: Space,
+  pub readonly stock: Holding,  // all that it should hold, so it deletes any other piece
+}
+  // **A unit is never assigned more than it can store.**
+  claim @stock.pieces.list().size <= (@space.free + @space.used) / piece_size
+
+pub Unit is store.Row
+
+// Assigns as many of the pieces as fit, starting from the first.
+pub fn Unit.new(caller: Caller, space: Space, version: Int, wanted: [Size]) -> Unit {
+  claim result.space == space and result.stock.version == version
+  claim every piece: Size {
+    result.stock.pieces.has(piece) == wanted.first_items(space.slots()).has(piece)
+  }
+
+  Unit {
+    stamp: caller.stamp,
+    space,
+    stock: Holding { version, pieces: BitSet.of(wanted.first_items(space.slots())) },
+  }
+}
