@@ -24,6 +24,7 @@ pub data Receipt {
 pub type Bus {
   pub readonly confirmed: Holding = Holding {},
   pub readonly contact: Contact? = none,
+  pub readonly stop: Size? = none,  // the stop of its route that the contact was at
   pub readonly running: Int = 0,
 }
 
@@ -49,7 +50,7 @@ pub spec fn Bus.has_confirmed(self, version: Int, piece: Int) -> Bool {
 fn Contact.is_after(self, other: Contact) -> Bool { (@at, @has_left) > (other.at, other.has_left) }
 
 // Returns false if the receipt isn't newer than the last one.
-pub fn Bus.accept(edit self, receipt: Receipt) -> Bool {
+pub fn Bus.accept(edit self, receipt: Receipt, stop: Size?) -> Bool {
   // What's confirmed is what the newest receipt says, no more and no less.
   claim if result {
     identical(@confirmed, receipt.holding) and @contact == receipt.contact
@@ -65,6 +66,7 @@ pub fn Bus.accept(edit self, receipt: Receipt) -> Bool {
   if @contact is some(last) and not receipt.contact.is_after(last) { return false }
   @confirmed = receipt.holding
   @contact = receipt.contact
+  @stop = stop
   @running = receipt.running
   true
 }

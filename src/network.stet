@@ -39,8 +39,9 @@ Problem is Shown {
 
 pub type Network {
   pub readonly units: Map<Text, Radio>,
-  pub readonly routes: Map<Text, Route>,
+  routes: Map<Text, Route>,
   pub readonly route_of_bus: Map<Text, Text>,
+  routes_of_unit: Map<Text, List<Text>>,
 }
 
 pub fn Network.new(take file: NetworkFile) -> Network {
@@ -48,9 +49,13 @@ pub fn Network.new(take file: NetworkFile) -> Network {
     if not is_name(unit) or unit == operator { fail Problem.bad_name(unit) }
   }
 
-  var route_of_bus = Map<Text, Text>()
+  var route_of_bus = Map<Text, Text>(), routes_of_unit = Map<Text, List<Text>>()
   for name, route in file.routes {
     check_route(file.units, name, route)
+    for stop in route.stops {
+      routes_of_unit.get_or_insert(stop.unit, []).push_unique(name)
+    }
+
     for bus in route.buses {
       if not is_name(bus) { fail Problem.bad_name(bus) }
       if route_of_bus.has(bus) { fail Problem.repeated_bus(bus) }
@@ -58,12 +63,18 @@ pub fn Network.new(take file: NetworkFile) -> Network {
     }
   }
 
-  Network { units: file.units, routes: file.routes, route_of_bus }
+  Network { units: file.units, routes: file.routes, route_of_bus, routes_of_unit }
 }
 
 pub fn Network.radio(self, unit: Str) -> Radio {
   @units.get(unit) else panic("the unit is in the network")
 }
+
+pub fn Network.route(self, name: Str) -> read Route {
+  @routes.get(name) else panic("the route is in the network")
+}
+
+pub fn Network.routes_through(self, unit: Str) -> List<Text> { @routes_of_unit.get(unit) else [] }
 
 // A name is one word of a datagram.
 fn is_name(text: Str) -> Bool {

@@ -1,5 +1,6 @@
 // What a unit's report does to the saved state.
 import ./bus { Receipt }
+import ./journey
 import ./network { Network }
 import ./pieces { Holding }
 import ./planning
@@ -28,24 +29,29 @@ pub fn take_report(edit state: State, network: Network, caller: Caller, report: 
     verdicts.push(take_receipt(edit state, network, receipt, caller.stamp))
   }
 
-  wanted = wanted_pieces(state, network, caller.unit, report.holding)
+  wanted = wanted_pieces(state, network, caller, report.holding)
   unit = Unit(caller, report.space, state.release?.version else 0, wanted)
   state.put_unit(caller.unit, unit)
   Outcome { stock: unit.stock, file_size: state.release?.size else 0, verdicts }
 }
 
-fn wanted_pieces(state: State, network: Network, unit: Str, held: Holding) -> List<Size> {
+fn wanted_pieces(state: State, network: Network, caller: Caller, held: Holding) -> List<Size> {
   release = state.release else return []
-  ranking.rank(planning.demands_at(state, network, release, unit), held.pieces_of(release))
+  ranking.rank(
+    planning.demands_at(state, network, release, caller.unit, caller.stamp),
+    held.pieces_of(release),
+  )
 }
 
 fn take_receipt(edit state: State, network: Network, receipt: Receipt, stamp: Moment) -> Verdict {
-  if not network.route_of_bus.has(receipt.bus) { return :unknown_bus }
+  route = network.route_of_bus.get(receipt.bus) else return :unknown_bus
 
   // A receipt from the future would make every true one look late.
   if receipt.contact.at > stamp or not receipt.holding.is_possible(state.release) {
     return :impossible
   }
 
-  if state.accept_receipt(receipt) { :accepted } else { :late }
+  legs = planning.legs_of(network, route)
+  stop = journey.locate(legs, planning.position_of(state.bus(receipt.bus), legs), receipt.contact)
+  if state.accept_receipt(receipt, stop) { :accepted } else { :late }
 }

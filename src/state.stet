@@ -55,9 +55,9 @@ pub fn State.publish(edit self, release: Release, contents: [u8]) {
 pub fn State.bus(self, name: Str) -> Bus { @buses.get(name) else Bus.new() }
 
 // Returns false if the receipt isn't the bus's newest.
-pub fn State.accept_receipt(edit self, receipt: Receipt) -> Bool {
+pub fn State.accept_receipt(edit self, receipt: Receipt, stop: Size?) -> Bool {
   var bus = @bus(receipt.bus)
-  if not bus.accept(receipt) { return false }
+  if not bus.accept(receipt, stop) { return false }
   @buses.put(receipt.bus, bus)
   true
 }

@@ -1,0 +1,61 @@
+// Where a bus is on its route, and when it will reach each stop from there.
+import ./bus { Contact }
+
+// A contact counts as missed once its receipt is this overdue.
+const grace = 1m
+
+// A bus that's still in range is assumed to stay at least this much longer.
+const min_stay = 5s
+
+// One stop of a route, with the drive to it and the usual time in range there.
+pub data Leg { unit: Text, travel: Duration, stopping: Duration }
+
+// A bus's latest contact, and the stop of its route that this was at.
+pub data Position { stop: Size, contact: Contact }
+
+pub data Visit { stop: Size, arrives: Moment, stays: Duration }
+
+pub fn Visit.leaves(self) -> Moment { @arrives + @stays }
+
+pub fn Visit.next(self, legs: [Leg]) -> Visit {
+  stop = (@stop + 1) % legs.size
+  Visit { stop, arrives: @leaves() + legs[stop].travel, stays: legs[stop].stopping }
+}
+
+// What's left of the visit that the bus was last seen on.
+fn Position.rest_of_visit(self, legs: [Leg]) -> Visit {
+  stays = if @contact.has_left {
+    0s
+  } else {
+    max(legs[@stop].stopping - @contact.stopped, min_stay)
+  }
+
+  Visit { stop: @stop, arrives: @contact.at, stays }
+}
+
+// Returns the first visit that's still expected. Those before it were missed, and the bus is
+// assumed to have driven on. Returns none once it has missed a whole lap, since it could then be
+// anywhere.
+pub fn next_visit(legs: [Leg], position: Position, now: Moment) -> Visit? {
+  var visit = position.rest_of_visit(legs)
+  if position.contact.has_left { visit = visit.next(legs) }
+  for _ in 0..legs.size {
+    if now <= visit.leaves() + grace { return visit }
+    visit = visit.next(legs)
+  }
+
+  none
+}
+
+// Returns the stop that a contact was at, or none if the unit isn't on the route. If the route
+// passes the unit more than once, it's the stop that the bus was due at nearest that time.
+pub fn locate(legs: [Leg], previous: Position?, contact: Contact) -> Size? {
+  position = previous else return legs.find_where(leg => leg.unit == contact.unit)
+  var visit = position.rest_of_visit(legs), candidates = List<Visit>()
+  for _ in 0..=legs.size {
+    if legs[visit.stop].unit == contact.unit { candidates.push(visit) }
+    visit = visit.next(legs)
+  }
+
+  candidates.min_by(candidate => (candidate.leaves() - contact.at).ms().abs())?.stop
+}

@@ -1,0 +1,38 @@
+import ./samples { receipt, second }
+
+fn shuttle() -> List<Leg> {
+  ["depot", "a", "end", "a"].map(unit => Leg { unit, travel: 100s, stopping: 20s })
+}
+
+fn contact(unit: Str, at: Int, has_left: Bool = true) -> Contact {
+  receipt("s1", unit, at, [], has_left: has_left).contact
+}
+
+fn left_depot() -> Position { Position { stop: 0, contact: contact("depot", 0) } }
+
+test "a visit is expected until it's a minute overdue" {
+  expect next_visit(shuttle(), left_depot(), second(180))
+    == Visit { stop: 1, arrives: second(100), stays: 20s }
+  expect next_visit(shuttle(), left_depot(), second(181))
+    == Visit { stop: 2, arrives: second(220), stays: 20s }
+}
+
+test "a bus that has missed a whole lap could be anywhere" {
+  expect next_visit(shuttle(), left_depot(), second(540))?.stop == 0
+  expect next_visit(shuttle(), left_depot(), second(541)) is none
+}
+
+test "a bus that's still in range has the rest of its stop to come" {
+  waiting = Position { stop: 2, contact: contact("end", 50, has_left: false) }
+  expect next_visit(shuttle(), waiting, second(50))
+    == Visit { stop: 2, arrives: second(50), stays: 10s }
+}
+
+test "the time tells which way a bus is passing a unit" {
+  expect locate(shuttle(), left_depot(), contact("a", 130)) == 1
+  expect locate(shuttle(), left_depot(), contact("a", 340)) == 3
+  inbound = Position { stop: 3, contact: contact("a", 340, has_left: false) }
+  expect locate(shuttle(), inbound, contact("a", 345)) == 3
+  expect locate(shuttle(), none, contact("end", 0)) == 2
+  expect locate(shuttle(), left_depot(), contact("b", 100)) is none
+}

@@ -1,0 +1,82 @@
+// These tests follow one bus, r1, around the ring, with a file of 40 pieces. The other buses
+// already have it all.
+import ./release { piece_size }
+import ./samples { receipt, sample_network, sample_release, second }
+import ./unit { Space }
+
+fn span(from: Size, to: Size) -> List<Size> { List.filled_by(to - from, i => from + i) }
+
+// Returns the stock that the unit is assigned.
+fn State.report(
+  edit self,
+  unit: Str,
+  at: Int,
+  slots: Size,
+  receipts: List<Receipt> = [],
+) -> List<Size> {
+  report = Report {
+    space: Space { free: slots * piece_size, used: 0 },
+    holding: Holding {},
+    receipts,
+  }
+
+  outcome = take_report(edit self, sample_network(), Caller { unit, stamp: second(at) }, report)
+  expect outcome.verdicts.all(verdict => verdict is :accepted)
+  outcome.stock.pieces.list()
+}
+
+fn State.outstanding(self, bus: Str) -> List<Size> {
+  @bus(bus).outstanding(sample_release(40)).list()
+}
+
+// The bus leaves the depot at second 0, with nothing. It's due at a from 100 to 110, and at b
+// at 210.
+fn after_leaving_depot() -> State {
+  var state = State.new()
+  state.publish(sample_release(40), List.filled(40 * piece_size, u8(0)))
+  _ = state.report("depot", 0, 0, [
+    receipt("r1", "depot", 0, []),
+    receipt("r2", "depot", 0, span(0, 40)),
+    receipt("s1", "depot", 0, span(0, 40)),
+  ])
+  state
+}
+
+test "each unit is stocked with what the bus will still lack when it gets there" {
+  var state = after_leaving_depot()
+  expect state.report("a", 1, 4) == span(0, 4)
+  expect state.report("b", 2, 15) == span(4, 19)
+
+  // The bus will only have time for ten of b's pieces.
+  expect state.report("c", 3, 4) == span(14, 18)
+  expect state.outstanding("r1") == span(0, 40)
+}
+
+test "what a bus didn't collect moves to the next unit" {
+  var state = after_leaving_depot()
+  expect state.report("a", 1, 4) == span(0, 4)
+  expect state.report("b", 2, 4) == span(4, 8)
+  _ = state.report("a", 111, 4, [receipt("r1", "a", 110, [0, 2])])
+  expect state.report("b", 112, 4) == [1, 3, 4, 5]
+}
+
+test "when no receipt comes, the pieces stay outstanding and move to the next unit" {
+  var state = after_leaving_depot()
+  expect state.report("a", 1, 4) == span(0, 4)
+  expect state.report("b", 170, 4) == span(4, 8)
+  expect state.report("b", 171, 4) == span(0, 4)
+  expect state.outstanding("r1") == span(0, 40)
+}
+
+test "a unit that has gone silent isn't counted on" {
+  var state = after_leaving_depot()
+  expect state.report("c", 1, 4) == span(0, 4)
+  expect state.report("depot", 301, 4) == span(4, 8)
+  expect state.report("depot", 302, 4) == span(0, 4)
+}
+
+test "a receipt from off the route still confirms pieces" {
+  var state = after_leaving_depot()
+  expect state.report("end", 50, 4, [receipt("r1", "end", 50, span(0, 6))]) == []
+  expect state.report("c", 51, 4) == span(6, 10)
+}
