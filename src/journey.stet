@@ -1,5 +1,6 @@
 // Where a bus is on its route, and when it will reach each stop from there.
 import ./bus { Contact }
+import ./release { piece_size }
 
 // A contact counts as missed once its receipt is this overdue.
 const grace = 1m
@@ -8,7 +9,17 @@ const grace = 1m
 const min_stay = 5s
 
 // One stop of a route, with the drive to it and the usual time in range there.
-pub data Leg { unit: Text, travel: Duration, stopping: Duration }
+pub data Leg {
+  unit: Text,
+  travel: Duration,
+  stopping: Duration,
+  bytes_per_second: Int,  // lowered to allow for buses that make no contact
+}
+
+// Returns how many pieces a bus can collect there in that time.
+pub fn Leg.appetite(self, stays: Duration) -> Size {
+  @bytes_per_second * stays.ms() / 1_000 / piece_size
+}
 
 // A bus's latest contact, and the stop of its route that this was at.
 pub data Position { stop: Size, contact: Contact }
@@ -58,4 +69,19 @@ pub fn locate(legs: [Leg], previous: Position?, contact: Contact) -> Size? {
   }
 
   candidates.min_by(candidate => (candidate.leaves() - contact.at).ms().abs())?.stop
+}
+
+// Returns the stops that a bus drove past without a contact, between two that it made. If it took
+// under half or over twice the usual time, it probably came another way, and none is counted.
+pub fn missed_stops(legs: [Leg], from: Position, to: Position) -> List<Size> {
+  require to.stop < legs.size
+
+  var visit = from.rest_of_visit(legs), missed = List<Size>()
+  while visit.stop != to.stop {
+    visit = visit.next(legs)
+    if visit.stop != to.stop { missed.push(visit.stop) }
+  }
+
+  usual = visit.leaves() - from.contact.at
+  if usual / 2 <= to.contact.at - from.contact.at <= usual * 2 { missed } else { [] }
 }

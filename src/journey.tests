@@ -1,7 +1,12 @@
 import ./samples { receipt, second }
 
 fn shuttle() -> List<Leg> {
-  ["depot", "a", "end", "a"].map(unit => Leg { unit, travel: 100s, stopping: 20s })
+  ["depot", "a", "end", "a"].map(unit => Leg {
+    unit,
+    travel: 100s,
+    stopping: 20s,
+    bytes_per_second: piece_size,
+  })
 }
 
 fn contact(unit: Str, at: Int, has_left: Bool = true) -> Contact {
@@ -35,4 +40,15 @@ test "the time tells which way a bus is passing a unit" {
   expect locate(shuttle(), inbound, contact("a", 345)) == 3
   expect locate(shuttle(), none, contact("end", 0)) == 2
   expect locate(shuttle(), left_depot(), contact("b", 100)) is none
+}
+
+test "the stops between two contacts were missed, if the bus took about the usual time" {
+  expect missed_stops(shuttle(), left_depot(), Position { stop: 3, contact: contact("a", 400) })
+    == [1, 2]
+  expect missed_stops(shuttle(), left_depot(), Position { stop: 1, contact: contact("a", 120) })
+    == []
+  expect missed_stops(shuttle(), left_depot(), Position { stop: 3, contact: contact("a", 100) })
+    == []
+  expect missed_stops(shuttle(), left_depot(), Position { stop: 3, contact: contact("a", 9_000) })
+    == []
 }

@@ -5,30 +5,26 @@ import ./bus { Bus }
 import ./journey { Leg, Position, Visit }
 import ./network { Network }
 import ./ranking { Demand }
-import ./release { piece_size, Release }
+import ./release { Release }
 import ./state { State }
-
-const usual_stop = 10s
+import ./unit { Unit }
 
 // A unit that hasn't reported for this long isn't counted on.
 const max_silence = 5m
 
-// What a bus can get at one stop.
-data Supply { bytes_per_second: Int, stock: BitSet }
-
-// Returns how many pieces a bus can collect in that time.
-fn Supply.appetite(self, stays: Duration) -> Size {
-  @bytes_per_second * stays.ms() / 1_000 / piece_size
-}
-
-pub fn legs_of(network: Network, route: Str) -> List<Leg> {
-  network.route(route).stops.map(stop => {
-    Leg {
+pub fn legs_of(state: State, network: Network, route: Str) -> List<Leg> {
+  var legs = List<Leg>()
+  for number, stop in network.route(route).stops {
+    history = state.history((route, number, stop.unit))
+    legs.push(Leg {
       unit: stop.unit,
       travel: Duration.from_seconds(stop.travel_seconds),
-      stopping: usual_stop,
-    }
-  })
+      stopping: history.usual_stop(),
+      bytes_per_second: history.effective_speed(network.radio(stop.unit).bytes_per_second),
+    })
+  }
+
+  legs
 }
 
 // Returns none if the bus wasn't last seen on this route, which may have been edited since then.
@@ -37,25 +33,9 @@ pub fn position_of(bus: Bus, legs: [Leg]) -> Position? {
   if legs.get(position.stop)?.unit == position.contact.unit { position } else { none }
 }
 
-fn supplies_of(
-  state: State,
-  network: Network,
-  release: Release,
-  route: Str,
-  now: Moment,
-) -> List<Supply> {
-  network.route(route).stops.map(stop => {
-    var supply = Supply {
-      bytes_per_second: network.radio(stop.unit).bytes_per_second,
-      stock: BitSet.new(),
-    }
-
-    if state.unit(stop.unit) is some(unit) and now - unit.stamp <= max_silence {
-      supply.stock = unit.stock.pieces_of(release)
-    }
-
-    supply
-  })
+fn live_unit(state: State, name: Str, now: Moment) -> Unit? {
+  unit = try state.unit(name)
+  if now - unit.stamp <= max_silence { unit } else { none }
 }
 
 // Returns a demand for each bus that passes the unit and has pieces outstanding.
@@ -68,15 +48,16 @@ pub fn demands_at(
 ) -> List<Demand> {
   var demands = List<Demand>()
   for route in network.routes_through(unit) {
-    legs = legs_of(network, route)
-    supplies = supplies_of(state, network, release, route, now)
+    legs = legs_of(state, network, route)
+    stocks =
+      legs.map(leg => live_unit(state, leg.unit, now)?.stock.pieces_of(release) else BitSet.new())
     for name in network.route(route).buses {
       bus = state.bus(name)
       outstanding = bus.outstanding(release)
       if outstanding.is_empty() { continue }
       demands.push(match next_visit_of(bus, legs, now) {
-        some(visit) => demand_on_arrival(legs, supplies, visit, outstanding, unit)
-        none => demand_from_anywhere(legs, supplies, outstanding, unit)
+        some(visit) => demand_on_arrival(legs, stocks, visit, outstanding, unit)
+        none => demand_from_anywhere(legs, outstanding, unit)
       })
     }
   }
@@ -91,38 +72,38 @@ fn next_visit_of(bus: Bus, legs: [Leg], now: Moment) -> Visit? {
 // Follows a bus to the unit, which has to be on its route.
 fn demand_on_arrival(
   legs: [Leg],
-  supplies: [Supply],
+  stocks: [BitSet],
   first: Visit,
   outstanding: BitSet,
   unit: Str,
 ) -> Demand {
   var visit = first, will_lack = copy outstanding
   while legs[visit.stop].unit != unit {
-    collect(edit will_lack, supplies[visit.stop], visit.stays)
+    collect(edit will_lack, stocks[visit.stop], legs[visit.stop].appetite(visit.stays))
     visit = visit.next(legs)
   }
 
   Demand {
     arrives: visit.arrives,
-    appetite: supplies[visit.stop].appetite(visit.stays),
+    appetite: legs[visit.stop].appetite(visit.stays),
     will_lack,
     outstanding,
   }
 }
 
-fn demand_from_anywhere(legs: [Leg], supplies: [Supply], outstanding: BitSet, unit: Str) -> Demand {
-  stop = legs.find_where(leg => leg.unit == unit) else panic("the unit is on the route")
+fn demand_from_anywhere(legs: [Leg], outstanding: BitSet, unit: Str) -> Demand {
+  leg = legs.first_where(leg => leg.unit == unit) else panic("the unit is on the route")
   Demand {
     arrives: none,
-    appetite: supplies[stop].appetite(legs[stop].stopping),
+    appetite: leg.appetite(leg.stopping),
     will_lack: outstanding,
     outstanding,
   }
 }
 
 // A unit sends a bus the pieces that it lacks in ascending order, until time runs out.
-fn collect(edit lacking: BitSet, supply: Supply, stays: Duration) {
-  var offered = copy supply.stock, room = supply.appetite(stays)
+fn collect(edit lacking: BitSet, stock: BitSet, appetite: Size) {
+  var offered = copy stock, room = appetite
   offered.retain_all(lacking)
   for piece in offered.iter() {
     if room == 0 { break }

@@ -1,6 +1,6 @@
 // What a unit's report does to the saved state.
 import ./bus { Receipt }
-import ./journey
+import ./journey { Leg, Position }
 import ./network { Network }
 import ./pieces { Holding }
 import ./planning
@@ -51,7 +51,35 @@ fn take_receipt(edit state: State, network: Network, receipt: Receipt, stamp: Mo
     return :impossible
   }
 
-  legs = planning.legs_of(network, route)
-  stop = journey.locate(legs, planning.position_of(state.bus(receipt.bus), legs), receipt.contact)
-  if state.accept_receipt(receipt, stop) { :accepted } else { :late }
+  legs = planning.legs_of(state, network, route)
+  previous = planning.position_of(state.bus(receipt.bus), legs)
+  stop = journey.locate(legs, previous, receipt.contact)
+  if not state.accept_receipt(receipt, stop) { return :late }
+  if stop is some(number) {
+    record_passages(edit state, route, legs, previous, Position {
+      stop: number,
+      contact: receipt.contact,
+    })
+  }
+
+  :accepted
+}
+
+fn record_passages(
+  edit state: State,
+  route: Str,
+  legs: [Leg],
+  previous: Position?,
+  latest: Position,
+) {
+  if previous is some(from) {
+    for stop in journey.missed_stops(legs, from, latest) {
+      state.add_passage((route, stop, legs[stop].unit), :missed)
+    }
+  }
+
+  // How long a bus stops isn't known until it leaves.
+  if latest.contact.has_left {
+    state.add_passage((route, latest.stop, latest.contact.unit), :stopped(latest.contact.stopped))
+  }
 }

@@ -80,3 +80,19 @@ test "a receipt from off the route still confirms pieces" {
   expect state.report("end", 50, 4, [receipt("r1", "end", 50, span(0, 6))]) == []
   expect state.report("c", 51, 4) == span(6, 10)
 }
+
+test "less is expected of a junction where buses stop only briefly" {
+  var state = after_leaving_depot()
+  _ = state.report("a", 1, 10, [receipt("r2", "a", 1, span(0, 40), stopped: 3s)])
+  expect state.report("b", 2, 4) == span(3, 7)
+}
+
+test "less is expected of a junction that buses miss" {
+  var state = after_leaving_depot()
+  _ = state.report("b", 220, 0, [receipt("r2", "b", 220, span(0, 40))])
+  _ = state.report("depot", 440, 0, [receipt("r1", "depot", 440, [])])
+
+  // Both buses have now missed a.
+  expect state.report("a", 441, 4) == span(0, 4)
+  expect state.report("b", 442, 4) == span(0, 4)
+}

@@ -2,17 +2,23 @@
 import server/saved_state
 import server/store
 import ./bus { Bus, Receipt }
+import ./history { History, Passage }
 import ./refusal { Refusal }
 import ./release { piece_size, Release }
 import ./unit { Unit }
 
 data Piece { bytes: List<u8> }
 
+// A stop's route, its number on the route, and its unit. With the unit in it, a stop that an edit
+// of the route has moved starts afresh.
+pub type StopKey = (Text, Int, Text)
+
 pub type State {
   pub readonly release: Release? = none,  // the version that's being rolled out
   pieces: store.Table<Int, Piece> = store.Table(),
   buses: store.Table<Text, Bus> = store.Table(),
   units: store.Table<Text, Unit> = store.Table(),
+  histories: store.Table<StopKey, History> = store.Table(),
 }
 
 pub State is store.Tables
@@ -68,3 +74,13 @@ pub fn State.accept_receipt(edit self, receipt: Receipt, stop: Size?) -> Bool {
 pub fn State.unit(self, name: Str) -> Unit? { @units.get(name) }
 
 pub fn State.put_unit(edit self, name: Str, take unit: Unit) { @units.put(name, unit) }
+
+// ## Stops
+
+pub fn State.history(self, stop: StopKey) -> History { @histories.get(stop) else History.new() }
+
+pub fn State.add_passage(edit self, stop: StopKey, passage: Passage) {
+  var history = @history(stop)
+  history.add(passage)
+  @histories.put(stop, history)
+}
