@@ -252,6 +252,38 @@ test "a report that was repeated or overtaken is refused, even after a restart" 
   })
 }
 
+// ## Fetching
+
+fn fetch(unit: Str, version: Int, offset: Int) -> List<u8> {
+  call_at(Clock.now(), unit, "fetch {version} {offset}")
+}
+
+test "a unit fetches what was published, even if the inbox's file has changed since" {
+  with_rollout(() => {
+    _ = report("a")
+    write_file("inbox/timings", "edited")
+    start([])
+    contents = timing_file()
+    for offset in [0, piece_size - 1_024, piece_size, 7 * piece_size + 1_024] {
+      expect fetch("a", 1, offset)
+        == concat(["chunk 1 {offset}\n", contents[offset..].first_items(1_024)])
+    }
+  })
+}
+
+test "a unit can fetch only chunks of the current version, once it has reported" {
+  with_rollout(() => {
+    expect fetch("a", 1, 0) == "error report_first"
+    _ = report("a")
+    expect fetch("a", 1, 1) == "error malformed"
+    expect fetch("a", 1, 7 * piece_size + 2_048) == "error malformed"
+
+    _ = call("operator", "publish 2 small")
+    expect fetch("a", 1, 0) == "error wrong_version"
+    expect fetch("a", 2, 0) == "chunk 2 0\ngreen"
+  })
+}
+
 // ## Starting and stopping
 
 test "the server doesn't start on a network that couldn't work, and says why" {

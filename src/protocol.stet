@@ -2,7 +2,7 @@
 import ./bus { Contact, Receipt }
 import ./envelope { parse_time }
 import ./pieces { Holding }
-import ./release { Version }
+import ./release { ChunkOffset, Version }
 import ./unit { Space }
 
 // The reply has a word for each receipt, and has to fit in one datagram.
@@ -10,7 +10,7 @@ const max_receipts = 32
 
 pub type OperatorRequest = publish(version: Version, file: Text) | bus_status(bus: Text)
 
-pub type UnitRequest = | report(Report)
+pub type UnitRequest = report(Report) | fetch(version: Version, offset: ChunkOffset)
 
 pub data Report { space: Space, holding: Holding, receipts: List<Receipt> }
 
@@ -35,6 +35,8 @@ pub fn parse_unit_request(unit: Str, body: Str) -> UnitRequest? {
         receipts,
       })
     }
+    ["fetch", version, offset] if lines.size == 1 =>
+      :fetch(try parse_version(version), try ChunkOffset.of(try parse_size(offset)))
     else => none
   }
 }

@@ -6,6 +6,8 @@ pub type Refusal =
   | forbidden      // The caller is neither the operator nor a unit of the network.
   | unknown_bus    // The bus is on no route.
   | no_release     // Nothing has been published yet.
+  | wrong_version  // That isn't the version that's being rolled out.
+  | report_first   // The unit's latest report didn't come from this address.
   | no_such_file   // The inbox has no file of that name.
   | bad_file_size  // The file is empty or too large.
   | version_used   // Versions only go up, and a version's contents never change.

@@ -8,8 +8,12 @@ pub const piece_size = 16_384
 pub const max_pieces = 2_048
 pub const max_file_size = max_pieces * piece_size
 
+// A unit fetches a piece in chunks, each of which fits in a datagram.
+pub const chunk_size = 1_024
+
 pub type Version = Int where 1 <= it
 pub type FileSize = Int where 1 <= it <= max_file_size
+pub type ChunkOffset = Int where 0 <= it and it % chunk_size == 0
 pub type Digest = [u8; 32]
 
 pub data Release { version: Version, size: FileSize, digest: Digest }

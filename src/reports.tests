@@ -20,7 +20,12 @@ fn State.report(
     receipts,
   }
 
-  outcome = take_report(edit self, sample_network(), Caller { unit, stamp: second(at) }, report)
+  outcome = take_report(
+    edit self,
+    sample_network(),
+    Caller { unit, address: "", stamp: second(at) },
+    report,
+  )
   expect outcome.verdicts.all(verdict => verdict is :accepted)
   outcome.stock.pieces.list()
 }

@@ -9,7 +9,7 @@ import ./network { Network, operator }
 import ./pieces
 import ./protocol { Report }
 import ./refusal { Refusal }
-import ./release { max_file_size, Release, Version }
+import ./release { ChunkOffset, max_file_size, Release, Version }
 import ./reports { Outcome }
 import ./state { database }
 import ./status
@@ -20,29 +20,31 @@ const max_clock_error = 30s
 
 pub data Context { network: Network, inbox: Path }
 
-pub fn answer(context: Context, envelope: Envelope) -> Text {
-  carry_out(context, envelope) catch e {
+pub fn answer(context: Context, address: Str, envelope: Envelope) -> List<u8> {
+  carry_out(context, address, envelope) catch e {
     match e {
-      Refusal(refusal) => "error {refusal.name}"
+      Refusal(refusal) => refuse(refusal)
       error.Error(failure) => {
         Log.line("a request failed: {failure}")
-        "error {Refusal.unavailable.name}"
+        refuse(:unavailable)
       }
     }
   }
 }
 
-fn carry_out(context: Context, envelope: Envelope) -> Text {
+fn refuse(refusal: Refusal) -> List<u8> { "error {refusal.name}".bytes }
+
+fn carry_out(context: Context, address: Str, envelope: Envelope) -> List<u8> {
   now = Clock.now()
   if not (now - max_clock_error <= envelope.stamp <= now + max_clock_error) {
     fail Refusal.bad_clock
   }
 
-  if envelope.caller == operator { return answer_operator(context, envelope.body) }
+  if envelope.caller == operator { return answer_operator(context, envelope.body).into_bytes() }
   if not context.network.units.has(envelope.caller) { fail Refusal.forbidden }
   answer_unit(
     context.network,
-    Caller { unit: envelope.caller, stamp: envelope.stamp },
+    Caller { unit: envelope.caller, address, stamp: envelope.stamp },
     envelope.body,
   )
 }
@@ -71,9 +73,10 @@ fn publish(inbox: Path, version: Version, file: Str) -> Text {
 
 // ## Units
 
-fn answer_unit(network: Network, caller: Caller, body: Str) -> Text {
+fn answer_unit(network: Network, caller: Caller, body: Str) -> List<u8> {
   match protocol.parse_unit_request(caller.unit, body) else fail Refusal.malformed {
-    :report(report) => answer_report(network, caller, report)
+    :report(report) => answer_report(network, caller, report).into_bytes()
+    :fetch(version, offset) => answer_fetch(caller, version, offset)
   }
 }
 
@@ -86,4 +89,12 @@ fn answer_report(network: Network, caller: Caller, report: Report) -> Text {
   for verdict in verdicts { reply.add(" {verdict.name}") }
 
   reply
+}
+
+fn answer_fetch(caller: Caller, version: Version, offset: ChunkOffset) -> List<u8> {
+  // The reply is ten times the size of the request, so copies of one with a forged address could
+  // flood a stranger. A report can't be replayed, so its address is the unit's.
+  state = database.state()
+  if state.unit(caller.unit)?.address != caller.address { fail Refusal.report_first }
+  concat(["chunk {version} {offset}\n", state.chunk(version, offset)])
 }

@@ -39,7 +39,8 @@ fn handle_datagram(
 ) {
   // A stranger gets no reply, since its address may be forged.
   request = envelope.open_request(secret, datagram.bytes) else return
-  reply = requests.answer(context, request)
+  sender = datagram.sender.endpoint() else panic("a UDP sender has an address")
+  reply = requests.answer(context, "{sender.address}", request)
 
   // If the reply is lost, the caller asks again.
   _ = Udp.reply(socket, datagram.sender, request.seal_reply(reply))

@@ -4,7 +4,7 @@ import server/store
 import ./bus { Bus, Receipt }
 import ./history { History, Passage }
 import ./refusal { Refusal }
-import ./release { piece_size, Release }
+import ./release { chunk_size, ChunkOffset, piece_size, Release, Version }
 import ./unit { Unit }
 
 data Piece { bytes: List<u8> }
@@ -53,6 +53,16 @@ pub fn State.publish(edit self, release: Release, contents: [u8]) {
   @release = release
   @pieces.clear()
   for index, bytes in contents.chunks(piece_size).list() { @pieces.insert(index, Piece { bytes }) }
+}
+
+pub fn State.chunk(self, version: Version, offset: ChunkOffset) -> List<u8> {
+  release = @current_release()
+  if version != release.version { fail Refusal.wrong_version }
+  if offset >= release.size { fail Refusal.malformed }
+  @pieces.read(
+    offset / piece_size,
+    piece => copy piece.bytes[offset % piece_size..].first_items(chunk_size),
+  ) else panic("each piece is saved with its release")
 }
 
 // ## Buses

@@ -5,8 +5,8 @@ import server/store
 import ./pieces { Holding }
 import ./release { piece_size }
 
-// The unit that sent a request, and when by its own clock.
-pub data Caller { unit: Text, stamp: Moment }
+// The unit that sent a request, from which IP address, and when by its own clock.
+pub data Caller { unit: Text, address: Text, stamp: Moment }
 
 // The bytes that a unit has for pieces: those that are free, and those that its pieces now take.
 pub data Space { free: Size, used: Size }
@@ -20,6 +20,7 @@ pub fn Space.slots(self) -> Size {
 
 pub type Unit {
   pub readonly stamp: Moment,  // of its latest report
+  pub readonly address: Text,  // that the report came from
   pub readonly space: Space,
   pub readonly stock: Holding,  // all that it should hold, so it deletes any other piece
 }
@@ -37,6 +38,7 @@ pub fn Unit.new(caller: Caller, space: Space, version: Int, wanted: [Size]) -> U
 
   Unit {
     stamp: caller.stamp,
+    address: caller.address,
     space,
     stock: Holding { version, pieces: BitSet.of(wanted.first_items(space.slots())) },
   }
