@@ -2,8 +2,14 @@
 // which pieces are outstanding.
 import bitset { BitSet }
 import server/store
+import ./network { Network }
 import ./pieces { Holding }
-import ./release { Release }
+import ./refusal { Refusal }
+import ./release { Digest, Release, Version }
+import ./unit { Caller }
+
+// A receipt that shows a bus in range is believed for this long.
+const max_presence_age = 30s
 
 // A bus in range of a unit.
 pub data Contact {
@@ -21,11 +27,15 @@ pub data Receipt {
   holding: Holding,
 }
 
+// The bus works out `digest` from the file that it has put together.
+pub data SwitchRequest { bus: Text, version: Version, digest: Digest }
+
 pub type Bus {
   pub readonly confirmed: Holding = Holding {},
   pub readonly contact: Contact? = none,
   pub readonly stop: Size? = none,  // the stop of its route that the contact was at
   pub readonly running: Int = 0,
+  pub readonly may_switch_to: Int = 0,  // the latest version that it was allowed to switch to
 }
 
 pub Bus is store.Row
@@ -56,6 +66,7 @@ pub fn Bus.accept(edit self, receipt: Receipt, stop: Size?) -> Bool {
     identical(@confirmed, receipt.holding) and @contact == receipt.contact
   }
 
+  claim @may_switch_to == old @may_switch_to
   claim if not result { identical(self, old self) }
   claim match old @contact {
     none => result
@@ -69,4 +80,44 @@ pub fn Bus.accept(edit self, receipt: Receipt, stop: Size?) -> Bool {
   @stop = stop
   @running = receipt.running
   true
+}
+
+fn Bus.is_in_range_of(self, caller: Caller) -> Bool {
+  contact = @contact else return false
+  contact.unit == caller.unit
+    and not contact.has_left
+    and 0s <= caller.stamp - contact.at <= max_presence_age
+}
+
+// An earlier permission counts for nothing, so a bus that missed one has to qualify again.
+pub fn Bus.allow_switch(
+  edit self,
+  network: Network,
+  release: Release,
+  caller: Caller,
+  request: SwitchRequest,
+) {
+  spec is_at_terminal = network.units.get(caller.unit)?.is_terminal == true
+    and (old @contact) is some(contact)
+    and contact.unit == caller.unit
+    and not contact.has_left
+    and 0s <= caller.stamp - contact.at <= 30s
+  spec holds_whole_version = request.version == release.version
+    and request.digest == release.digest
+    and every piece in 0..release.piece_count() { old @has_confirmed(release.version, piece) }
+
+  // **A bus switches files only at a terminal, holding one complete version,** and then it always
+  // may.
+  claim succeeds == (is_at_terminal and holds_whole_version)
+  claim identical(self, Bus {
+    ..old self,
+    may_switch_to: if succeeds { release.version } else { old @may_switch_to },
+  })
+
+  if network.units.get(caller.unit)?.is_terminal != true { fail Refusal.not_terminal }
+  if not @is_in_range_of(caller) { fail Refusal.not_here }
+  if request.version != release.version { fail Refusal.wrong_version }
+  if @outstanding(release).first_from(0) is not none { fail Refusal.incomplete }
+  if request.digest != release.digest { fail Refusal.corrupt }
+  @may_switch_to = release.version
 }

@@ -1,5 +1,6 @@
 // Signs and checks datagrams. A request is `TAG CALLER STAMP BODY`, and a reply is
 // `TAG STAMP BODY`. A reply's tag also covers its request's, so it can't be used for another one.
+import arrays
 import codec
 import settings
 import sha256
@@ -21,6 +22,14 @@ pub fn key_for(secret: settings.Secret, caller: Str) -> Key {
 }
 
 pub fn parse_time(word: Str) -> Moment? { Moment.checked_from_ms(try word.parse_digits(10)) }
+
+// Reads a key or a digest, which is written as 64 hex digits.
+pub fn parse_32_bytes(hex: Str) -> [u8; 32]? {
+  bytes = try codec.from_hex(hex)
+  if bytes.size != 32 { return none }
+  parsed: [u8; 32] = arrays.filled_by(i => bytes[i])
+  parsed
+}
 
 // Returns none unless the datagram was signed with the key of the caller that it names.
 pub fn open_request(secret: settings.Secret, datagram: [u8]) -> Envelope? {

@@ -1,5 +1,4 @@
 // The command line. README.md describes the program and its protocol.
-import arrays
 import cli
 import codec
 import io
@@ -49,11 +48,8 @@ fn read_secret() -> settings.Secret {
 
 fn read_key() -> Key {
   hex = settings.secret("JUNCTIONS_KEY") else fail settings.invalid("JUNCTIONS_KEY", "isn't set")
-  if codec.from_hex(hex.expose()) is some(bytes) and bytes.size == 32 {
-    return arrays.filled_by(i => bytes[i])
-  }
-
-  fail settings.invalid("JUNCTIONS_KEY", "must be 64 hex digits")
+  envelope.parse_32_bytes(hex.expose())
+    else fail settings.invalid("JUNCTIONS_KEY", "must be 64 hex digits")
 }
 
 fn serve(options: ServeOptions) -> u8 {

@@ -3,7 +3,7 @@ import codec
 import json
 import sha256
 import server/scenarios {
-  checkpoint, power_loss, run_command, send_sigterm, set_disk_fault, start, udp_connect_to,
+  checkpoint, power_loss, run_command, send_sigterm, set_disk_fault, start, wait, udp_connect_to,
   write_bytes, write_file,
 }
 import ./release { piece_size }
@@ -281,6 +281,67 @@ test "a unit can fetch only chunks of the current version, once it has reported"
     _ = call("operator", "publish 2 small")
     expect fetch("a", 1, 0) == "error wrong_version"
     expect fetch("a", 2, 0) == "chunk 2 0\ngreen"
+  })
+}
+
+// ## Switching
+
+// A receipt from a bus that's still in range.
+fn here(bus: Str, hex: Str) -> Text { "here {bus} {Clock.now().ms()} 4 0 1 {hex}" }
+
+fn ask_to_switch(unit: Str, bus: Str) -> Text {
+  call(unit, "switch {bus} 1 {digest_of(timing_file())}")
+}
+
+test "a bus with the whole file may switch at a terminal, and nowhere else" {
+  with_rollout(() => {
+    _ = report("c", [here("r1", "ff")])
+    expect ask_to_switch("c", "r1") == "error not_terminal"
+    expect ask_to_switch("depot", "r1") == "error not_here"
+    expect ask_to_switch("depot", "r9") == "error unknown_bus"
+    expect status_of("r1").may_switch_to == 0
+
+    wait(100s)
+    _ = report("depot", [here("r1", "ff")])
+    expect ask_to_switch("end", "r1") == "error not_here"
+    expect ask_to_switch("depot", "r1") == "switch r1 1"
+    expect status_of("r1").may_switch_to == 1 and status_of("r1").running == 0
+
+    _ = report("depot", ["left r1 {Clock.now().ms()} 9 1 1 ff"])
+    expect status_of("r1").running == 1
+    expect ask_to_switch("depot", "r1") == "error not_here"
+  })
+}
+
+test "a bus that hasn't been heard for a while isn't taken to be at the terminal" {
+  with_rollout(() => {
+    _ = report("depot", [here("r1", "ff")])
+    wait(31s)
+    expect ask_to_switch("depot", "r1") == "error not_here"
+  })
+}
+
+test "a bus may not switch to a file that's incomplete, corrupt or replaced" {
+  with_rollout(() => {
+    _ = report("depot", [here("r1", "fe"), here("r2", "ff")])
+    expect ask_to_switch("depot", "r1") == "error incomplete"
+    expect call("depot", "switch r2 1 {digest_of("other")}") == "error corrupt"
+
+    _ = call("operator", "publish 2 timings")
+    expect ask_to_switch("depot", "r2") == "error wrong_version"
+    expect call("depot", "switch r2 2 {digest_of(timing_file())}") == "error incomplete"
+  })
+}
+
+test "a switch that races a new version is either allowed first or refused" {
+  with_rollout(() => {
+    _ = report("depot", [here("r1", "ff")])
+    (reply, _) = simulate(only: [], () => {
+      tasks.all(() => ask_to_switch("depot", "r1"), () => call("operator", "publish 2 small"))
+    })
+
+    outcome = (reply, status_of("r1").may_switch_to)
+    expect outcome == ("switch r1 1", 1) or outcome == ("error wrong_version", 0)
   })
 }
 

@@ -1,6 +1,6 @@
 // Reads the text of a request. README.md describes each one.
-import ./bus { Contact, Receipt }
-import ./envelope { parse_time }
+import ./bus { Contact, Receipt, SwitchRequest }
+import ./envelope { parse_32_bytes, parse_time }
 import ./pieces { Holding }
 import ./release { ChunkOffset, Version }
 import ./unit { Space }
@@ -10,7 +10,10 @@ const max_receipts = 32
 
 pub type OperatorRequest = publish(version: Version, file: Text) | bus_status(bus: Text)
 
-pub type UnitRequest = report(Report) | fetch(version: Version, offset: ChunkOffset)
+pub type UnitRequest =
+  | report(Report)
+  | fetch(version: Version, offset: ChunkOffset)
+  | switch(SwitchRequest)
 
 pub data Report { space: Space, holding: Holding, receipts: List<Receipt> }
 
@@ -35,6 +38,11 @@ pub fn parse_unit_request(unit: Str, body: Str) -> UnitRequest? {
         receipts,
       })
     }
+    ["switch", bus, version, digest] if lines.size == 1 => :switch(SwitchRequest {
+      bus,
+      version: try parse_version(version),
+      digest: try parse_32_bytes(digest),
+    })
     ["fetch", version, offset] if lines.size == 1 =>
       :fetch(try parse_version(version), try ChunkOffset.of(try parse_size(offset)))
     else => none

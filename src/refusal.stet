@@ -8,6 +8,10 @@ pub type Refusal =
   | no_release     // Nothing has been published yet.
   | wrong_version  // That isn't the version that's being rolled out.
   | report_first   // The unit's latest report didn't come from this address.
+  | not_terminal   // Only a terminal can switch a bus.
+  | not_here       // The bus's newest receipt doesn't show that it's in range of this unit now.
+  | incomplete     // The bus has pieces outstanding.
+  | corrupt        // The bus's file has the wrong digest.
   | no_such_file   // The inbox has no file of that name.
   | bad_file_size  // The file is empty or too large.
   | version_used   // Versions only go up, and a version's contents never change.

@@ -4,6 +4,7 @@ import error
 import io
 import json
 import server/rules
+import ./bus { SwitchRequest }
 import ./envelope { Envelope }
 import ./network { Network, operator }
 import ./pieces
@@ -76,6 +77,7 @@ fn publish(inbox: Path, version: Version, file: Str) -> Text {
 fn answer_unit(network: Network, caller: Caller, body: Str) -> List<u8> {
   match protocol.parse_unit_request(caller.unit, body) else fail Refusal.malformed {
     :report(report) => answer_report(network, caller, report).into_bytes()
+    :switch(request) => answer_switch(network, caller, request).into_bytes()
     :fetch(version, offset) => answer_fetch(caller, version, offset)
   }
 }
@@ -97,4 +99,9 @@ fn answer_fetch(caller: Caller, version: Version, offset: ChunkOffset) -> List<u
   state = database.state()
   if state.unit(caller.unit)?.address != caller.address { fail Refusal.report_first }
   concat(["chunk {version} {offset}\n", state.chunk(version, offset)])
+}
+
+fn answer_switch(network: Network, caller: Caller, request: SwitchRequest) -> Text {
+  database.change(rules.no_caller(), (state, _) => state.allow_switch(network, caller, request))
+  "switch {request.bus} {request.version}"
 }

@@ -1,11 +1,12 @@
 // The saved data, and the rules that every change to it has to follow.
 import server/saved_state
 import server/store
-import ./bus { Bus, Receipt }
+import ./bus { Bus, Receipt, SwitchRequest }
 import ./history { History, Passage }
+import ./network { Network }
 import ./refusal { Refusal }
 import ./release { chunk_size, ChunkOffset, piece_size, Release, Version }
-import ./unit { Unit }
+import ./unit { Caller, Unit }
 
 data Piece { bytes: List<u8> }
 
@@ -76,6 +77,13 @@ pub fn State.accept_receipt(edit self, receipt: Receipt, stop: Size?) -> Bool {
   if not bus.accept(receipt, stop) { return false }
   @buses.put(receipt.bus, bus)
   true
+}
+
+pub fn State.allow_switch(edit self, network: Network, caller: Caller, request: SwitchRequest) {
+  if not network.route_of_bus.has(request.bus) { fail Refusal.unknown_bus }
+  var bus = @bus(request.bus)
+  bus.allow_switch(network, @current_release(), caller, request)
+  @buses.put(request.bus, bus)
 }
 
 // ## Units

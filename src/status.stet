@@ -9,6 +9,7 @@ pub data Place { unit: Text, at: Moment }
 pub data BusStatus {
   route: Text,
   running: Int,
+  may_switch_to: Int,
   outstanding: Int,  // how many pieces
   last_seen: Place?,
 }
@@ -21,6 +22,7 @@ pub fn of_bus(state: State, network: Network, name: Str) -> BusStatus {
   BusStatus {
     route,
     running: bus.running,
+    may_switch_to: bus.may_switch_to,
     outstanding: bus.outstanding(state.current_release()).count(),
     last_seen: bus.contact.map(contact => Place { unit: contact.unit, at: contact.at }),
   }
