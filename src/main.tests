@@ -8,7 +8,7 @@ import server/scenarios {
 }
 import ./release { piece_size }
 import ./samples { network_json }
-import ./status { BusStatus }
+import ./status { BusStatus, Place }
 
 with scenarios
 
@@ -342,6 +342,33 @@ test "a switch that races a new version is either allowed first or refused" {
 
     outcome = (reply, status_of("r1").may_switch_to)
     expect outcome == ("switch r1 1", 1) or outcome == ("error wrong_version", 0)
+  })
+}
+
+// ## Predictions
+
+test "a missed contact moves the predicted finish down the route" {
+  with_rollout(() => {
+    for unit in ["a", "b", "c"] { _ = report(unit) }
+
+    expect status_of("r1").will_finish is none
+    set_off = Moment.from_ms(Clock.now().ms())
+    _ = report("depot", ["left r1 {set_off.ms()} 10 0 1 0"])
+    expect status_of("r1").will_finish == Place { unit: "b", at: set_off + 210s }
+    expect status_of("r1").will_switch == Place { unit: "depot", at: set_off + 430s }
+
+    wait(3m)
+    expect status_of("r1").will_finish == Place { unit: "c", at: set_off + 320s }
+    expect status_of("r1").outstanding == 8
+  })
+}
+
+test "the fleet's status counts the buses at each stage" {
+  with_rollout(() => {
+    _ = report("depot", [here("r1", "ff"), "left r2 {Clock.now().ms()} 4 1 1 ff"])
+    expect call("operator", "status") == `{"version":1,"collecting":1,"complete":1,"switched":1}`
+    expect status_of("r1").will_finish is none and status_of("r1").will_switch?.unit == "depot"
+    expect status_of("r2").will_switch is none
   })
 }
 

@@ -33,7 +33,7 @@ pub fn position_of(bus: Bus, legs: [Leg]) -> Position? {
   if legs.get(position.stop)?.unit == position.contact.unit { position } else { none }
 }
 
-fn live_unit(state: State, name: Str, now: Moment) -> Unit? {
+pub fn live_unit(state: State, name: Str, now: Moment) -> Unit? {
   unit = try state.unit(name)
   if now - unit.stamp <= max_silence { unit } else { none }
 }
@@ -65,7 +65,7 @@ pub fn demands_at(
   demands
 }
 
-fn next_visit_of(bus: Bus, legs: [Leg], now: Moment) -> Visit? {
+pub fn next_visit_of(bus: Bus, legs: [Leg], now: Moment) -> Visit? {
   journey.next_visit(legs, try position_of(bus, legs), now)
 }
 

@@ -8,7 +8,10 @@ import ./unit { Space }
 // The reply has a word for each receipt, and has to fit in one datagram.
 const max_receipts = 32
 
-pub type OperatorRequest = publish(version: Version, file: Text) | bus_status(bus: Text)
+pub type OperatorRequest =
+  | publish(version: Version, file: Text)
+  | fleet_status
+  | bus_status(bus: Text)
 
 pub type UnitRequest =
   | report(Report)
@@ -20,6 +23,7 @@ pub data Report { space: Space, holding: Holding, receipts: List<Receipt> }
 pub fn parse_operator_request(body: Str) -> OperatorRequest? {
   match body.words().list() {
     ["publish", version, file] => :publish(try parse_version(version), file)
+    ["status"] => :fleet_status
     ["status", bus] => :bus_status(bus)
     else => none
   }

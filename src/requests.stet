@@ -55,7 +55,9 @@ fn carry_out(context: Context, address: Str, envelope: Envelope) -> List<u8> {
 fn answer_operator(context: Context, body: Str) -> Text {
   match protocol.parse_operator_request(body) else fail Refusal.malformed {
     :publish(version, file) => publish(context.inbox, version, file)
-    :bus_status(bus) => json.encode(status.of_bus(database.state(), context.network, bus))
+    :fleet_status => json.encode(status.of_fleet(database.state(), context.network))
+    :bus_status(bus) =>
+      json.encode(status.of_bus(database.state(), context.network, bus, Clock.now()))
   }
 }
 

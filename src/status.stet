@@ -1,29 +1,89 @@
 // What the operator is told about the rollout.
 import json { Json }
+import ./bus { Bus }
+import ./forecast { Service }
+import ./journey { Leg, Visit }
 import ./network { Network }
+import ./planning
 import ./refusal { Refusal }
+import ./release { Release }
 import ./state { State }
+
+pub type Stage = collecting | complete | switched
+
+fn stage_of(bus: Bus, release: Release) -> Stage {
+  if bus.running == release.version { return :switched }
+  if bus.outstanding(release).is_empty() { :complete } else { :collecting }
+}
+
+// How many buses are at each stage.
+pub data FleetStatus { version: Int, collecting: Int = 0, complete: Int = 0, switched: Int = 0 }
+
+pub FleetStatus is Json
+
+pub fn of_fleet(state: State, network: Network) -> FleetStatus {
+  release = state.current_release()
+  var status = FleetStatus { version: release.version }
+  for name, _ in network.route_of_bus {
+    match stage_of(state.bus(name), release) {
+      :collecting => status.collecting += 1
+      :complete => status.complete += 1
+      :switched => status.switched += 1
+    }
+  }
+
+  status
+}
 
 pub data Place { unit: Text, at: Moment }
 
 pub data BusStatus {
   route: Text,
+  stage: Stage,
   running: Int,
   may_switch_to: Int,
   outstanding: Int,  // how many pieces
   last_seen: Place?,
+  will_finish: Place? = none,
+  will_switch: Place? = none,
 }
 
 pub BusStatus is Json
 
-pub fn of_bus(state: State, network: Network, name: Str) -> BusStatus {
+pub fn of_bus(state: State, network: Network, name: Str, now: Moment) -> BusStatus {
   route = network.route_of_bus.get(name) else fail Refusal.unknown_bus
+  release = state.current_release()
   bus = state.bus(name)
-  BusStatus {
+  var status = BusStatus {
     route,
+    stage: stage_of(bus, release),
     running: bus.running,
     may_switch_to: bus.may_switch_to,
-    outstanding: bus.outstanding(state.current_release()).count(),
+    outstanding: bus.outstanding(release).count(),
     last_seen: bus.contact.map(contact => Place { unit: contact.unit, at: contact.at }),
   }
+
+  if status.stage is :switched { return status }
+
+  legs = planning.legs_of(state, network, route)
+  services = legs.map(leg => service_at(state, network, leg.unit, now))
+  var visit = planning.next_visit_of(bus, legs, now) else return status
+  if status.stage is :collecting {
+    visit = forecast.finishing_visit(legs, services, visit, status.outstanding) else return status
+    status.will_finish = place_of(legs, visit, now)
+  }
+
+  status.will_switch =
+    forecast.switching_visit(legs, services, visit).map(terminal => place_of(legs, terminal, now))
+  status
+}
+
+fn service_at(state: State, network: Network, name: Str, now: Moment) -> Service {
+  unit = planning.live_unit(state, name, now) else return Service {}
+  Service { slots: unit.space.slots(), can_switch: network.radio(name).is_terminal }
+}
+
+// A bus that's overdue is expected at any moment.
+fn place_of(legs: [Leg], visit: Visit, now: Moment) -> Place {
+  Place { unit: legs[visit.stop].unit, at: max(visit.arrives, now) }
 }
