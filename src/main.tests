@@ -372,6 +372,48 @@ test "the fleet's status counts the buses at each stage" {
   })
 }
 
+// ## Faults and floods
+
+// This runs many times, with a crash, a power cut or a bad disk at each step in turn.
+test "whatever fails, a receipt or a switch that was acknowledged is kept" {
+  with_rollout(() => {
+    (stocked, switched) = simulate(() => {
+      (report("depot", [here("r1", "ff"), here("r2", "f")]), ask_to_switch("depot", "r1"))
+    })
+
+    outstanding = (status_of("r1").outstanding, status_of("r2").outstanding)
+    expect outstanding == (0, 4) or (outstanding == (8, 8) and not stocked.starts_with("stock"))
+    if switched == "switch r1 1" { expect status_of("r1").may_switch_to == 1 }
+  })
+}
+
+test "whatever fails, a new version replaces the old one whole or not at all" {
+  with_rollout(() => {
+    _ = report("a")
+    reply = simulate(() => call("operator", "publish 2 small"))
+
+    is_new = fetch("a", 2, 0) == "chunk 2 0\ngreen"
+    is_old = fetch("a", 1, 0) == concat(["chunk 1 0\n", timing_file()[..1_024]])
+    expect is_new != is_old
+    if reply.starts_with("published") { expect is_new }
+  })
+}
+
+test "a unit that floods the server is slowed down, and the others aren't" {
+  with_rollout(() => {
+    flood = List.filled_by(150, i => {
+      envelope.seal_request(key_of("a"), "a", Clock.now() + 1ms * i, "report 0 0 0 0")
+    })
+
+    replies = tasks.map_index(flood.size, i => send("a-{i}", flood[i]).utf8_lossy())
+    expect replies.any(reply => reply.ends_with("error too_fast"))
+    expect report("b").starts_with("stock ")
+
+    wait(1s)
+    expect report("a").starts_with("stock ")
+  })
+}
+
 // ## Starting and stopping
 
 test "the server doesn't start on a network that couldn't work, and says why" {
@@ -383,10 +425,18 @@ test "the server doesn't start on a network that couldn't work, and says why" {
   })
 }
 
-test "SIGTERM stops the server cleanly" {
-  with_server(() => {
+test "SIGTERM stops the server cleanly, after it answers a report that has begun" {
+  with_rollout(() => {
     since = checkpoint()
-    send_sigterm()
+    set_disk_fault(:slow(500ms))
+    (reply, _) = tasks.all(
+      () => report("a", [left("r1", "f")]),
+      () => {
+        wait(100ms)
+        send_sigterm()
+      },
+    )
+    expect reply.ends_with("receipts accepted")
     expect since.exit_codes() == [0]
   })
 }

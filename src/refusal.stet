@@ -15,4 +15,5 @@ pub type Refusal =
   | no_such_file   // The inbox has no file of that name.
   | bad_file_size  // The file is empty or too large.
   | version_used   // Versions only go up, and a version's contents never change.
+  | too_fast       // The caller has used up its quota, and should wait a second.
   | unavailable    // The server couldn't read or save. The request may have taken effect.

@@ -19,10 +19,14 @@ pub type Verdict =
 
 pub data Outcome { stock: Holding, file_size: Size, verdicts: List<Verdict> }
 
+// A delayed report would have the unit stocked for space that it may no longer have.
+pub fn check_not_stale(state: State, caller: Caller) {
+  if state.unit(caller.unit) is some(unit) and caller.stamp <= unit.stamp { fail Refusal.stale }
+}
+
 // Takes the receipts, and then restocks the unit in the light of them.
 pub fn take_report(edit state: State, network: Network, caller: Caller, report: Report) -> Outcome {
-  // A delayed report would have the unit stocked for space that it may no longer have.
-  if state.unit(caller.unit) is some(unit) and caller.stamp <= unit.stamp { fail Refusal.stale }
+  check_not_stale(state, caller)
 
   var verdicts = List<Verdict>()
   for receipt in report.receipts {

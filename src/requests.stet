@@ -3,6 +3,7 @@ import codec
 import error
 import io
 import json
+import server/rate
 import server/rules
 import ./bus { SwitchRequest }
 import ./envelope { Envelope }
@@ -19,6 +20,10 @@ import ./unit { Caller }
 // This limits both how wrong a caller's clock can be, and how long a copied request is good for.
 const max_clock_error = 30s
 
+// These keep a caller that's stuck in a loop from crowding out the others.
+const unit_writes = rate.Rate { name: "unit writes", n: 10, burst: 100 }
+const publications = rate.Rate { name: "publications", n: 1, burst: 8 }
+
 pub data Context { network: Network, inbox: Path }
 
 pub fn answer(context: Context, address: Str, envelope: Envelope) -> List<u8> {
@@ -34,6 +39,10 @@ pub fn answer(context: Context, address: Str, envelope: Envelope) -> List<u8> {
 }
 
 fn refuse(refusal: Refusal) -> List<u8> { "error {refusal.name}".bytes }
+
+fn spend(quota: rate.Rate, caller: Str) {
+  if not rate.spend(quota, caller, 1) { fail Refusal.too_fast }
+}
 
 fn carry_out(context: Context, address: Str, envelope: Envelope) -> List<u8> {
   now = Clock.now()
@@ -62,6 +71,7 @@ fn answer_operator(context: Context, body: Str) -> Text {
 }
 
 fn publish(inbox: Path, version: Version, file: Str) -> Text {
+  spend(publications, operator)
   path = inbox.inside(file) else fail Refusal.no_such_file
   contents = io.read(path, max_file_size) catch e {
     if e.reason is :missing { fail Refusal.no_such_file }
@@ -85,6 +95,9 @@ fn answer_unit(network: Network, caller: Caller, body: Str) -> List<u8> {
 }
 
 fn answer_report(network: Network, caller: Caller, report: Report) -> Text {
+  // This is checked early too, so that replayed reports can't use up the unit's quota.
+  reports.check_not_stale(database.state(), caller)
+  spend(unit_writes, caller.unit)
   Outcome { stock, file_size, verdicts } = database.change(rules.no_caller(), (state, _) => {
     reports.take_report(edit state, network, caller, report)
   })
@@ -104,6 +117,7 @@ fn answer_fetch(caller: Caller, version: Version, offset: ChunkOffset) -> List<u
 }
 
 fn answer_switch(network: Network, caller: Caller, request: SwitchRequest) -> Text {
+  spend(unit_writes, caller.unit)
   database.change(rules.no_caller(), (state, _) => state.allow_switch(network, caller, request))
   "switch {request.bus} {request.version}"
 }

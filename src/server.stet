@@ -10,15 +10,20 @@ const max_datagram_size = 8_192
 // Past this, datagrams wait in the socket's buffer or are lost, and their senders try again.
 const max_requests_at_once = 256
 
+const request_timeout = 30s
+
 data Datagram { sender: net.Peer, bytes: List<u8> }
 
-// Runs until it's canceled or the socket fails.
+// Runs until it's canceled or the socket fails, and then finishes the requests that have begun.
 pub fn serve(socket: net.Socket, secret: settings.Secret, context: Context) {
   tasks.workers<Datagram>(
     max_tasks: max_requests_at_once,
     limits: tasks.request_limits,
     () => next_datagram(socket),
-    datagram => handle_datagram(socket, secret, context, datagram),
+    datagram => tasks.uncanceled(
+      request_timeout,
+      () => handle_datagram(socket, secret, context, datagram),
+    ),
   )
 }
 
