@@ -1,0 +1,156 @@
+#!/usr/bin/env python3
+"""Runs the built server at the size of Bogotá, with the largest file, over real sockets.
+
+It speaks the protocol from README.md, and shares no code with the server. The test runner sets
+PROGRAM and PORT.
+"""
+import hashlib
+import hmac
+import json
+import os
+import random
+import socket
+import subprocess
+import time
+
+SECRET = "a secret for the city test"
+ADDRESS = ("127.0.0.1", int(os.environ["PORT"]))
+PIECE_SIZE, PIECES, CHUNK_SIZE = 16384, 2048, 1024
+UNITS, ROUTES, STOPS, BUSES_PER_ROUTE = 1500, 400, 60, 25
+SLOTS = 256
+
+rng = random.Random(1)
+connection = socket.socket(socket.AF_INET, socket.SOCK_DGRAM)
+connection.settimeout(60)
+last_stamp = 0
+
+
+def now_ms():
+    return time.time_ns() // 1_000_000
+
+
+def sign(key, message):
+    return hmac.new(key, message, "sha256").hexdigest().encode()
+
+
+def call(caller, body):
+    global last_stamp
+    last_stamp = max(now_ms(), last_stamp + 1) if body.startswith("report") else last_stamp
+    stamp = max(now_ms(), last_stamp)
+    key = hmac.digest(SECRET.encode(), caller.encode(), "sha256")
+    signed = f"{caller} {stamp} {body}".encode()
+    request_tag = sign(key, signed)
+    connection.sendto(request_tag + b" " + signed, ADDRESS)
+
+    datagram = connection.recv(65536)
+    assert len(datagram) <= 1200, "a reply should fit in one packet"
+    tag, signed = datagram.split(b" ", 1)
+    assert tag == sign(key, request_tag + b" " + signed)
+    return signed.split(b" ", 1)[1]
+
+
+def report(unit, receipts=()):
+    """Returns how many pieces the unit is assigned."""
+    reply = call(unit, "\n".join([f"report {SLOTS * PIECE_SIZE} 0 0 0", *receipts])).decode()
+    assert reply.startswith("stock 1 "), reply
+    stock, verdicts = reply.split("\n")
+    assert verdicts == "receipts" + " accepted" * len(receipts), verdicts
+    return bin(int(stock.split()[3], 16)).count("1")
+
+
+def make_network():
+    """A quarter of the routes share one terminal, which so has 2,500 buses to plan for."""
+    units = {f"u{i}": {"bytes_per_second": 131072, "is_terminal": i < 40} for i in range(UNITS)}
+    routes = {}
+    for route in range(ROUTES):
+        terminal = 0 if route % 4 == 0 else rng.randrange(1, 40)
+        path = [terminal] + rng.sample(range(40, UNITS), STOPS - 1)
+        routes[f"r{route}"] = {
+            "stops": [{"unit": f"u{unit}", "travel_seconds": 90} for unit in path],
+            "buses": [f"b{route}-{i}" for i in range(BUSES_PER_ROUTE)],
+        }
+    return {"units": units, "routes": routes}
+
+
+def start_server():
+    options = "--network network.json --inbox inbox --data data".split()
+    server = subprocess.Popen(
+        [os.environ["PROGRAM"], "serve", "--listen", "%s:%d" % ADDRESS, *options],
+        env={**os.environ, "JUNCTIONS_SECRET": SECRET},
+        stdout=subprocess.PIPE,
+    )
+    assert server.stdout.readline().startswith(b"listening on ")
+    return server
+
+
+def timed(title, work):
+    began = time.monotonic()
+    work()
+    print(f"{title}: {time.monotonic() - began:.2f} s")
+
+
+def publish(contents, digest):
+    os.mkdir("inbox")
+    for name, data in [("timings", contents), ("too-large", contents + b"x")]:
+        with open(f"inbox/{name}", "wb") as file:
+            file.write(data)
+    assert call("operator", "publish 1 too-large") == b"error bad_file_size"
+    assert call("operator", "publish 1 timings").decode() == f"published 1 {len(contents)} {digest}"
+
+
+def report_every_bus(network):
+    """Each bus is at a random stop with a random half of the pieces, so no two want the same."""
+    receipts = {unit: [] for unit in network["units"]}
+    for route in network["routes"].values():
+        for bus in route["buses"]:
+            receipts[rng.choice(route["stops"])["unit"]].append(bus)
+    for unit, buses in receipts.items():
+        for first in range(0, len(buses), 12):
+            at = now_ms()
+            report(unit, [f"left {bus} {at} 9 0 1 {rng.getrandbits(PIECES):0512x}"
+                          for bus in buses[first:first + 12]])
+
+
+def restock(units):
+    for unit in units:
+        assert report(unit) == SLOTS
+
+
+def fetch_whole_file(contents):
+    for offset in range(0, len(contents), CHUNK_SIZE):
+        expected = f"chunk 1 {offset}\n".encode() + contents[offset:offset + CHUNK_SIZE]
+        assert call("u0", f"fetch 1 {offset}") == expected
+
+
+def main():
+    network = make_network()
+    with open("network.json", "w") as file:
+        json.dump(network, file)
+    contents = rng.randbytes(PIECES * PIECE_SIZE)
+    digest = hashlib.sha256(contents).hexdigest()
+
+    server = start_server()
+    try:
+        timed("publishing 32 MiB", lambda: publish(contents, digest))
+        timed("receipts from 10,000 buses", lambda: report_every_bus(network))
+        timed("restocking 1,500 units", lambda: restock(network["units"]))
+        timed("restocking the busiest unit", lambda: restock(["u0"]))
+        assert "will_switch" in json.loads(call("operator", "status b0-1"))
+        report("u0", [f"here b0-0 {now_ms()} 9 0 1 {'f' * 512}"])
+        assert call("u0", f"switch b0-0 1 {digest}") == b"switch b0-0 1"
+
+        server.kill()
+        server.wait()
+        server = start_server()
+        assert json.loads(call("operator", "status b0-0"))["may_switch_to"] == 1
+        assert json.loads(call("operator", "status")) == {
+            "version": 1, "collecting": 9999, "complete": 1, "switched": 0}
+        timed("fetching 32 MiB", lambda: fetch_whole_file(contents))
+
+        server.terminate()
+        assert server.wait(30) == 0
+    finally:
+        server.kill()
+
+
+main()
