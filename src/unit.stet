@@ -36,10 +36,8 @@ pub fn Unit.new(caller: Caller, space: Space, version: Int, wanted: [Size]) -> U
     result.stock.pieces.has(piece) == wanted.first_items(space.slots()).has(piece)
   }
 
-  Unit {
-    stamp: caller.stamp,
-    address: caller.address,
-    space,
-    stock: Holding { version, pieces: BitSet.of(wanted.first_items(space.slots())) },
-  }
+  chosen = wanted.first_items(space.slots())
+  stock = Holding { version, pieces: BitSet.of(chosen) }
+  proof pigeonhole(stock.pieces.list(), piece => piece, chosen)
+  Unit { stamp: caller.stamp, address: caller.address, space, stock }
 }
