@@ -27,6 +27,10 @@ pub data Receipt {
   holding: Holding,
 }
 
+pub spec fn Receipt.confirms(self, bus: Text, version: Int, piece: Int) -> Bool {
+  @bus == bus and @holding.version == version and @holding.pieces.has(piece)
+}
+
 // The bus works out `digest` from the file that it has put together.
 pub data SwitchRequest { bus: Text, version: Version, digest: Digest }
 

@@ -7,6 +7,7 @@ import ./planning
 import ./protocol { Report }
 import ./ranking
 import ./refusal { Refusal }
+import ./release { piece_size }
 import ./state { State }
 import ./unit { Caller, Unit }
 
@@ -26,6 +27,19 @@ pub fn check_not_stale(state: State, caller: Caller) {
 
 // Takes the receipts, and then restocks the unit in the light of them.
 pub fn take_report(edit state: State, network: Network, caller: Caller, report: Report) -> Outcome {
+  // **What the unit is told to hold fits in the space that it has just reported.**
+  claim if succeeds {
+    result.stock.pieces.list().size * piece_size <= report.space.free + report.space.used
+  }
+
+  // **Whatever was planned or expected, only a receipt that names a piece can confirm it.**
+  claim every bus: Text, version: Int, piece: Int {
+    if state.has_confirmed(bus, version, piece) {
+      (old state).has_confirmed(bus, version, piece)
+        or any receipt in report.receipts { receipt.confirms(bus, version, piece) }
+    }
+  }
+
   check_not_stale(state, caller)
 
   var verdicts = List<Verdict>()

@@ -1,6 +1,5 @@
 // These tests follow one bus, r1, around the ring, with a file of 40 pieces. The other buses
 // already have it all.
-import ./release { piece_size }
 import ./samples { receipt, sample_network, sample_release, second }
 import ./unit { Space }
 

@@ -46,6 +46,11 @@ pub fn State.current_release(self) -> Release { @release else fail Refusal.no_re
 pub fn State.publish(edit self, release: Release, contents: [u8]) {
   require contents.size == release.size
 
+  // Publishing confirms nothing.
+  claim every name: Text, version: Int, piece: Int {
+    @has_confirmed(name, version, piece) == old @has_confirmed(name, version, piece)
+  }
+
   if @release is some(current) {
     if current == release { return }
     if release.version <= current.version { fail Refusal.version_used }
@@ -71,8 +76,21 @@ pub fn State.chunk(self, version: Version, offset: ChunkOffset) -> List<u8> {
 // A bus has no row until its first receipt.
 pub fn State.bus(self, name: Str) -> Bus { @buses.get(name) else Bus.new() }
 
+pub spec fn State.has_confirmed(self, name: Text, version: Int, piece: Int) -> Bool {
+  @buses.row(name) is some(bus) and bus.has_confirmed(version, piece)
+}
+
 // Returns false if the receipt isn't the bus's newest.
 pub fn State.accept_receipt(edit self, receipt: Receipt, stop: Size?) -> Bool {
+  claim every name: Text, version: Int, piece: Int {
+    @has_confirmed(name, version, piece)
+      == if result and name == receipt.bus {
+        receipt.confirms(name, version, piece)
+      } else {
+        old @has_confirmed(name, version, piece)
+      }
+  }
+
   var bus = @bus(receipt.bus)
   if not bus.accept(receipt, stop) { return false }
   @buses.put(receipt.bus, bus)
@@ -80,6 +98,11 @@ pub fn State.accept_receipt(edit self, receipt: Receipt, stop: Size?) -> Bool {
 }
 
 pub fn State.allow_switch(edit self, network: Network, caller: Caller, request: SwitchRequest) {
+  // Asking to switch confirms nothing.
+  claim every name: Text, version: Int, piece: Int {
+    @has_confirmed(name, version, piece) == old @has_confirmed(name, version, piece)
+  }
+
   if not network.route_of_bus.has(request.bus) { fail Refusal.unknown_bus }
   var bus = @bus(request.bus)
   bus.allow_switch(network, @current_release(), caller, request)
