@@ -190,6 +190,16 @@ test "a bad receipt confirms nothing, and doesn't hold up the others" {
   })
 }
 
+test "a receipt with extreme times doesn't upset later plans" {
+  with_rollout(() => {
+    forever_ago = "left r1 0 {1 << 56} 0 1 8"
+    parked = "here r2 {Clock.now().ms()} {1 << 56} 0 1 8"
+    expect report("a", [forever_ago, parked]).ends_with("receipts accepted accepted")
+    expect report("b", [left("r1", "c")]).ends_with("receipts accepted")
+    expect status_of("r1").will_finish is not none and status_of("r2").will_finish is not none
+  })
+}
+
 test "a report that can't be read changes nothing" {
   with_rollout(() => {
     expect report("a", [left("r1", "f"), "left r2"]) == "error malformed"
