@@ -4,6 +4,7 @@
 It speaks the protocol from README.md, and shares no code with the server. The test runner sets
 PROGRAM and PORT.
 """
+import contextlib
 import hashlib
 import hmac
 import json
@@ -12,6 +13,7 @@ import random
 import socket
 import subprocess
 import time
+from concurrent.futures import ThreadPoolExecutor
 
 SECRET = "a secret for the city test"
 ADDRESS = ("127.0.0.1", int(os.environ["PORT"]))
@@ -20,9 +22,16 @@ UNITS, ROUTES, STOPS, BUSES_PER_ROUTE = 1500, 400, 60, 25
 SLOTS = 256
 
 rng = random.Random(1)
-connection = socket.socket(socket.AF_INET, socket.SOCK_DGRAM)
-connection.settimeout(60)
-last_stamp = 0
+
+
+def open_socket(host="127.0.0.1", timeout=60):
+    opened = socket.socket(socket.AF_INET, socket.SOCK_DGRAM)
+    opened.bind((host, 0))
+    opened.settimeout(timeout)
+    return opened
+
+
+connection = open_socket()
 
 
 def now_ms():
@@ -33,25 +42,24 @@ def sign(key, message):
     return hmac.new(key, message, "sha256").hexdigest().encode()
 
 
-def call(caller, body):
-    global last_stamp
-    last_stamp = max(now_ms(), last_stamp + 1) if body.startswith("report") else last_stamp
-    stamp = max(now_ms(), last_stamp)
+def call(caller, body, over=connection):
+    stamp = now_ms()
     key = hmac.digest(SECRET.encode(), caller.encode(), "sha256")
     signed = f"{caller} {stamp} {body}".encode()
     request_tag = sign(key, signed)
-    connection.sendto(request_tag + b" " + signed, ADDRESS)
+    over.sendto(request_tag + b" " + signed, ADDRESS)
 
-    datagram = connection.recv(65536)
+    datagram = over.recv(65536)
     assert len(datagram) <= 1200, "a reply should fit in one packet"
     tag, signed = datagram.split(b" ", 1)
     assert tag == sign(key, request_tag + b" " + signed)
     return signed.split(b" ", 1)[1]
 
 
-def report(unit, receipts=()):
+def report(unit, receipts=(), over=connection):
     """Returns how many pieces the unit is assigned."""
-    reply = call(unit, "\n".join([f"report {SLOTS * PIECE_SIZE} 0 0 0", *receipts])).decode()
+    time.sleep(0.001)  # Each of a unit's reports needs a later stamp than the one before.
+    reply = call(unit, "\n".join([f"report {SLOTS * PIECE_SIZE} 0 0 0", *receipts]), over).decode()
     assert reply.startswith("stock 1 "), reply
     stock, verdicts = reply.split("\n")
     assert verdicts == "receipts" + " accepted" * len(receipts), verdicts
@@ -111,9 +119,16 @@ def report_every_bus(network):
                           for bus in buses[first:first + 12]])
 
 
-def restock(units):
-    for unit in units:
-        assert report(unit) == SLOTS
+def restock(unit):
+    """Tries again if a datagram is lost, as a real unit does."""
+    for _ in range(5):
+        with open_socket(timeout=20) as own, contextlib.suppress(TimeoutError):
+            return report(unit, over=own)
+
+
+def restock_together(units):
+    with ThreadPoolExecutor(500) as pool:
+        assert list(pool.map(restock, units)) == [SLOTS] * len(units)
 
 
 def fetch_whole_file(contents):
@@ -133,8 +148,8 @@ def main():
     try:
         timed("publishing 32 MiB", lambda: publish(contents, digest))
         timed("receipts from 10,000 buses", lambda: report_every_bus(network))
-        timed("restocking 1,500 units", lambda: restock(network["units"]))
-        timed("restocking the busiest unit", lambda: restock(["u0"]))
+        timed("restocking 1,500 units, 500 at once", lambda: restock_together(network["units"]))
+        timed("restocking the busiest unit", lambda: restock("u0"))
         assert "will_switch" in json.loads(call("operator", "status b0-1"))
         report("u0", [f"here b0-0 {now_ms()} 9 0 1 {'f' * 512}"])
         assert call("u0", f"switch b0-0 1 {digest}") == b"switch b0-0 1"
@@ -145,6 +160,7 @@ def main():
         assert json.loads(call("operator", "status b0-0"))["may_switch_to"] == 1
         assert json.loads(call("operator", "status")) == {
             "version": 1, "collecting": 9999, "complete": 1, "switched": 0}
+        assert call("u0", "fetch 1 0", open_socket("127.0.0.2")) == b"error report_first"
         timed("fetching 32 MiB", lambda: fetch_whole_file(contents))
 
         server.terminate()
