@@ -1,6 +1,5 @@
 // Signs and checks datagrams. A request is `TAG CALLER STAMP BODY`, and a reply is
 // `TAG STAMP BODY`. A reply's tag also covers its request's, so it can't be used for another one.
-import arrays
 import codec
 import settings
 import sha256
@@ -27,7 +26,9 @@ pub fn parse_time(word: Str) -> Moment? { Moment.checked_from_ms(try word.parse_
 pub fn parse_32_bytes(hex: Str) -> [u8; 32]? {
   bytes = try codec.from_hex(hex)
   if bytes.size != 32 { return none }
-  parsed: [u8; 32] = arrays.filled_by(i => bytes[i])
+  var parsed = [u8(0); 32]
+  for i, byte in bytes { parsed[i] = byte }
+
   parsed
 }
 
