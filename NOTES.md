@@ -12,3 +12,18 @@
 4. A version's contents never change, and pieces of one version never count toward another.
 5. What the server has acknowledged survives a crash or a power cut.
 6. Nobody can publish a file, or speak for a unit, without the key for it.
+
+## Other rules
+- A unit's space goes first to what each bus will lack and has time to collect, nearest bus first. Spare space goes to the rest of what they will lack, and then to pieces that they're expected to collect on the way, in case they miss them.
+- Among pieces that are as useful, a unit keeps those that it holds, and then gets those that the most buses lack.
+- A short last piece takes as much of a unit's space as a whole one.
+- A contact counts as missed when no receipt has come a minute after the bus should have left. The bus is assumed to have driven on with nothing.
+- A bus that has never been seen, was last seen off its route, or has missed a whole lap could be anywhere. It's served after the others, and gets no prediction.
+- A bus's newest receipt replaces the earlier ones, so a piece that it has lost becomes outstanding again.
+- A unit that hasn't reported for five minutes isn't expected to deliver pieces or to switch buses.
+- A stop's stopping time, and its share of missed contacts, come from the last 16 passages on that route. It's 10 seconds until a bus has been timed, and a stay of over 30 minutes isn't counted.
+- A prediction assumes that each unit is restocked for that bus in time, so it's early for buses that are close together and need different pieces.
+- A bus counts as `switched` once a receipt says that it's running the current version.
+- A unit can fetch only from the IP address of its latest report.
+- A unit may make 10 reports or switches a second, in bursts of 100, and the operator may publish once a second, in bursts of 8.
+- A name has 1 to 48 letters, digits, hyphens, underscores or dots. To revoke a unit's key, rename or remove the unit in the network file, and restart the server.
