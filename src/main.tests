@@ -45,7 +45,13 @@ fn send(caller: Str, datagram: [u8]) -> List<u8> {
 // Returns the reply's body, which is empty if there was no reply.
 fn call_at(stamp: Moment, caller: Str, body: Str) -> List<u8> {
   request = envelope.seal_request(key_of(caller), caller, stamp, body)
-  reply = send(caller, request)
+  var reply = send(caller, request)
+
+  // A delayed reply to an earlier request has that one's stamp.
+  while reply.split(' ').get(1) is some(echoed) and echoed != "{stamp.ms()}" {
+    reply = send(caller, [])
+  }
+
   if reply.is_empty() { return [] }
   envelope.open_reply(key_of(caller), request, reply) else panic("the reply isn't signed")
 }
