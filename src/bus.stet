@@ -37,6 +37,7 @@ pub data SwitchRequest { bus: Text, version: Version, digest: Digest }
 pub type Bus {
   pub readonly confirmed: Holding = Holding {},
   pub readonly contact: Contact? = none,
+  pub readonly lag: Duration = 0s,  // of the report that brought the contact
   pub readonly stop: Size? = none,  // the stop of its route that the contact was at
   pub readonly running: Int = 0,
   pub readonly may_switch_to: Int = 0,  // the latest version that it was allowed to switch to
@@ -64,10 +65,10 @@ pub spec fn Bus.has_confirmed(self, version: Int, piece: Int) -> Bool {
 fn Contact.is_after(self, other: Contact) -> Bool { (@at, @has_left) > (other.at, other.has_left) }
 
 // Returns false if the receipt isn't newer than the last one.
-pub fn Bus.accept(edit self, receipt: Receipt, stop: Size?) -> Bool {
+pub fn Bus.accept(edit self, receipt: Receipt, lag: Duration, stop: Size?) -> Bool {
   // What's confirmed is what the newest receipt says, no more and no less.
   claim if result {
-    identical(@confirmed, receipt.holding) and @contact == receipt.contact
+    identical(@confirmed, receipt.holding) and @contact == receipt.contact and @lag == lag
   }
 
   claim @may_switch_to == old @may_switch_to
@@ -81,16 +82,20 @@ pub fn Bus.accept(edit self, receipt: Receipt, stop: Size?) -> Bool {
   if @contact is some(last) and not receipt.contact.is_after(last) { return false }
   @confirmed = receipt.holding
   @contact = receipt.contact
+  @lag = lag
   @stop = stop
   @running = receipt.running
   true
 }
 
-fn Bus.is_in_range_of(self, caller: Caller) -> Bool {
+// The receipt has to be recent by the server's clock too, both as it's dated, in case its report
+// was held up, and with the lag added, in case the unit's clock is fast.
+fn Bus.is_in_range_of(self, caller: Caller, now: Moment) -> Bool {
   contact = @contact else return false
   contact.unit == caller.unit
     and not contact.has_left
     and 0s <= caller.stamp - contact.at <= max_presence_age
+    and now - min(contact.at, contact.at + @lag) <= max_presence_age
 }
 
 // An earlier permission counts for nothing, so a bus that missed one has to qualify again.
@@ -100,12 +105,15 @@ pub fn Bus.allow_switch(
   release: Release,
   caller: Caller,
   request: SwitchRequest,
+  now: Moment,
 ) {
   spec is_at_terminal = network.units.get(caller.unit)?.is_terminal == true
     and (old @contact) is some(contact)
     and contact.unit == caller.unit
     and not contact.has_left
     and 0s <= caller.stamp - contact.at <= 30s
+    and now - contact.at <= 30s
+    and now - (contact.at + old @lag) <= 30s
   spec holds_whole_version = request.version == release.version
     and request.digest == release.digest
     and every piece in 0..release.piece_count() { old @has_confirmed(release.version, piece) }
@@ -119,7 +127,7 @@ pub fn Bus.allow_switch(
   })
 
   if network.units.get(caller.unit)?.is_terminal != true { fail Refusal.not_terminal }
-  if not @is_in_range_of(caller) { fail Refusal.not_here }
+  if not @is_in_range_of(caller, now) { fail Refusal.not_here }
   if request.version != release.version { fail Refusal.wrong_version }
   if @outstanding(release).first_from(0) is not none { fail Refusal.incomplete }
   if request.digest != release.digest { fail Refusal.corrupt }

@@ -88,7 +88,7 @@ fn holding(pieces: Set<Int>) -> Holding {
 }
 
 fn World.caller(self, unit: Int) -> Caller {
-  Caller { unit: "u{unit}", address: "", stamp: second(@now) }
+  Caller { unit: "u{unit}", address: "", stamp: second(@now), received: second(@now) }
 }
 
 fn World.report(edit self, number: Int) {
@@ -147,7 +147,7 @@ fn World.add_receipt(edit self, bus: RealBus, has_left: Bool) {
 fn World.ask_to_switch(edit self, edit bus: RealBus) {
   unit = bus.route[bus.stop]
   request = SwitchRequest { bus: bus.name, version: 1, digest: sample_release(piece_count).digest }
-  @state.allow_switch(@network, @caller(unit), request) catch _ { return }
+  @state.allow_switch(@network, @caller(unit), request, second(@now)) catch _ { return }
   expect terminals.has(unit) and bus.held.size == piece_count
   bus.has_switched = true
 }

@@ -337,6 +337,46 @@ test "a bus that hasn't been heard for a while isn't taken to be at the terminal
   })
 }
 
+// Sends a report that has one receipt. A stamp that isn't the server's time stands for a clock
+// that's wrong, or a datagram that was held up.
+fn report_at(stamp: Moment, unit: Str, receipt: Str) -> Text {
+  call_at(stamp, unit, "report 0 0 0 0\n{receipt}").utf8_lossy()
+}
+
+// A receipt in which r1 has the whole file.
+fn complete(kind: Str, at: Moment) -> Text { "{kind} r1 {at.ms()} 4 0 1 ff" }
+
+fn switch_at(stamp: Moment) -> Text {
+  call_at(stamp, "depot", "switch r1 1 {digest_of(timing_file())}").utf8_lossy()
+}
+
+test "a switch that was held up can't use a receipt that has expired since" {
+  fast_by = each(0s, 29s)
+  with_rollout(() => {
+    heard = Clock.now() + fast_by
+    expect report_at(heard, "depot", complete("here", heard)).ends_with("accepted")
+    wait(58s)
+    expect switch_at(heard + 29s) == "error not_here"
+  })
+}
+
+test "a receipt is no fresher because its report was held up too" {
+  with_rollout(() => {
+    sent = Clock.now() - 29s
+    expect report_at(sent, "depot", complete("here", sent - 29s)).ends_with("accepted")
+    expect switch_at(sent) == "error not_here"
+  })
+}
+
+test "a terminal whose clock is fast or slow can still switch a bus" {
+  fast_by = each(-29s, 29s)
+  with_rollout(() => {
+    heard = Clock.now() + fast_by
+    _ = report_at(heard, "depot", complete("here", heard))
+    expect switch_at(Clock.now() + fast_by) == "switch r1 1"
+  })
+}
+
 test "a bus may not switch to a file that's incomplete, corrupt or replaced" {
   with_rollout(() => {
     _ = report("depot", [here("r1", "fe"), here("r2", "ff")])

@@ -44,7 +44,7 @@ pub fn take_report(edit state: State, network: Network, caller: Caller, report: 
 
   var verdicts = List<Verdict>()
   for receipt in report.receipts {
-    verdicts.push(take_receipt(edit state, network, receipt, caller.stamp))
+    verdicts.push(take_receipt(edit state, network, caller, receipt))
   }
 
   wanted = wanted_pieces(state, network, caller, report.holding)
@@ -61,18 +61,18 @@ fn wanted_pieces(state: State, network: Network, caller: Caller, held: Holding) 
   )
 }
 
-fn take_receipt(edit state: State, network: Network, receipt: Receipt, stamp: Moment) -> Verdict {
+fn take_receipt(edit state: State, network: Network, caller: Caller, receipt: Receipt) -> Verdict {
   route = network.route_of_bus.get(receipt.bus) else return :unknown_bus
 
   // A receipt from the future would make every true one look late.
-  if receipt.contact.at > stamp or not receipt.holding.is_possible(state.release) {
+  if receipt.contact.at > caller.stamp or not receipt.holding.is_possible(state.release) {
     return :impossible
   }
 
   legs = planning.legs_of(state, network, route)
   previous = planning.position_of(state.bus(receipt.bus), legs)
   stop = journey.locate(legs, previous, receipt.contact)
-  if not state.accept_receipt(receipt, stop) { return :late }
+  if not state.accept_receipt(receipt, caller.lag(), stop) { return :late }
   if stop is some(number) {
     record_passages(edit state, route, legs, previous, Position {
       stop: number,

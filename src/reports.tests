@@ -22,7 +22,7 @@ fn State.report(
   outcome = take_report(
     edit self,
     sample_network(),
-    Caller { unit, address: "", stamp: second(at) },
+    Caller { unit, address: "", stamp: second(at), received: second(at) },
     report,
   )
   expect outcome.verdicts.all(verdict => verdict is :accepted)

@@ -54,7 +54,7 @@ fn carry_out(context: Context, address: Str, envelope: Envelope) -> List<u8> {
   if not context.network.units.has(envelope.caller) { fail Refusal.forbidden }
   answer_unit(
     context.network,
-    Caller { unit: envelope.caller, address, stamp: envelope.stamp },
+    Caller { unit: envelope.caller, address, stamp: envelope.stamp, received: now },
     envelope.body,
   )
 }
@@ -118,6 +118,9 @@ fn answer_fetch(caller: Caller, version: Version, offset: ChunkOffset) -> List<u
 
 fn answer_switch(network: Network, caller: Caller, request: SwitchRequest) -> Text {
   spend(unit_writes, caller.unit)
-  database.change(rules.no_caller(), (state, _) => state.allow_switch(network, caller, request))
+  database.change(rules.no_caller(), (state, tx) => {
+    state.allow_switch(network, caller, request, tx.now)
+  })
+
   "switch {request.bus} {request.version}"
 }

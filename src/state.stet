@@ -81,7 +81,7 @@ pub spec fn State.has_confirmed(self, name: Text, version: Int, piece: Int) -> B
 }
 
 // Returns false if the receipt isn't the bus's newest.
-pub fn State.accept_receipt(edit self, receipt: Receipt, stop: Size?) -> Bool {
+pub fn State.accept_receipt(edit self, receipt: Receipt, lag: Duration, stop: Size?) -> Bool {
   claim every name: Text, version: Int, piece: Int {
     @has_confirmed(name, version, piece)
       == if result and name == receipt.bus {
@@ -92,12 +92,18 @@ pub fn State.accept_receipt(edit self, receipt: Receipt, stop: Size?) -> Bool {
   }
 
   var bus = @bus(receipt.bus)
-  if not bus.accept(receipt, stop) { return false }
+  if not bus.accept(receipt, lag, stop) { return false }
   @buses.put(receipt.bus, bus)
   true
 }
 
-pub fn State.allow_switch(edit self, network: Network, caller: Caller, request: SwitchRequest) {
+pub fn State.allow_switch(
+  edit self,
+  network: Network,
+  caller: Caller,
+  request: SwitchRequest,
+  now: Moment,
+) {
   // Asking to switch confirms nothing.
   claim every name: Text, version: Int, piece: Int {
     @has_confirmed(name, version, piece) == old @has_confirmed(name, version, piece)
@@ -105,7 +111,7 @@ pub fn State.allow_switch(edit self, network: Network, caller: Caller, request: 
 
   if not network.route_of_bus.has(request.bus) { fail Refusal.unknown_bus }
   var bus = @bus(request.bus)
-  bus.allow_switch(network, @current_release(), caller, request)
+  bus.allow_switch(network, @current_release(), caller, request, now)
   @buses.put(request.bus, bus)
 }
 

@@ -5,8 +5,17 @@ import server/store
 import ./pieces { Holding }
 import ./release { piece_size }
 
-// The unit that sent a request, from which IP address, and when by its own clock.
-pub data Caller { unit: Text, address: Text, stamp: Moment }
+// The unit that sent a request, and from which IP address.
+pub data Caller {
+  unit: Text,
+  address: Text,
+  stamp: Moment,     // when it was sent, by the unit's clock
+  received: Moment,  // when it arrived, by the server's
+}
+
+// How far the unit's clock is behind the server's, plus the time that the request took to arrive.
+// The server can't tell those apart.
+pub fn Caller.lag(self) -> Duration { @received - @stamp }
 
 // The bytes that a unit has for pieces: those that are free, and those that its pieces now take.
 pub data Space { free: Size, used: Size }
