@@ -4,6 +4,7 @@
 - **Does every bus get the same file?** The spec doesn't say. Here the fleet shares one file, which has numbered versions.
 - **May a bus still switch to a version that has been replaced?** Here it may not, so publishing a fix also withdraws a bad file. The cost is that each new version restarts the rollout, and a bus keeps running its old file meanwhile.
 - **Who vouches for a receipt?** Here the unit does, by signing its call. Buses never talk to the server, and the radio link between a unit and a bus is outside this program.
+- **Does a bus stay at its terminal for half a minute, out of other units' range?** The server can't tell a wrong clock from a slow link, so to keep rule 3 it switches a bus only on a receipt that's dated over 30 seconds after any other unit heard it. A bus that leaves sooner waits for its next lap, and one that's parked in range of two units doesn't switch there. Clocks that are held to less than 30 seconds would shorten the wait.
 
 ## Rules that must always hold
 1. A unit is never assigned more than it can store.
@@ -20,6 +21,7 @@
 - A contact counts as missed when no receipt has come a minute after the bus should have left. The bus is assumed to have driven on with nothing.
 - A bus that has never been seen, was last seen off its route, or has missed a whole lap could be anywhere. It's served after the others, and gets no prediction.
 - A bus's newest receipt replaces the earlier ones, so a piece that it has lost becomes outstanding again.
+- One unit's receipts are put in order by its own clock. Two units' are compared by the server's, taking each report to have arrived at once. So a report that was held up can pass for the newest until the bus's next receipt.
 - A unit that hasn't reported for five minutes isn't expected to deliver pieces or to switch buses.
 - A stop's stopping time, and its share of missed contacts, come from the last 16 passages on that route. It's 10 seconds until a bus has been timed, and a stay of over 30 minutes isn't counted.
 - A prediction assumes that each unit is restocked for that bus in time, so it's early for buses that are close together and need different pieces.

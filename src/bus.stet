@@ -6,7 +6,7 @@ import ./network { Network }
 import ./pieces { Holding }
 import ./refusal { Refusal }
 import ./release { Digest, Release, Version }
-import ./unit { Caller }
+import ./unit { Caller, max_clock_error }
 
 // A receipt that shows a bus in range is believed for this long.
 const max_presence_age = 30s
@@ -41,6 +41,9 @@ pub type Bus {
   pub readonly stop: Size? = none,  // the stop of its route that the contact was at
   pub readonly running: Int = 0,
   pub readonly may_switch_to: Int = 0,  // the latest version that it was allowed to switch to
+
+  // By the server's clock, no unit but the contact's has reported hearing the bus after this.
+  pub readonly heard_elsewhere: Moment? = none,
 }
 
 pub Bus is store.Row
@@ -61,25 +64,57 @@ pub spec fn Bus.has_confirmed(self, version: Int, piece: Int) -> Bool {
   @confirmed.version == version and @confirmed.pieces.has(piece)
 }
 
-// Receipts may be repeated, or arrive out of order. In a tie, leaving comes after being in range.
-fn Contact.is_after(self, other: Contact) -> Bool { (@at, @has_left) > (other.at, other.has_left) }
+// Receipts may be repeated, or arrive out of order. One unit's are compared by its own clock, and
+// two units' by the server's. In a tie, leaving comes after being in range.
+pub fn Bus.is_news(self, contact: Contact, lag: Duration) -> Bool {
+  last = @contact else return true
+  gap = if contact.unit == last.unit {
+    contact.at - last.at
+  } else {
+    (contact.at + lag) - (last.at + @lag)
+  }
+
+  gap > 0s or (gap == 0s and contact.has_left and not last.has_left)
+}
 
 // Returns false if the receipt isn't newer than the last one.
 pub fn Bus.accept(edit self, receipt: Receipt, lag: Duration, stop: Size?) -> Bool {
+  claim result == (old self).is_news(receipt.contact, lag)
+
   // What's confirmed is what the newest receipt says, no more and no less.
   claim if result {
     identical(@confirmed, receipt.holding) and @contact == receipt.contact and @lag == lag
   }
 
   claim @may_switch_to == old @may_switch_to
-  claim if not result { identical(self, old self) }
-  claim match old @contact {
-    none => result
-    some(last) =>
-      (result or receipt.contact.at <= last.at) and (not result or receipt.contact.at >= last.at)
+  claim if not result {
+    identical(self, Bus { ..old self, heard_elsewhere: @heard_elsewhere })
   }
 
-  if @contact is some(last) and not receipt.contact.is_after(last) { return false }
+  claim match old @contact {
+    none => result
+    some(last) if last.unit == receipt.contact.unit => if result {
+      receipt.contact.at >= last.at
+    } else {
+      receipt.contact.at <= last.at
+    }
+    some(last) => if result {
+      receipt.contact.at + lag >= last.at + old @lag
+    } else {
+      receipt.contact.at + lag <= last.at + old @lag
+    }
+  }
+
+  is_newest = @is_news(receipt.contact, lag)
+
+  // A report that was held up can put two units' receipts in the wrong order, so the time of the
+  // one that loses is kept.
+  if @contact is some(last) and last.unit != receipt.contact.unit {
+    heard = if is_newest { last.at + @lag } else { receipt.contact.at + lag }
+    @heard_elsewhere = max(heard, @heard_elsewhere else heard)
+  }
+
+  if not is_newest { return false }
   @confirmed = receipt.holding
   @contact = receipt.contact
   @lag = lag
@@ -98,6 +133,14 @@ fn Bus.is_in_range_of(self, caller: Caller, now: Moment) -> Bool {
     and now - min(contact.at, contact.at + @lag) <= max_presence_age
 }
 
+// Returns whether another unit's receipt could be the newest, if this unit's clock is as fast as it
+// may be.
+fn Bus.may_have_moved_on(self) -> Bool {
+  @contact is some(contact)
+    and @heard_elsewhere is some(heard)
+    and contact.at - heard <= max_clock_error
+}
+
 // An earlier permission counts for nothing, so a bus that missed one has to qualify again.
 pub fn Bus.allow_switch(
   edit self,
@@ -114,6 +157,7 @@ pub fn Bus.allow_switch(
     and 0s <= caller.stamp - contact.at <= 30s
     and now - contact.at <= 30s
     and now - (contact.at + old @lag) <= 30s
+    and not ((old @heard_elsewhere) is some(heard) and contact.at - heard <= 30s)
   spec holds_whole_version = request.version == release.version
     and request.digest == release.digest
     and every piece in 0..release.piece_count() { old @has_confirmed(release.version, piece) }
@@ -128,6 +172,7 @@ pub fn Bus.allow_switch(
 
   if network.units.get(caller.unit)?.is_terminal != true { fail Refusal.not_terminal }
   if not @is_in_range_of(caller, now) { fail Refusal.not_here }
+  if @may_have_moved_on() { fail Refusal.heard_elsewhere }
   if request.version != release.version { fail Refusal.wrong_version }
   if @outstanding(release).first_from(0) is not none { fail Refusal.incomplete }
   if request.digest != release.digest { fail Refusal.corrupt }

@@ -24,3 +24,11 @@ test "pieces of one version don't count toward the next" {
   expect bus.accept(receipt("r1", "a", 100, [0, 1]), 0s, none)
   expect bus.outstanding(Release { ..sample_release(2), version: 2 }).list() == [0, 1]
 }
+
+test "a receipt that's sent again over a slower link is still a repeat" {
+  var bus = Bus.new()
+  expect bus.accept(receipt("r1", "a", 100, [0], has_left: false), 0s, none)
+  expect bus.accept(receipt("r1", "a", 101, [0, 1]), 0s, none)
+  expect not bus.accept(receipt("r1", "a", 100, [0], has_left: false), 9s, none)
+  expect not bus.accept(receipt("r1", "a", 101, [0, 1]), 9s, none)
+}

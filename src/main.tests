@@ -377,6 +377,49 @@ test "a terminal whose clock is fast or slow can still switch a bus" {
   })
 }
 
+test "the next junction's receipt is the newer one, whichever clock is wrong" {
+  (depot_fast_by, junction_fast_by) = each((25s, 0s), (0s, -25s), (29s, -29s))
+  with_rollout(() => {
+    arrived = Clock.now() + depot_fast_by
+    _ = report_at(arrived, "depot", complete("here", arrived))
+    wait(20s)
+    passed = Clock.now() + junction_fast_by
+    expect report_at(passed, "a", complete("left", passed)).ends_with("receipts accepted")
+    expect switch_at(Clock.now() + depot_fast_by) == "error not_here"
+    expect status_of("r1").last_seen?.unit == "a" and status_of("r1").may_switch_to == 0
+  })
+}
+
+// To the server, this terminal looks like one with a true clock and a fast link.
+test "a fast clock and a slow link together can't switch a bus that has driven on" {
+  is_junction_first = each(true, false)
+  with_rollout(() => {
+    arrived = Clock.now() + 25s
+    wait(20s)
+    passed = Clock.now()
+    if is_junction_first { _ = report("a", [complete("left", passed)]) }
+    wait(5s)
+    _ = report_at(arrived, "depot", complete("here", arrived))
+    if not is_junction_first { _ = report("a", [complete("left", passed)]) }
+
+    power_loss()
+    start([])
+    expect switch_at(arrived + 1s) == "error heard_elsewhere"
+  })
+}
+
+test "a bus that has just come from another unit may switch 30 seconds after it left" {
+  with_rollout(() => {
+    _ = report("c", [left("r1", "ff")])
+    wait(29s)
+    _ = report("depot", [here("r1", "ff")])
+    expect ask_to_switch("depot", "r1") == "error heard_elsewhere"
+    wait(1s)
+    _ = report("depot", [here("r1", "ff")])
+    expect ask_to_switch("depot", "r1") == "switch r1 1"
+  })
+}
+
 test "a bus may not switch to a file that's incomplete, corrupt or replaced" {
   with_rollout(() => {
     _ = report("depot", [here("r1", "fe"), here("r2", "ff")])

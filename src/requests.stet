@@ -15,10 +15,7 @@ import ./release { ChunkOffset, max_file_size, Release, Version }
 import ./reports { Outcome }
 import ./state { database }
 import ./status
-import ./unit { Caller }
-
-// This limits both how wrong a caller's clock can be, and how long a copied request is good for.
-const max_clock_error = 30s
+import ./unit { Caller, max_clock_error }
 
 // These keep a caller that's stuck in a loop from crowding out the others.
 const unit_writes = rate.Rate { name: "unit writes", n: 10, burst: 100 }

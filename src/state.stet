@@ -92,9 +92,9 @@ pub fn State.accept_receipt(edit self, receipt: Receipt, lag: Duration, stop: Si
   }
 
   var bus = @bus(receipt.bus)
-  if not bus.accept(receipt, lag, stop) { return false }
+  is_newest = bus.accept(receipt, lag, stop)
   @buses.put(receipt.bus, bus)
-  true
+  is_newest
 }
 
 pub fn State.allow_switch(

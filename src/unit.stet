@@ -5,6 +5,9 @@ import server/store
 import ./pieces { Holding }
 import ./release { piece_size }
 
+// This limits both how wrong a caller's clock can be, and how long a copied request is good for.
+pub const max_clock_error = 30s
+
 // The unit that sent a request, and from which IP address.
 pub data Caller {
   unit: Text,

@@ -19,7 +19,7 @@ SECRET = "a secret for the city test"
 ADDRESS = ("127.0.0.1", int(os.environ["PORT"]))
 PIECE_SIZE, PIECES, CHUNK_SIZE = 16384, 2048, 1024
 UNITS, ROUTES, STOPS, BUSES_PER_ROUTE = 1500, 400, 60, 25
-SLOTS = 256
+SLOTS, TRAVEL_SECONDS = 256, 90
 
 rng = random.Random(1)
 
@@ -74,7 +74,7 @@ def make_network():
         terminal = 0 if route % 4 == 0 else rng.randrange(1, 40)
         path = [terminal] + rng.sample(range(40, UNITS), STOPS - 1)
         routes[f"r{route}"] = {
-            "stops": [{"unit": f"u{unit}", "travel_seconds": 90} for unit in path],
+            "stops": [{"unit": f"u{unit}", "travel_seconds": TRAVEL_SECONDS} for unit in path],
             "buses": [f"b{route}-{i}" for i in range(BUSES_PER_ROUTE)],
         }
     return {"units": units, "routes": routes}
@@ -114,7 +114,7 @@ def report_every_bus(network):
             receipts[rng.choice(route["stops"])["unit"]].append(bus)
     for unit, buses in receipts.items():
         for first in range(0, len(buses), 12):
-            at = now_ms()
+            at = now_ms() - TRAVEL_SECONDS * 1000  # It may be at its next stop by now.
             report(unit, [f"left {bus} {at} 9 0 1 {rng.getrandbits(PIECES):0512x}"
                           for bus in buses[first:first + 12]])
 
