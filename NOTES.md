@@ -25,7 +25,8 @@
 - A unit that hasn't reported for five minutes isn't expected to deliver pieces or to switch buses.
 - A stop's stopping time, and its share of missed contacts, come from the last 16 passages on that route. It's 10 seconds until a bus has been timed, and a stay of over 30 minutes isn't counted.
 - A prediction assumes that each unit is restocked for that bus in time, so it's early for buses that are close together and need different pieces.
-- A bus counts as `switched` once a receipt says that it's running the current version.
+- A receipt is `impossible`, and changes nothing, if it's dated after its report, holds a piece or a version that's beyond what has been published, or is running such a version.
+- A bus counts as `switched` once it has been allowed to switch to the current version and its newest receipt says that it's running it. One that runs it without permission stays `collecting` or `complete`, and its status shows `running` above `may_switch_to`.
 - A unit can fetch only from the IP address of its latest report.
 - A unit may make 10 reports or switches a second, in bursts of 100, and the operator may publish once a second, in bursts of 8.
 - A name has 1 to 48 letters, digits, hyphens, underscores or dots. To revoke a unit's key, rename or remove the unit in the network file, and restart the server.

@@ -31,6 +31,25 @@ pub spec fn Receipt.confirms(self, bus: Text, version: Int, piece: Int) -> Bool 
   @bus == bus and @holding.version == version and @holding.pieces.has(piece)
 }
 
+// A receipt from the future would make every true one look late, and one that names a future
+// version would count toward it once that's published.
+pub fn Receipt.is_possible(self, release: Release?, stamp: Moment) -> Bool {
+  spec published = release?.version else 0
+  spec has_extra_piece = release is some(current)
+    and @holding.version == current.version
+    and any piece: Int {
+      @holding.pieces.has(piece) and piece >= current.piece_count()
+    }
+
+  claim result
+    == (@contact.at <= stamp
+      and @running <= published
+      and @holding.version <= published
+      and not has_extra_piece)
+
+  @contact.at <= stamp and @running <= (release?.version else 0) and @holding.is_possible(release)
+}
+
 // The bus works out `digest` from the file that it has put together.
 pub data SwitchRequest { bus: Text, version: Version, digest: Digest }
 

@@ -196,6 +196,15 @@ test "a bad receipt confirms nothing, and doesn't hold up the others" {
   })
 }
 
+test "a receipt can't be running a version that hasn't been published" {
+  with_server(() => {
+    expect report("a", ["left r1 {Clock.now().ms()} 4 1 0 0"]).ends_with("receipts impossible")
+    _ = call("operator", "publish 1 timings")
+    expect status_of("r1").stage is :collecting and status_of("r1").running == 0
+    expect report("a", ["left r1 {Clock.now().ms()} 4 2 1 ff"]).ends_with("receipts impossible")
+  })
+}
+
 test "a receipt with extreme times doesn't upset later plans" {
   with_rollout(() => {
     forever_ago = "left r1 0 {1 << 56} 0 1 8"
@@ -432,6 +441,17 @@ test "a bus may not switch to a file that's incomplete, corrupt or replaced" {
   })
 }
 
+test "a bus that runs the new version without permission isn't counted as switched" {
+  with_rollout(() => {
+    expect report("depot", ["here r1 {Clock.now().ms()} 4 1 1 f"]).ends_with("receipts accepted")
+    expect status_of("r1") is BusStatus { stage: :collecting, running: 1, may_switch_to: 0, .. }
+    _ = report("depot", ["here r1 {Clock.now().ms()} 8 1 1 ff"])
+    expect status_of("r1").stage is :complete
+    expect ask_to_switch("depot", "r1") == "switch r1 1"
+    expect status_of("r1").stage is :switched
+  })
+}
+
 test "a switch that races a new version is either allowed first or refused" {
   with_rollout(() => {
     _ = report("depot", [here("r1", "ff")])
@@ -464,7 +484,9 @@ test "a missed contact moves the predicted finish down the route" {
 
 test "the fleet's status counts the buses at each stage" {
   with_rollout(() => {
-    _ = report("depot", [here("r1", "ff"), "left r2 {Clock.now().ms()} 4 1 1 ff"])
+    _ = report("depot", [here("r1", "ff"), here("r2", "ff")])
+    _ = ask_to_switch("depot", "r2")
+    _ = report("depot", ["left r2 {Clock.now().ms()} 4 1 1 ff"])
     expect call("operator", "status") == `{"version":1,"collecting":1,"complete":1,"switched":1}`
     expect status_of("r1").will_finish is none and status_of("r1").will_switch?.unit == "depot"
     expect status_of("r2").will_switch is none

@@ -18,7 +18,7 @@ pub fn Holding.pieces_of(self, release: Release) -> BitSet {
 
 // Returns false if it names a version or a piece that hasn't been published.
 pub fn Holding.is_possible(self, release: Release?) -> Bool {
-  current = release else return @version == 0
+  current = release else return @version <= 0
   if @version != current.version { return @version < current.version }
   @pieces.first_from(current.piece_count()) is none
 }

@@ -63,11 +63,7 @@ fn wanted_pieces(state: State, network: Network, caller: Caller, held: Holding) 
 
 fn take_receipt(edit state: State, network: Network, caller: Caller, receipt: Receipt) -> Verdict {
   route = network.route_of_bus.get(receipt.bus) else return :unknown_bus
-
-  // A receipt from the future would make every true one look late.
-  if receipt.contact.at > caller.stamp or not receipt.holding.is_possible(state.release) {
-    return :impossible
-  }
+  if not receipt.is_possible(state.release, caller.stamp) { return :impossible }
 
   legs = planning.legs_of(state, network, route)
   previous = planning.position_of(state.bus(receipt.bus), legs)

@@ -12,7 +12,14 @@ import ./state { State }
 pub type Stage = collecting | complete | switched
 
 fn stage_of(bus: Bus, release: Release) -> Stage {
-  if bus.running == release.version { return :switched }
+  // A bus's word alone doesn't count as a switch, and nor does a permission that it hasn't used.
+  claim (result is :switched)
+    == (bus.running == release.version and bus.may_switch_to == release.version)
+  claim if result is :complete {
+    every piece in 0..release.piece_count() { bus.has_confirmed(release.version, piece) }
+  }
+
+  if bus.running == release.version and bus.may_switch_to == release.version { return :switched }
   if bus.outstanding(release).is_empty() { :complete } else { :collecting }
 }
 
