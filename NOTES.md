@@ -28,5 +28,5 @@
 - A receipt is `impossible`, and changes nothing, if it's dated after its report, holds a piece or a version that's beyond what has been published, or is running such a version.
 - A bus counts as `switched` once it has been allowed to switch to the current version and its newest receipt says that it's running it. One that runs it without permission stays `collecting` or `complete`, and its status shows `running` above `may_switch_to`.
 - A unit can fetch only from the IP address of its latest report.
-- A unit may make 10 reports or switches a second, in bursts of 100, and the operator may publish once a second, in bursts of 8.
+- A unit may make 10 reports or switches a second, in bursts of 100, and the operator may publish once a second, in bursts of 8. Copies of a caller's datagrams are answered from a second quota of the same size, so they can't use up its own. A restart refills the quotas, and forgets which datagrams were seen.
 - A name has 1 to 48 letters, digits, hyphens, underscores or dots. To revoke a unit's key, rename or remove the unit in the network file, and restart the server.

@@ -11,7 +11,7 @@ pub type Envelope {
   pub readonly caller: Text,
   pub readonly stamp: Moment,  // when it was sent, by the caller's clock
   pub readonly body: Text,
-  tag: List<u8>,
+  pub readonly tag: Text,  // the same in every copy
   key: Key,
 }
 
@@ -40,7 +40,7 @@ pub fn open_request(secret: settings.Secret, datagram: [u8]) -> Envelope? {
   if not is_signed(key, signed, tag) { return none }
 
   (stamp, body) = try cut_word(rest)
-  Envelope { caller, stamp: try parse_time(stamp), body, tag: tag.bytes, key }
+  Envelope { caller, stamp: try parse_time(stamp), body, tag, key }
 }
 
 pub fn Envelope.seal_reply(self, body: [u8]) -> List<u8> {

@@ -535,6 +535,48 @@ test "a unit that floods the server is slowed down, and the others aren't" {
   })
 }
 
+// Sends one datagram many times at once, and returns the replies.
+fn send_copies(count: Size, caller: Str, body: Str) -> List<Text> {
+  datagram = envelope.seal_request(key_of(caller), caller, Clock.now(), body)
+  tasks.map_index(count, i => send("copier-{i}", datagram).utf8_lossy())
+}
+
+test "copies of a switch or a report can't use up the unit's quota" {
+  digest = digest_of(timing_file())
+  body = each("report 0 0 0 0", "switch r1 1 {digest}", "switch r2 1 {digest}")
+  with_rollout(() => {
+    _ = report("depot", [here("r1", "ff")])
+    set_disk_fault(:slow(50ms))  // The copies arrive before the first has been saved.
+    replies = send_copies(300, "depot", body)
+    expect replies.any(reply => reply.ends_with("error too_fast"))
+
+    // Nearly all of its burst of 100 is left.
+    own = tasks.map_index(90, i => {
+      request = "switch stranger-{i} 1 {digest}"
+      send("depot-{i}", envelope.seal_request(key_of("depot"), "depot", Clock.now(), request))
+    })
+
+    expect own.all(reply => reply.ends_with("error unknown_bus"))
+    expect report("depot").starts_with("stock ")
+  })
+}
+
+test "copies of a publication can't hold up the next one" {
+  with_server(() => {
+    replies = send_copies(30, "operator", "publish 1 small")
+    expect replies.any(reply => reply.ends_with("error too_fast"))
+    expect call("operator", "publish 2 timings").starts_with("published 2 ")
+  })
+}
+
+test "both copies of a switch that the network duplicated get the answer" {
+  with_rollout(() => {
+    _ = report("depot", [here("r1", "ff")])
+    replies = send_copies(2, "depot", "switch r1 1 {digest_of(timing_file())}")
+    expect replies.all(reply => reply.ends_with(" switch r1 1"))
+  })
+}
+
 // ## Starting and stopping
 
 test "the server doesn't start on a network that couldn't work, and says why" {

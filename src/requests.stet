@@ -3,23 +3,19 @@ import codec
 import error
 import io
 import json
-import server/rate
 import server/rules
 import ./bus { SwitchRequest }
 import ./envelope { Envelope }
 import ./network { Network, operator }
 import ./pieces
 import ./protocol { Report }
+import ./quota
 import ./refusal { Refusal }
 import ./release { ChunkOffset, max_file_size, Release, Version }
 import ./reports { Outcome }
 import ./state { database }
 import ./status
 import ./unit { Caller, max_clock_error }
-
-// These keep a caller that's stuck in a loop from crowding out the others.
-const unit_writes = rate.Rate { name: "unit writes", n: 10, burst: 100 }
-const publications = rate.Rate { name: "publications", n: 1, burst: 8 }
 
 pub data Context { network: Network, inbox: Path }
 
@@ -37,30 +33,29 @@ pub fn answer(context: Context, address: Str, envelope: Envelope) -> List<u8> {
 
 fn refuse(refusal: Refusal) -> List<u8> { "error {refusal.name}".bytes }
 
-fn spend(quota: rate.Rate, caller: Str) {
-  if not rate.spend(quota, caller, 1) { fail Refusal.too_fast }
-}
-
 fn carry_out(context: Context, address: Str, envelope: Envelope) -> List<u8> {
   now = Clock.now()
   if not (now - max_clock_error <= envelope.stamp <= now + max_clock_error) {
     fail Refusal.bad_clock
   }
 
-  if envelope.caller == operator { return answer_operator(context, envelope.body).into_bytes() }
+  if envelope.caller == operator { return answer_operator(context, envelope).into_bytes() }
   if not context.network.units.has(envelope.caller) { fail Refusal.forbidden }
   answer_unit(
     context.network,
     Caller { unit: envelope.caller, address, stamp: envelope.stamp, received: now },
-    envelope.body,
+    envelope,
   )
 }
 
 // ## The operator
 
-fn answer_operator(context: Context, body: Str) -> Text {
-  match protocol.parse_operator_request(body) else fail Refusal.malformed {
-    :publish(version, file) => publish(context.inbox, version, file)
+fn answer_operator(context: Context, envelope: Envelope) -> Text {
+  match protocol.parse_operator_request(envelope.body) else fail Refusal.malformed {
+    :publish(version, file) => {
+      quota.spend(quota.publications, envelope)
+      publish(context.inbox, version, file)
+    }
     :fleet_status => json.encode(status.of_fleet(database.state(), context.network))
     :bus_status(bus) =>
       json.encode(status.of_bus(database.state(), context.network, bus, Clock.now()))
@@ -68,7 +63,6 @@ fn answer_operator(context: Context, body: Str) -> Text {
 }
 
 fn publish(inbox: Path, version: Version, file: Str) -> Text {
-  spend(publications, operator)
   path = inbox.inside(file) else fail Refusal.no_such_file
   contents = io.read(path, max_file_size) catch e {
     if e.reason is :missing { fail Refusal.no_such_file }
@@ -83,18 +77,23 @@ fn publish(inbox: Path, version: Version, file: Str) -> Text {
 
 // ## Units
 
-fn answer_unit(network: Network, caller: Caller, body: Str) -> List<u8> {
-  match protocol.parse_unit_request(caller.unit, body) else fail Refusal.malformed {
-    :report(report) => answer_report(network, caller, report).into_bytes()
-    :switch(request) => answer_switch(network, caller, request).into_bytes()
+fn answer_unit(network: Network, caller: Caller, envelope: Envelope) -> List<u8> {
+  match protocol.parse_unit_request(caller.unit, envelope.body) else fail Refusal.malformed {
+    :report(report) => {
+      // This is checked early too, so that an old report costs nothing, even after a restart.
+      reports.check_not_stale(database.state(), caller)
+      quota.spend(quota.unit_writes, envelope)
+      answer_report(network, caller, report).into_bytes()
+    }
+    :switch(request) => {
+      quota.spend(quota.unit_writes, envelope)
+      answer_switch(network, caller, request).into_bytes()
+    }
     :fetch(version, offset) => answer_fetch(caller, version, offset)
   }
 }
 
 fn answer_report(network: Network, caller: Caller, report: Report) -> Text {
-  // This is checked early too, so that replayed reports can't use up the unit's quota.
-  reports.check_not_stale(database.state(), caller)
-  spend(unit_writes, caller.unit)
   Outcome { stock, file_size, verdicts } = database.change(rules.no_caller(), (state, _) => {
     reports.take_report(edit state, network, caller, report)
   })
@@ -114,7 +113,6 @@ fn answer_fetch(caller: Caller, version: Version, offset: ChunkOffset) -> List<u
 }
 
 fn answer_switch(network: Network, caller: Caller, request: SwitchRequest) -> Text {
-  spend(unit_writes, caller.unit)
   database.change(rules.no_caller(), (state, tx) => {
     state.allow_switch(network, caller, request, tx.now)
   })
