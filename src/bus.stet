@@ -102,7 +102,10 @@ pub fn Bus.accept(edit self, receipt: Receipt, lag: Duration, stop: Size?) -> Bo
 
   // What's confirmed is what the newest receipt says, no more and no less.
   claim if result {
-    identical(@confirmed, receipt.holding) and @contact == receipt.contact and @lag == lag
+    identical(@confirmed, receipt.holding)
+      and @contact == receipt.contact
+      and @lag == lag
+      and @running == receipt.running
   }
 
   claim @may_switch_to == old @may_switch_to
@@ -160,6 +163,25 @@ fn Bus.may_have_moved_on(self) -> Bool {
     and contact.at - heard <= max_clock_error
 }
 
+// Its newest receipt shows it in range of the caller, which is a terminal. That receipt is at most
+// 30 seconds old by every measure, and over 30 seconds later than any other unit's.
+pub spec fn Bus.is_at_terminal(self, network: Network, caller: Caller, now: Moment) -> Bool {
+  network.units.get(caller.unit)?.is_terminal == true
+    and @contact is some(contact)
+    and contact.unit == caller.unit
+    and not contact.has_left
+    and 0s <= caller.stamp - contact.at <= 30s
+    and now - contact.at <= 30s
+    and now - (contact.at + @lag) <= 30s
+    and not (@heard_elsewhere is some(heard) and contact.at - heard <= 30s)
+}
+
+pub spec fn Bus.holds_whole(self, release: Release, request: SwitchRequest) -> Bool {
+  request.version == release.version
+    and request.digest == release.digest
+    and every piece in 0..release.piece_count() { @has_confirmed(release.version, piece) }
+}
+
 // An earlier permission counts for nothing, so a bus that missed one has to qualify again.
 pub fn Bus.allow_switch(
   edit self,
@@ -169,21 +191,11 @@ pub fn Bus.allow_switch(
   request: SwitchRequest,
   now: Moment,
 ) {
-  spec is_at_terminal = network.units.get(caller.unit)?.is_terminal == true
-    and (old @contact) is some(contact)
-    and contact.unit == caller.unit
-    and not contact.has_left
-    and 0s <= caller.stamp - contact.at <= 30s
-    and now - contact.at <= 30s
-    and now - (contact.at + old @lag) <= 30s
-    and not ((old @heard_elsewhere) is some(heard) and contact.at - heard <= 30s)
-  spec holds_whole_version = request.version == release.version
-    and request.digest == release.digest
-    and every piece in 0..release.piece_count() { old @has_confirmed(release.version, piece) }
-
   // **A bus switches files only at a terminal, holding one complete version,** and then it always
   // may.
-  claim succeeds == (is_at_terminal and holds_whole_version)
+  claim succeeds
+    == ((old self).is_at_terminal(network, caller, now)
+      and (old self).holds_whole(release, request))
   claim identical(self, Bus {
     ..old self,
     may_switch_to: if succeeds { release.version } else { old @may_switch_to },

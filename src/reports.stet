@@ -40,6 +40,11 @@ pub fn take_report(edit state: State, network: Network, caller: Caller, report: 
     }
   }
 
+  // **No report allows a bus to switch.**
+  claim every bus: Text {
+    state.saved_bus(bus).may_switch_to == (old state).saved_bus(bus).may_switch_to
+  }
+
   check_not_stale(state, caller)
 
   var verdicts = List<Verdict>()

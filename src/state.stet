@@ -51,6 +51,9 @@ pub fn State.publish(edit self, release: Release, contents: [u8]) {
     @has_confirmed(name, version, piece) == old @has_confirmed(name, version, piece)
   }
 
+  // Nor does it give a permission, or change a bus in any other way.
+  claim every name: Text { identical(@saved_bus(name), old @saved_bus(name)) }
+
   if @release is some(current) {
     if current == release { return }
     if release.version <= current.version { fail Refusal.version_used }
@@ -76,6 +79,8 @@ pub fn State.chunk(self, version: Version, offset: ChunkOffset) -> List<u8> {
 // A bus has no row until its first receipt.
 pub fn State.bus(self, name: Str) -> Bus { @buses.get(name) else Bus.new() }
 
+pub spec fn State.saved_bus(self, name: Text) -> Bus { @buses.row(name) else Bus.new() }
+
 pub spec fn State.has_confirmed(self, name: Text, version: Int, piece: Int) -> Bool {
   @buses.row(name) is some(bus) and bus.has_confirmed(version, piece)
 }
@@ -91,6 +96,13 @@ pub fn State.accept_receipt(edit self, receipt: Receipt, lag: Duration, stop: Si
       }
   }
 
+  // A receipt gives no permission, and leaves the other buses alone.
+  claim every name: Text {
+    @saved_bus(name).may_switch_to == (old self).saved_bus(name).may_switch_to
+  }
+
+  claim @buses.differs_only_at(old @buses, receipt.bus)
+
   var bus = @bus(receipt.bus)
   is_newest = bus.accept(receipt, lag, stop)
   @buses.put(receipt.bus, bus)
@@ -104,6 +116,22 @@ pub fn State.allow_switch(
   request: SwitchRequest,
   now: Moment,
 ) {
+  // **The bus that's named gets the permission exactly when it qualifies, and no other bus
+  // changes.**
+  spec named = (old self).saved_bus(request.bus)
+  claim succeeds
+    == (network.route_of_bus.has(request.bus)
+      and named.is_at_terminal(network, caller, now)
+      and (old @release) is some(release)
+      and named.holds_whole(release, request))
+  claim every name: Text {
+    if succeeds and name == request.bus {
+      @saved_bus(name).may_switch_to == request.version
+    } else {
+      identical(@saved_bus(name), old @saved_bus(name))
+    }
+  }
+
   // Asking to switch confirms nothing.
   claim every name: Text, version: Int, piece: Int {
     @has_confirmed(name, version, piece) == old @has_confirmed(name, version, piece)
