@@ -1,5 +1,5 @@
 // What a unit's report does to the saved state.
-import ./bus { Receipt }
+import ./bus { Contact, Receipt }
 import ./journey { Leg, Position }
 import ./network { Network }
 import ./pieces { Holding }
@@ -7,7 +7,7 @@ import ./planning
 import ./protocol { Report }
 import ./ranking
 import ./refusal { Refusal }
-import ./release { piece_size }
+import ./release { piece_size, Release }
 import ./state { State }
 import ./unit { Caller, Unit }
 
@@ -32,6 +32,26 @@ pub fn take_report(edit state: State, network: Network, caller: Caller, report: 
     result.stock.pieces.list().size * piece_size <= report.space.free + report.space.used
   }
 
+  // That's also the stock that's saved, which other units' plans rely on.
+  claim if succeeds {
+    any State.put_unit(_, name, saved) returned _ {
+      name == caller.unit and identical(saved.stock, result.stock)
+    }
+  }
+
+  // Only a stale report is refused.
+  claim fails == ((old state).unit(caller.unit) is some(last) and caller.stamp <= last.stamp)
+
+  // **No receipt is dropped, and no bus changes except by an accepted receipt of its own.**
+  claim if succeeds {
+    has_taken(old state, state, network, caller, report.receipts, result.verdicts)
+  }
+
+  claim every bus: Text {
+    identical(state.saved_bus(bus), (old state).saved_bus(bus))
+      or (succeeds and any receipt in report.receipts { receipt.bus == bus })
+  }
+
   // **Whatever was planned or expected, only a receipt that names a piece can confirm it.**
   claim every bus: Text, version: Int, piece: Int {
     if state.has_confirmed(bus, version, piece) {
@@ -48,7 +68,9 @@ pub fn take_report(edit state: State, network: Network, caller: Caller, report: 
   check_not_stale(state, caller)
 
   var verdicts = List<Verdict>()
-  for receipt in report.receipts {
+  for done, receipt in report.receipts {
+    invariant has_taken(old state, state, network, caller, report.receipts[..done], verdicts)
+
     verdicts.push(take_receipt(edit state, network, caller, receipt))
   }
 
@@ -67,6 +89,19 @@ fn wanted_pieces(state: State, network: Network, caller: Caller, held: Holding) 
 }
 
 fn take_receipt(edit state: State, network: Network, caller: Caller, receipt: Receipt) -> Verdict {
+  claim result
+    == verdict_on(record_of(old state, receipt.bus), network, old state.release, caller, receipt)
+  claim every bus: Text {
+    identical(
+      record_of(state, bus),
+      if bus == receipt.bus and result is :accepted {
+        record_from(caller, receipt)
+      } else {
+        record_of(old state, bus)
+      },
+    )
+  }
+
   route = network.route_of_bus.get(receipt.bus) else return :unknown_bus
   if not receipt.is_possible(state.release, caller.stamp) { return :impossible }
 
@@ -101,4 +136,79 @@ fn record_passages(
   if latest.contact.has_left {
     state.add_passage((route, latest.stop, latest.contact.unit), :stopped(latest.contact.stopped))
   }
+}
+
+// ## What a report has to do with its receipts
+// The claims use these. They state the rules apart from the code, so don't merge the two.
+
+// What the server believes about a bus.
+spec data Record { contact: Contact?, lag: Duration, confirmed: Holding, running: Int }
+
+spec fn record_of(state: State, name: Text) -> Record {
+  bus = state.saved_bus(name)
+  Record { contact: bus.contact, lag: bus.lag, confirmed: bus.confirmed, running: bus.running }
+}
+
+spec fn record_from(caller: Caller, receipt: Receipt) -> Record {
+  Record {
+    contact: receipt.contact,
+    lag: caller.received - caller.stamp,
+    confirmed: receipt.holding,
+    running: receipt.running,
+  }
+}
+
+spec fn is_newer(record: Record, caller: Caller, contact: Contact) -> Bool {
+  last = record.contact else return true
+  (at, last_at) = if contact.unit == last.unit {
+    (contact.at, last.at)
+  } else {
+    (contact.at + (caller.received - caller.stamp), last.at + record.lag)
+  }
+
+  at > last_at or (at == last_at and contact.has_left and not last.has_left)
+}
+
+spec fn verdict_on(
+  record: Record,
+  network: Network,
+  release: Release?,
+  caller: Caller,
+  receipt: Receipt,
+) -> Verdict {
+  if not network.route_of_bus.has(receipt.bus) { return :unknown_bus }
+  if not receipt.is_possible(release, caller.stamp) { return :impossible }
+  if is_newer(record, caller, receipt.contact) { :accepted } else { :late }
+}
+
+spec fn record_after(
+  before: State,
+  network: Network,
+  caller: Caller,
+  receipts: [Receipt],
+  bus: Text,
+) -> Record {
+  last = receipts.last() else return record_of(before, bus)
+  record = record_after(before, network, caller, receipts[..receipts.size - 1], bus)
+  is_accepted = verdict_on(record, network, before.release, caller, last) is :accepted
+  if last.bus == bus and is_accepted { record_from(caller, last) } else { record }
+}
+
+// Each receipt got its verdict in turn, and each bus is as its last accepted receipt says.
+spec fn has_taken(
+  before: State,
+  after: State,
+  network: Network,
+  caller: Caller,
+  receipts: [Receipt],
+  verdicts: [Verdict],
+) -> Bool {
+  verdicts.size == receipts.size
+    and every i, receipt in receipts {
+      record = record_after(before, network, caller, receipts[..i], receipt.bus)
+      verdicts[i] == verdict_on(record, network, before.release, caller, receipt)
+    }
+    and every bus: Text {
+      identical(record_of(after, bus), record_after(before, network, caller, receipts, bus))
+    }
 }
