@@ -19,6 +19,13 @@ pub type Digest = [u8; 32]
 pub data Release { version: Version, size: FileSize, digest: Digest }
 
 pub fn Release.new(version: Version, contents: [u8]) -> Release {
+  claim succeeds == (1 <= contents.size <= 32 * 1_024 * 1_024)
+  claim if succeeds {
+    result.version == version
+      and result.size == contents.size
+      and result.digest == sha256.sha256(contents)
+  }
+
   size = FileSize.of(contents.size) else fail Refusal.bad_file_size
   Release { version, size, digest: sha256.sha256(contents) }
 }

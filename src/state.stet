@@ -42,9 +42,31 @@ pub State is saved_state.Stored {
 
 pub fn State.current_release(self) -> Release { @release else fail Refusal.no_release }
 
+// The saved pieces are these bytes, in order.
+pub spec fn State.holds_file(self, contents: [u8]) -> Bool {
+  @release?.size == contents.size and @holds_pieces(contents, contents.size.ceil_div(piece_size))
+}
+
+spec fn State.holds_pieces(self, contents: [u8], count: Int) -> Bool {
+  every index in 0..count {
+    start = min(index * piece_size, contents.size)
+    @pieces.row(index) is some(piece)
+      and piece.bytes == contents[start..min(start + piece_size, contents.size)]
+  }
+}
+
 // Replaces the version that's being rolled out. Publishing the same one again changes nothing.
 pub fn State.publish(edit self, release: Release, contents: [u8]) {
   require contents.size == release.size
+
+  // **A higher version is saved byte for byte. Any other leaves the file as it was.**
+  spec is_higher = release.version > ((old @release)?.version else 0)
+  claim succeeds == (is_higher or old @release == release)
+  claim if is_higher {
+    @release == release and @holds_file(contents)
+  } else {
+    identical(self, old self)
+  }
 
   // Publishing confirms nothing.
   claim every name: Text, version: Int, piece: Int {
@@ -61,10 +83,24 @@ pub fn State.publish(edit self, release: Release, contents: [u8]) {
 
   @release = release
   @pieces.clear()
-  for index, bytes in contents.chunks(piece_size).list() { @pieces.insert(index, Piece { bytes }) }
+  for index in 0..release.piece_count() {
+    invariant @holds_pieces(contents, index)
+
+    @pieces.insert(index, Piece { bytes: contents[index * piece_size..].first_items(piece_size) })
+  }
 }
 
 pub fn State.chunk(self, version: Version, offset: ChunkOffset) -> List<u8> {
+  claim succeeds
+    == (@release is some(current) and version == current.version and offset < current.size)
+
+  // **A chunk is the published file's next 1,024 bytes from that offset, or all that are left.**
+  claim every contents: List<u8> {
+    if succeeds and @holds_file(contents) {
+      result == contents[offset..min(offset + 1_024, contents.size)]
+    }
+  }
+
   release = @current_release()
   if version != release.version { fail Refusal.wrong_version }
   if offset >= release.size { fail Refusal.malformed }
