@@ -6,3 +6,4 @@ limits src/main.stet
   may read $--inbox, $BACKUP_SENT, $--network
   may edit $--data
   may connect to $--server
+  nobody may use saved_state.Tx.skip_proof

@@ -29,13 +29,52 @@ pub const database = saved_state.Database<State>.new()
 pub fn State.new() -> State { State {} }
 
 pub State is saved_state.Stored {
-  // This runs after every change, and nothing is saved if a rule is broken.
+  // This runs after every change, and nothing is saved if a rule is broken. It's also proved that
+  // no request breaks one.
   fn rules(before: State, after: State, edit tx: saved_state.Tx) {
     is_newer = (after.release?.version else 0) > (before.release?.version else 0)
     is_unchanged = after.release == before.release
       and after.pieces.all_changes(before.pieces, (_, _, _) => false)
-    tx.guard_rule("the file changes only along with a higher version", is_newer or is_unchanged)
+    kept_file =
+      tx.keeps_rule("the file changes only along with a higher version", is_newer or is_unchanged)
+    proved require kept_file
+
+    // So a new version starts with every piece outstanding, and with no bus running it.
+    published = after.release?.version else 0
+    is_published = after.buses.all_new_values(
+      before.buses,
+      bus => bus.confirmed.version,
+      version => version <= published,
+    )
+      and after.buses.all_new_values(
+        before.buses,
+        bus => bus.running,
+        version => version <= published,
+      )
+    kept_versions = tx.keeps_rule("no bus is ahead of the published version", is_published)
+    proved require kept_versions
+
+    now = tx.now
+    is_earned = after.buses.all_changes(before.buses, (_, old_bus, new_bus) => {
+      (new_bus?.may_switch_to else 0) == (old_bus?.may_switch_to else 0)
+        or (new_bus is some(bus)
+          and after.release is some(release)
+          and has_earned_permission(bus, release, now))
+    })
+
+    kept_permissions =
+      tx.keeps_rule("only a complete bus that's in range gets a permission", is_earned)
+    proved require kept_permissions
   }
+}
+
+// The saved data doesn't say which units are terminals, so `Bus.allow_switch` alone checks that.
+fn has_earned_permission(bus: Bus, release: Release, now: Moment) -> Bool {
+  bus.may_switch_to == release.version
+    and bus.outstanding(release).first_from(0) is none
+    and bus.contact is some(contact)
+    and not contact.has_left
+    and now - contact.at <= 30s
 }
 
 // ## The file
