@@ -34,6 +34,14 @@ pub fn parse_32_bytes(hex: Str) -> [u8; 32]? {
 
 // Returns none unless the datagram was signed with the key of the caller that it names.
 pub fn open_request(secret: settings.Secret, datagram: [u8]) -> Envelope? {
+  claim if result is some(request) {
+    any key_for(_, caller) returned key {
+      caller == request.caller and any is_signed(used, message, tag) returned true {
+        used == key and datagram == tag + [' '] + message and message.ends_with(request.body)
+      }
+    }
+  }
+
   (tag, signed) = try cut_word(try datagram.utf8())
   (caller, rest) = try cut_word(signed)
   key = key_for(secret, caller)

@@ -8,12 +8,53 @@ import settings
 import system
 import tasks
 import server/saved_state
+import ./bus { Bus }
 import ./client
 import ./envelope { Key }
 import ./network { Network, NetworkFile, Problem }
+import ./protocol { UnitRequest }
+import ./reports
 import ./requests { Context }
 import ./server
-import ./state { database }
+import ./state { database, State }
+import ./unit { Caller }
+
+// **Nobody can publish a file, or speak for a unit, without the key for it.** What's carried out
+// is the request that was signed.
+claim before requests.publish(_, version, file) inside server.handle_datagram {
+  any envelope.open_request returned some(signed) {
+    signed.caller == "operator"
+      and any protocol.parse_operator_request(body) returned some(:publish(number, name)) {
+        body == signed.body and number == version and name == file
+      }
+  }
+}
+
+claim before requests.answer_report(_, caller, report) inside server.handle_datagram {
+  was_signed(caller, :report(report))
+}
+
+claim before requests.answer_switch(_, caller, request) inside server.handle_datagram {
+  was_signed(caller, :switch(request))
+}
+
+spec fn was_signed(caller: Caller, request: UnitRequest) -> Bool {
+  any envelope.open_request returned some(signed) {
+    signed.caller == caller.unit
+      and signed.stamp == caller.stamp
+      and any protocol.parse_unit_request(unit, body) returned some(parsed) {
+        unit == signed.caller and body == signed.body and identical(parsed, request)
+      }
+  }
+}
+
+// There's no other way to change the file, a bus or a unit.
+claim never uses State.publish except [requests.publish]
+claim never uses reports.take_report except [requests.answer_report]
+claim never uses State.allow_switch except [requests.answer_switch]
+claim never uses Bus.accept except [reports.take_report]
+claim never uses Bus.allow_switch except [State.allow_switch]
+claim never uses State.put_unit except [reports.take_report]
 
 const min_secret_size = 16
 

@@ -30,6 +30,11 @@ pub fn parse_operator_request(body: Str) -> OperatorRequest? {
 }
 
 pub fn parse_unit_request(unit: Str, body: Str) -> UnitRequest? {
+  // A unit can only say that it heard a bus itself.
+  claim if result is some(:report(report)) {
+    every receipt in report.receipts { receipt.contact.unit == unit }
+  }
+
   lines = body.lines()
   match (try lines.first()).words().list() {
     ["report", free, used, version, hex] if lines.size - 1 <= max_receipts => {

@@ -3,7 +3,9 @@ import codec
 import error
 import io
 import json
+import sha256
 import server/rules
+import server/saved_state { Database }
 import ./bus { SwitchRequest }
 import ./envelope { Envelope }
 import ./network { Network, operator }
@@ -13,7 +15,7 @@ import ./quota
 import ./refusal { Refusal }
 import ./release { ChunkOffset, max_file_size, Release, Version }
 import ./reports { Outcome }
-import ./state { database }
+import ./state { State, database }
 import ./status
 import ./unit { Caller, max_clock_error }
 
@@ -63,6 +65,13 @@ fn answer_operator(context: Context, envelope: Envelope) -> Text {
 }
 
 fn publish(inbox: Path, version: Version, file: Str) -> Text {
+  // The digest that buses are held to is that of the bytes that are saved.
+  claim before State.publish(_, saved, bytes) {
+    saved.version == version and saved.digest == sha256.sha256(bytes)
+  }
+
+  claim if succeeds { State.publish returned _ and Database.change returned _ }
+
   path = inbox.inside(file) else fail Refusal.no_such_file
   contents = io.read(path, max_file_size) catch e {
     if e.reason is :missing { fail Refusal.no_such_file }
@@ -94,6 +103,12 @@ fn answer_unit(network: Network, caller: Caller, envelope: Envelope) -> List<u8>
 }
 
 fn answer_report(network: Network, caller: Caller, report: Report) -> Text {
+  // This report is acknowledged only once it has been taken and saved.
+  claim before reports.take_report(_, _, by, taken) { by == caller and identical(taken, report) }
+  claim if succeeds {
+    reports.take_report returned _ and Database.change returned _
+  }
+
   Outcome { stock, file_size, verdicts } = database.change(rules.no_caller(), (state, _) => {
     reports.take_report(edit state, network, caller, report)
   })
@@ -105,6 +120,14 @@ fn answer_report(network: Network, caller: Caller, report: Report) -> Text {
 }
 
 fn answer_fetch(caller: Caller, version: Version, offset: ChunkOffset) -> List<u8> {
+  claim if succeeds {
+    any State.chunk(_, read_version, read_offset) returned bytes {
+      read_version == version
+        and read_offset == offset
+        and result == "chunk {version} {offset}\n".bytes + bytes
+    }
+  }
+
   // The reply is ten times the size of the request, so copies of one with a forged address could
   // flood a stranger. A report can't be replayed, so its address is the unit's.
   state = database.state()
@@ -113,6 +136,14 @@ fn answer_fetch(caller: Caller, version: Version, offset: ChunkOffset) -> List<u
 }
 
 fn answer_switch(network: Network, caller: Caller, request: SwitchRequest) -> Text {
+  // The answer is yes only once this caller's request for this bus has been allowed and saved.
+  claim before State.allow_switch(_, _, by, asked, _) { by == caller and asked == request }
+  claim if succeeds {
+    State.allow_switch returned _
+      and Database.change returned _
+      and result == "switch {request.bus} {request.version}"
+  }
+
   database.change(rules.no_caller(), (state, tx) => {
     state.allow_switch(network, caller, request, tx.now)
   })
