@@ -1,9 +1,9 @@
 // Proves that wrong clocks and slow links can't get a bus switched after it has been heard
 // elsewhere. Nothing here runs. It knows when each receipt was really made, which the server
 // never does.
-import ./bus { Bus, Receipt, SwitchRequest }
+import ./bus { Receipt, SwitchRequest }
 import ./network { Network }
-import ./release { Release }
+import ./state { State }
 import ./unit { Caller }
 
 // A receipt as it reaches the server, and when it was really made, by the server's clock.
@@ -26,43 +26,51 @@ spec fn is_realistic(sightings: [Sighting]) -> Bool {
 // **If a bus is allowed to switch, then of all the receipts that the server has taken for it, the
 // one that was really made last shows it in range of that terminal.**
 pub fn switch_after(
+  edit state: State,
   sightings: [Sighting],
   network: Network,
-  release: Release,
   caller: Caller,
   request: SwitchRequest,
   now: Moment,
 ) {
+  require state.bus(request.bus).contact is none
+
   claim if succeeds and is_realistic(sightings) {
     any last in sightings {
-      last.receipt.contact.unit == caller.unit
+      last.receipt.bus == request.bus
+        and last.receipt.contact.unit == caller.unit
         and not last.receipt.contact.has_left
-        and every other in sightings { other.made <= last.made }
+        and every other in sightings {
+          if other.receipt.bus == request.bus { other.made <= last.made }
+        }
     }
   }
 
-  var bus = Bus.new()
-  spec var newest = 0
+  spec var newest = -1
   for done, sighting in sightings {
-    invariant if done == 0 {
-      bus.contact is none
+    invariant if newest < 0 {
+      state.saved_bus(request.bus).contact is none
     } else {
-      0 <= newest < done
-        and bus.contact == sightings[newest].receipt.contact
-        and bus.lag == sightings[newest].lag
+      newest < done
+        and sightings[newest].receipt.bus == request.bus
+        and state.saved_bus(request.bus).contact == sightings[newest].receipt.contact
+        and state.saved_bus(request.bus).lag == sightings[newest].lag
     }
 
-    invariant if is_realistic(sightings) {
-      every i in 0..done {
-        sightings[i].made <= sightings[newest].made
-          or (bus.heard_elsewhere is some(heard) and sightings[i].made <= heard)
+    invariant every i in 0..done {
+      if is_realistic(sightings) and sightings[i].receipt.bus == request.bus {
+        newest >= 0
+          and (sightings[i].made <= sightings[newest].made
+            or (state.saved_bus(request.bus).heard_elsewhere is some(heard)
+              and sightings[i].made <= heard))
       }
     }
 
-    if bus.accept(sighting.receipt, sighting.lag, sighting.stop) {
+    is_newest = state.accept_receipt(sighting.receipt, sighting.lag, sighting.stop)
+    if is_newest and sighting.receipt.bus == request.bus {
       spec newest = done
     }
   }
 
-  bus.allow_switch(network, release, caller, request, now)
+  state.allow_switch(network, caller, request, now)
 }
