@@ -22,6 +22,7 @@
 - A bus that has never been seen, was last seen off its route, or has missed a whole lap could be anywhere. It's served after the others, and gets no prediction.
 - A bus's newest receipt replaces the earlier ones, so a piece that it has lost becomes outstanding again.
 - One unit's receipts are put in order by its own clock. Two units' are compared by the server's, taking each report to have arrived at once. So a report that was held up can pass for the newest until the bus's next receipt.
+- A terminal whose clock is slow has that much less than 30 seconds in which to ask for a switch.
 - A unit that hasn't reported for five minutes isn't expected to deliver pieces or to switch buses.
 - A stop's stopping time, and its share of missed contacts, come from the last 16 passages on that route. It's 10 seconds until a bus has been timed, and a stay of over 30 minutes isn't counted.
 - A prediction assumes that each unit is restocked for that bus in time, so it's early for buses that are close together and need different pieces.

@@ -1,4 +1,4 @@
-import ./samples { receipt, sample_release }
+import ./samples { receipt, sample_network, sample_release, second }
 
 test "the newest receipt says what's outstanding, even if the bus has lost pieces" {
   var bus = Bus.new()
@@ -31,4 +31,25 @@ test "a receipt that's sent again over a slower link is still a repeat" {
   expect bus.accept(receipt("r1", "a", 101, [0, 1]), 0s, none)
   expect not bus.accept(receipt("r1", "a", 100, [0], has_left: false), 9s, none)
   expect not bus.accept(receipt("r1", "a", 101, [0, 1]), 9s, none)
+}
+
+// A slow clock looks just like datagrams that were held up.
+test "a terminal whose clock is slow has that much less time to ask" {
+  slow_by = each(0, 25, 30)
+  var bus = Bus.new()
+  expect bus.accept(receipt("r1", "depot", 0, [0], has_left: false), 1s * slow_by, none)
+  expect bus.ask_at(30, slow_by) succeeds
+  expect bus.ask_at(31, slow_by) fails Refusal.not_here
+}
+
+fn Bus.ask_at(edit self, now: Int, slow_by: Int) {
+  caller = Caller {
+    unit: "depot",
+    address: "",
+    stamp: second(now - slow_by),
+    received: second(now),
+  }
+
+  request = SwitchRequest { bus: "r1", version: 1, digest: sample_release(1).digest }
+  @allow_switch(sample_network(), sample_release(1), caller, request, second(now))
 }

@@ -26,6 +26,7 @@ const buses_per_route = 3
 
 data RealUnit {
   slots: Int = 16,
+  fast_by: Duration = 0s,  // how wrong its clock is
   assigned: List<Int> = [],
   held: Set<Int> = Set(),
   unsent: List<Receipt> = [],
@@ -88,7 +89,12 @@ fn holding(pieces: Set<Int>) -> Holding {
 }
 
 fn World.caller(self, unit: Int) -> Caller {
-  Caller { unit: "u{unit}", address: "", stamp: second(@now), received: second(@now) }
+  Caller {
+    unit: "u{unit}",
+    address: "",
+    stamp: second(@now) + @units[unit].fast_by,
+    received: second(@now),
+  }
 }
 
 fn World.report(edit self, number: Int) {
@@ -129,7 +135,7 @@ fn World.add_receipt(edit self, bus: RealBus, has_left: Bool) {
   unit = bus.route[bus.stop]
   contact = Contact {
     unit: "u{unit}",
-    at: second(@now),
+    at: @caller(unit).stamp,
     stopped: 1s * (@now - bus.arrives),
     has_left,
   }
@@ -207,6 +213,13 @@ fn World.mean_finish(self) -> Int {
 
 test "every bus gets the file and switches, and no rule is broken on the way" {
   var world = new_world(each(0..8))
+  world.run_until(bus => bus.has_switched)
+}
+
+test "every bus still switches when the units' clocks are up to 29 seconds out" {
+  var world = new_world(each(0..4))
+  for unit in 0..world.units.size { world.units[unit].fast_by = 29s * (world.rng.below(3) - 1) }
+
   world.run_until(bus => bus.has_switched)
 }
 

@@ -111,6 +111,29 @@ test "a request that's stamped long ago or far ahead is refused" {
   })
 }
 
+test "a new secret shuts out the old keys, and changes nothing in a reply but its tag" {
+  new_secret = each("one secret of some length", "quite another secret, which is longer")
+  with_server(() => {
+    start(["JUNCTIONS_SECRET={new_secret}"])
+    expect call("operator", "status") == ""
+    for (caller, body, answer) in [
+      ("operator", "status", "error no_release"),
+      ("operator", "publish 1 small", "published 1 5 {digest_of("green")}"),
+      ("operator", "status", `{"version":1,"collecting":3,"complete":0,"switched":0}`),
+      ("retired-unit", "fetch 1 0", "error forbidden"),
+      ("depot", "report 0 0 0 0\n{here("r1", "8")}", "stock 1 5 0\nreceipts accepted"),
+      ("depot", "fetch 1 0", "chunk 1 0\ngreen"),
+      ("depot", "switch r1 1 {digest_of("green")}", "switch r1 1"),
+    ] {
+      key = sha256.hmac_bytes(new_secret, caller)
+      stamp = Clock.now()
+      request = envelope.seal_request(key, caller, stamp, body)
+      tag = sha256.hmac_bytes(key, "{request.first_bytes(64)} {stamp.ms()} {answer}")
+      expect send(caller, request) == "{codec.hex(tag)} {stamp.ms()} {answer}"
+    }
+  })
+}
+
 test "the commands `key` and `ask` reach the server" {
   with_server(() => {
     key = run_command("key operator").stdout.trim()
