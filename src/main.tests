@@ -592,6 +592,18 @@ test "copies of a publication can't hold up the next one" {
   })
 }
 
+test "copies of a status or a fetch aren't answered without limit" {
+  (caller, body) = each(("operator", "status"), ("operator", "status r1"), ("a", "fetch 1 0"))
+  with_rollout(() => {
+    _ = report("a")
+    answer = call(caller, body)
+
+    // These are the original, and a burst of 100 copies.
+    expect send_copies(300, caller, body).count(reply => reply.ends_with(answer)) == 101
+    expect call(caller, body) == answer
+  })
+}
+
 test "both copies of a switch that the network duplicated get the answer" {
   with_rollout(() => {
     _ = report("depot", [here("r1", "ff")])
