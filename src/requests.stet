@@ -36,6 +36,9 @@ pub fn answer(context: Context, address: Str, envelope: Envelope) -> List<u8> {
 fn refuse(refusal: Refusal) -> List<u8> { "error {refusal.name}".bytes }
 
 fn carry_out(context: Context, address: Str, envelope: Envelope) -> List<u8> {
+  // Anyone can copy a datagram, so every request is put to a quota, or else is refused.
+  claim if succeeds { quota.spend(request: envelope) returned _ }
+
   now = Clock.now()
   if not (now - max_clock_error <= envelope.stamp <= now + max_clock_error) {
     fail Refusal.bad_clock
