@@ -29,5 +29,6 @@
 - A receipt is `impossible`, and changes nothing, if it's dated after its report, holds a piece or a version that's beyond what has been published, or is running such a version.
 - A bus counts as `switched` once it has been allowed to switch to the current version and its newest receipt says that it's running it. One that runs it without permission stays `collecting` or `complete`, and its status shows `running` above `may_switch_to`.
 - A unit can fetch only from the IP address of its latest report.
-- A unit may make 10 reports or switches a second, in bursts of 100, and the operator may publish once a second, in bursts of 8. Copies of a caller's datagrams are answered from a second quota of the same size, so they can't use up its own. A restart refills the quotas, and forgets which datagrams were seen.
+- A unit may make 10 reports or switches a second, in bursts of 100, and the operator may publish once a second, in bursts of 8. Fetches and status requests have no limit.
+- Copies of a caller's datagrams are answered from quotas of their own, so they can't use up the caller's. Those are the same size, and for a fetch or a status it's 10 a second, in bursts of 100. The server knows a copy of any of the last 500,000 requests. A restart refills the quotas, and forgets those requests.
 - A name has 1 to 48 letters, digits, hyphens, underscores or dots. To revoke a unit's key, rename or remove the unit in the network file, and restart the server.

@@ -61,9 +61,14 @@ fn answer_operator(context: Context, envelope: Envelope) -> Text {
       quota.spend(quota.publications, envelope)
       publish(context.inbox, version, file)
     }
-    :fleet_status => json.encode(status.of_fleet(database.state(), context.network))
-    :bus_status(bus) =>
+    :fleet_status => {
+      quota.spend(quota.reads, envelope)
+      json.encode(status.of_fleet(database.state(), context.network))
+    }
+    :bus_status(bus) => {
+      quota.spend(quota.reads, envelope)
       json.encode(status.of_bus(database.state(), context.network, bus, Clock.now()))
+    }
   }
 }
 
@@ -101,7 +106,10 @@ fn answer_unit(network: Network, caller: Caller, envelope: Envelope) -> List<u8>
       quota.spend(quota.unit_writes, envelope)
       answer_switch(network, caller, request).into_bytes()
     }
-    :fetch(version, offset) => answer_fetch(caller, version, offset)
+    :fetch(version, offset) => {
+      quota.spend(quota.reads, envelope)
+      answer_fetch(caller, version, offset)
+    }
   }
 }
 
@@ -132,7 +140,7 @@ fn answer_fetch(caller: Caller, version: Version, offset: ChunkOffset) -> List<u
   }
 
   // The reply is ten times the size of the request, so copies of one with a forged address could
-  // flood a stranger. A report can't be replayed, so its address is the unit's.
+  // flood a stranger. Only the first copy of a report is taken, and that's normally the unit's own.
   state = database.state()
   if state.unit(caller.unit)?.address != caller.address { fail Refusal.report_first }
   concat(["chunk {version} {offset}\n", state.chunk(version, offset)])
