@@ -52,3 +52,16 @@ test "the stops between two contacts were missed, if the bus took about the usua
   expect missed_stops(shuttle(), left_depot(), Position { stop: 3, contact: contact("a", 9_000) })
     == []
 }
+
+test "a bus that's held up at a junction hasn't turned back" {
+  held_up = Contact { ..contact("a", 250), stopped: 150s }
+  expect locate(shuttle(), left_depot(), held_up) == 1
+}
+
+test "a miss is counted just before a terminal where buses wait a long time" {
+  var legs = shuttle()
+  legs[0].stopping = 10m
+  left_end = Position { stop: 2, contact: contact("end", 0) }
+  arrived = Position { stop: 0, contact: contact("depot", 230, has_left: false) }
+  expect missed_stops(legs, left_end, arrived) == [3]
+}
