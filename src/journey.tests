@@ -65,3 +65,35 @@ test "a miss is counted just before a terminal where buses wait a long time" {
   arrived = Position { stop: 0, contact: contact("depot", 230, has_left: false) }
   expect missed_stops(legs, left_end, arrived) == [3]
 }
+
+type Junction = Int where 0 <= it < 3
+type Seconds = Int where 1 <= it <= 1_800
+data DrawnLeg { junction: Junction, travel: Seconds, stopping: Seconds }
+
+fn DrawnLeg.leg(self) -> Leg {
+  Leg {
+    unit: "u{@junction}",
+    travel: 1s * @travel,
+    stopping: 1s * @stopping,
+    bytes_per_second: piece_size,
+  }
+}
+
+test "a bus that arrives on time is placed there, with its misses, however long it stays" (
+  from: DrawnLeg,
+  skipped: List<DrawnLeg>,
+  to: DrawnLeg,
+  rest: List<DrawnLeg>,
+  stopped: Seconds,
+  has_left: Bool,
+) {
+  legs = ([from] + skipped + [to] + rest).map(drawn => drawn.leg())
+  stop = skipped.size + 1
+  arrives = skipped.sum(drawn => drawn.travel + drawn.stopping) + to.travel
+  set_off = Position { stop: 0, contact: contact(legs[0].unit, 0) }
+  heard = Contact { ..contact(legs[stop].unit, arrives + stopped, has_left), stopped: 1s * stopped }
+
+  expect locate(legs, set_off, heard) == stop
+  expect missed_stops(legs, set_off, Position { stop, contact: heard })
+    == List.filled_by(skipped.size, i => i + 1)
+}
