@@ -19,6 +19,8 @@ pub data Contact {
   has_left: Bool,
 }
 
+pub fn Contact.began(self) -> Moment { @at - @stopped }
+
 // A receipt lists all that the bus holds, so a later one makes up for any that were lost.
 pub data Receipt {
   bus: Text,

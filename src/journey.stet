@@ -59,7 +59,7 @@ pub fn next_visit(legs: [Leg], position: Position, now: Moment) -> Visit? {
 }
 
 // Returns the stop that a contact was at, or none if the unit isn't on the route. If the route
-// passes the unit more than once, it's the stop that the bus was due at nearest that time.
+// passes the unit more than once, it's the stop that was due nearest the time that the bus arrived.
 pub fn locate(legs: [Leg], previous: Position?, contact: Contact) -> Size? {
   position = previous else return legs.find_where(leg => leg.unit == contact.unit)
   var visit = position.rest_of_visit(legs), candidates = List<Visit>()
@@ -68,7 +68,7 @@ pub fn locate(legs: [Leg], previous: Position?, contact: Contact) -> Size? {
     visit = visit.next(legs)
   }
 
-  candidates.min_by(candidate => (candidate.leaves() - contact.at).ms().abs())?.stop
+  candidates.min_by(candidate => (candidate.arrives - contact.began()).ms().abs())?.stop
 }
 
 // Returns the stops that a bus drove past without a contact, between two that it made. If it took
@@ -82,6 +82,6 @@ pub fn missed_stops(legs: [Leg], from: Position, to: Position) -> List<Size> {
     if visit.stop != to.stop { missed.push(visit.stop) }
   }
 
-  usual = visit.leaves() - from.contact.at
-  if usual / 2 <= to.contact.at - from.contact.at <= usual * 2 { missed } else { [] }
+  usual = visit.arrives - from.contact.at
+  if usual / 2 <= to.contact.began() - from.contact.at <= usual * 2 { missed } else { [] }
 }
