@@ -1,6 +1,7 @@
 // These tests follow one bus, r1, around the ring, with a file of 40 pieces. The other buses
 // already have it all.
 import ./samples { receipt, sample_network, sample_release, second }
+import ./status { Place }
 import ./unit { Space }
 
 fn span(from: Size, to: Size) -> List<Size> { List.filled_by(to - from, i => from + i) }
@@ -99,4 +100,44 @@ test "less is expected of a junction that buses miss" {
   // Both buses have now missed a.
   expect state.report("a", 441, 4) == span(0, 4)
   expect state.report("b", 442, 4) == span(0, 4)
+}
+
+// Of the last 16 buses to pass a, this many missed it, and the others stopped for this long.
+fn State.observe_a(edit self, misses: Int, stopped: Duration) {
+  for i in 0..16 {
+    @add_passage(("ring", 1, "a"), if i < misses { :missed } else { :stopped(stopped) })
+  }
+}
+
+fn State.will_finish(self, now: Int) -> Place? {
+  status.of_bus(self, sample_network(), "r1", second(now)).will_finish
+}
+
+test "a junction that nearly every bus misses isn't counted on, however much it could send" {
+  var state = after_leaving_depot()
+  state.observe_a(15, 640s)
+  expect state.report("a", 1, 40) == span(0, 40)
+  expect state.report("b", 2, 10) == span(3, 13)
+  expect state.will_finish(2)?.unit == "b"
+
+  // A bus that's in range hasn't missed it.
+  _ = state.report("a", 101, 40, [receipt("r1", "a", 101, [], stopped: 1s, has_left: false)])
+  expect state.will_finish(101) == Place { unit: "a", at: second(101) }
+}
+
+test "one miss doesn't write off a junction that sends each bus one piece" {
+  var state = after_leaving_depot()
+  state.observe_a(1, 1s)
+  _ = state.report("a", 1, 4)
+  expect state.will_finish(1)?.unit == "a"
+}
+
+test "the nearest bus is stocked with all that it has time for, though others have missed" {
+  var state = after_leaving_depot()
+  state.observe_a(each(0..16), 10s)
+  _ = state.report("depot", 2, 0, [
+    receipt("r1", "depot", 1, span(0, 10)),
+    receipt("r2", "depot", 2, span(10, 40)),
+  ])
+  expect state.report("a", 3, 10) == span(10, 20)
 }
