@@ -141,3 +141,27 @@ test "the nearest bus is stocked with all that it has time for, though others ha
   ])
   expect state.report("a", 3, 10) == span(10, 20)
 }
+
+type Misses = Int where 0 <= it < 16
+type Seconds = Int where 1 <= it <= 600
+type Slots = Int where 1 <= it < 40
+
+test "plans and predictions count on a junction as often as buses make contact with it" (
+  misses: Misses,
+  seconds: Seconds,
+  slots: Slots,
+) {
+  var state = after_leaving_depot()
+  state.observe_a(misses, 1s * seconds)
+  _ = state.report("a", 1, slots)
+  share = F64(16 - misses) / 16.0
+  per_contact = min(Int(seconds), Int(slots))
+
+  // No other unit has any space yet. The lap that's predicted is out by less than two contacts.
+  finish = state.will_finish(1) else panic("a delivers something")
+  laps = (finish.at.seconds() - 100) / (430 + seconds) + 1
+  expect (F64(laps) * share - F64(40.ceil_div(per_contact))).abs() < 2.0
+
+  // The next unit starts where the average bus would have got to.
+  expect (F64(state.report("b", 2, 1)[0]) - F64(per_contact) * share).abs() <= 0.5
+}
