@@ -36,8 +36,8 @@ pub fn History.usual_stop(self) -> Duration {
   if count == 0 { default_stop } else { total / count }
 }
 
-// Scales a radio's speed by the share of buses that made contact.
-pub fn History.effective_speed(self, bytes_per_second: Int) -> Int {
-  if @passages.is_empty() { return bytes_per_second }
-  bytes_per_second * @passages.count(passage => passage is not :missed) / @passages.size
+// The share of buses that made contact, from 0 to 1.
+pub fn History.contact_chance(self) -> F64 {
+  if @passages.is_empty() { return 1.0 }
+  F64(@passages.count(passage => passage is not :missed)) / F64(@passages.size)
 }

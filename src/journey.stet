@@ -13,10 +13,11 @@ pub data Leg {
   unit: Text,
   travel: Duration,
   stopping: Duration,
-  bytes_per_second: Int,  // lowered to allow for buses that make no contact
+  bytes_per_second: Int,
+  contact_chance: F64 = 1.0,
 }
 
-// Returns how many pieces a bus can collect there in that time.
+// Returns how many pieces a bus can collect there in that time, if it makes contact.
 pub fn Leg.appetite(self, stays: Duration) -> Size {
   @bytes_per_second * stays.ms() / 1_000 / piece_size
 }
@@ -24,13 +25,19 @@ pub fn Leg.appetite(self, stays: Duration) -> Size {
 // A bus's latest contact, and the stop of its route that this was at.
 pub data Position { stop: Size, contact: Contact }
 
-pub data Visit { stop: Size, arrives: Moment, stays: Duration }
+pub data Visit { stop: Size, arrives: Moment, stays: Duration, contact_chance: F64 = 1.0 }
 
 pub fn Visit.leaves(self) -> Moment { @arrives + @stays }
 
 pub fn Visit.next(self, legs: [Leg]) -> Visit {
   stop = (@stop + 1) % legs.size
-  Visit { stop, arrives: @leaves() + legs[stop].travel, stays: legs[stop].stopping }
+  leg = legs[stop]
+  Visit {
+    stop,
+    arrives: @leaves() + leg.travel,
+    stays: leg.stopping,
+    contact_chance: leg.contact_chance,
+  }
 }
 
 // What's left of the visit that the bus was last seen on.

@@ -20,7 +20,8 @@ pub fn legs_of(state: State, network: Network, route: Str) -> List<Leg> {
       unit: stop.unit,
       travel: Duration.from_seconds(stop.travel_seconds),
       stopping: history.usual_stop(),
-      bytes_per_second: history.effective_speed(network.radio(stop.unit).bytes_per_second),
+      bytes_per_second: network.radio(stop.unit).bytes_per_second,
+      contact_chance: history.contact_chance(),
     })
   }
 
@@ -79,13 +80,13 @@ fn demand_on_arrival(
 ) -> Demand {
   var visit = first, will_lack = copy outstanding
   while legs[visit.stop].unit != unit {
-    collect(edit will_lack, stocks[visit.stop], legs[visit.stop].appetite(visit.stays))
+    collect(edit will_lack, stocks[visit.stop], legs[visit.stop], visit)
     visit = visit.next(legs)
   }
 
   Demand {
     arrives: visit.arrives,
-    appetite: legs[visit.stop].appetite(visit.stays),
+    appetite: space_for(legs[visit.stop].appetite(visit.stays), visit.contact_chance),
     will_lack,
     outstanding,
   }
@@ -95,16 +96,24 @@ fn demand_from_anywhere(legs: [Leg], outstanding: BitSet, unit: Str) -> Demand {
   leg = legs.first_where(leg => leg.unit == unit) else panic("the unit is on the route")
   Demand {
     arrives: none,
-    appetite: leg.appetite(leg.stopping),
+    appetite: space_for(leg.appetite(leg.stopping), leg.contact_chance),
     will_lack: outstanding,
     outstanding,
   }
 }
 
-// A unit sends a bus the pieces that it lacks in ascending order, until time runs out.
-fn collect(edit lacking: BitSet, stock: BitSet, appetite: Size) {
-  var offered = copy stock, room = appetite
+// A route whose buses all miss a unit mustn't take its space from the other routes.
+fn space_for(appetite: Size, contact_chance: F64) -> Size {
+  if contact_chance > 0.0 { appetite } else { 0 }
+}
+
+// A unit sends a bus the pieces that it lacks in ascending order, until time runs out. Only a
+// share of those is counted on if some buses miss it.
+fn collect(edit lacking: BitSet, stock: BitSet, leg: Leg, visit: Visit) {
+  var offered = copy stock
   offered.retain_all(lacking)
+  expected = F64(min(offered.count(), leg.appetite(visit.stays))) * visit.contact_chance
+  var room = expected.round().to_int() else panic("a chance is from 0 to 1")
   for piece in offered.iter() {
     if room == 0 { break }
     lacking.remove(piece)

@@ -132,14 +132,15 @@ test "one miss doesn't write off a junction that sends each bus one piece" {
   expect state.will_finish(1)?.unit == "a"
 }
 
-test "the nearest bus is stocked with all that it has time for, though others have missed" {
+test "the nearest bus is stocked with all that it has time for, unless every bus has missed" {
   var state = after_leaving_depot()
-  state.observe_a(each(0..16), 10s)
+  misses = each(0..=16)
+  state.observe_a(misses, 10s)
   _ = state.report("depot", 2, 0, [
     receipt("r1", "depot", 1, span(0, 10)),
     receipt("r2", "depot", 2, span(10, 40)),
   ])
-  expect state.report("a", 3, 10) == span(10, 20)
+  expect state.report("a", 3, 10) == if misses < 16 { span(10, 20) } else { span(0, 10) }
 }
 
 type Misses = Int where 0 <= it < 16
