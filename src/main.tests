@@ -505,6 +505,19 @@ test "a missed contact moves the predicted finish down the route" {
   })
 }
 
+test "a contact has its full minute, though one unit's clock is slow and another's is fast" {
+  with_rollout(() => {
+    set_off = Clock.now() - 29s
+    _ = report_at(set_off, "depot", "left r1 {set_off.ms()} 10 0 1 0")
+    expect report("a").starts_with("stock 1 116188 f\n")
+
+    // The bus was due to leave a five seconds ago.
+    wait(115s)
+    reply = call_at(Clock.now() + 29s, "b", "report {4 * piece_size} 0 0 0")
+    expect reply.utf8_lossy() == "stock 1 116188 0f\nreceipts"
+  })
+}
+
 test "the fleet's status counts the buses at each stage" {
   with_rollout(() => {
     _ = report("depot", [here("r1", "ff"), here("r2", "ff")])
