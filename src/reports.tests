@@ -6,24 +6,29 @@ import ./unit { Space }
 
 fn span(from: Size, to: Size) -> List<Size> { List.filled_by(to - from, i => from + i) }
 
-// Returns the stock that the unit is assigned.
+// Returns the stock that the unit is assigned. The times are true ones, and the unit's clock adds
+// `fast_by` to them.
 fn State.report(
   edit self,
   unit: Str,
   at: Int,
   slots: Size,
   receipts: List<Receipt> = [],
+  fast_by: Duration = 0s,
 ) -> List<Size> {
   report = Report {
     space: Space { free: slots * piece_size, used: 0 },
     holding: Holding {},
-    receipts,
+    receipts: receipts.map(made => Receipt {
+      ..made,
+      contact: Contact { ..made.contact, at: made.contact.at + fast_by },
+    }),
   }
 
   outcome = take_report(
     edit self,
     sample_network(),
-    Caller { unit, address: "", stamp: second(at), received: second(at) },
+    Caller { unit, address: "", stamp: second(at) + fast_by, received: second(at) },
     report,
   )
   expect outcome.verdicts.all(verdict => verdict is :accepted)
@@ -165,4 +170,36 @@ test "plans and predictions count on a junction as often as buses make contact w
 
   // The next unit starts where the average bus would have got to.
   expect (F64(state.report("b", 2, 1)[0]) - F64(per_contact) * share).abs() <= 0.5
+}
+
+const units = ["depot", "a", "b", "c", "end"]
+
+type UnitNumber = Int where 0 <= it < 5
+type ClockError = Int where -30 <= it <= 30
+type Pause = Int where 1 <= it <= 240
+
+// After a pause, a unit hears r1 or s1, which has no pieces.
+data Passing { pause: Pause, unit: UnitNumber, is_shuttle: Bool }
+
+// Every unit reports after each passing. Returns each stock, with the prediction for r1 by then.
+fn plans_for(passings: [Passing], errors: [ClockError; 5]) -> List<(List<Size>, Place?)> {
+  var state = after_leaving_depot(), now = 30, plans = List<(List<Size>, Place?)>()
+  for passing in passings {
+    now += passing.pause
+    bus = if passing.is_shuttle { "s1" } else { "r1" }
+    for number, unit in units {
+      heard: List<Receipt> = if number == passing.unit { [receipt(bus, unit, now, [])] } else { [] }
+      stock = state.report(unit, now, 4, heard, 1s * errors[number])
+      plans.push((stock, state.will_finish(now)))
+    }
+  }
+
+  plans
+}
+
+test "wrong clocks change no stock and no prediction" (
+  passings: List<Passing>,
+  errors: [ClockError; 5],
+) {
+  expect plans_for(passings, errors) == plans_for(passings, [0; 5])
 }
