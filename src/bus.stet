@@ -21,6 +21,12 @@ pub data Contact {
 
 pub fn Contact.began(self) -> Moment { @at - @stopped }
 
+// `lag` is that of the report that brought the contact. Its stamp was in whole milliseconds, so
+// anything finer is only rounding.
+pub fn Contact.by_server_clock(self, lag: Duration) -> Contact {
+  Contact { ..self, at: @at + Duration.from_ms(lag.ms()) }
+}
+
 // A receipt lists all that the bus holds, so a later one makes up for any that were lost.
 pub data Receipt {
   bus: Text,

@@ -1,4 +1,5 @@
-// Where a bus is on its route, and when it will reach each stop from there.
+// Where a bus is on its route, and when it will reach each stop from there. Every time here is by
+// the server's clock.
 import ./bus { Contact }
 import ./release { piece_size }
 

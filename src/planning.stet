@@ -30,7 +30,7 @@ pub fn legs_of(state: State, network: Network, route: Str) -> List<Leg> {
 
 // Returns none if the bus wasn't last seen on this route, which may have been edited since then.
 pub fn position_of(bus: Bus, legs: [Leg]) -> Position? {
-  position = Position { stop: try bus.stop, contact: try bus.contact }
+  position = Position { stop: try bus.stop, contact: (try bus.contact).by_server_clock(bus.lag) }
   if legs.get(position.stop)?.unit == position.contact.unit { position } else { none }
 }
 

@@ -83,7 +83,7 @@ pub fn take_report(edit state: State, network: Network, caller: Caller, report: 
 fn wanted_pieces(state: State, network: Network, caller: Caller, held: Holding) -> List<Size> {
   release = state.release else return []
   ranking.rank(
-    planning.demands_at(state, network, release, caller.unit, caller.stamp),
+    planning.demands_at(state, network, release, caller.unit, caller.received),
     held.pieces_of(release),
   )
 }
@@ -107,13 +107,11 @@ fn take_receipt(edit state: State, network: Network, caller: Caller, receipt: Re
 
   legs = planning.legs_of(state, network, route)
   previous = planning.position_of(state.bus(receipt.bus), legs)
-  stop = journey.locate(legs, previous, receipt.contact)
+  contact = receipt.contact.by_server_clock(caller.lag())
+  stop = journey.locate(legs, previous, contact)
   if not state.accept_receipt(receipt, caller.lag(), stop) { return :late }
   if stop is some(number) {
-    record_passages(edit state, route, legs, previous, Position {
-      stop: number,
-      contact: receipt.contact,
-    })
+    record_passages(edit state, route, legs, previous, Position { stop: number, contact })
   }
 
   :accepted
