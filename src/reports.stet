@@ -102,6 +102,14 @@ fn take_receipt(edit state: State, network: Network, caller: Caller, receipt: Re
     )
   }
 
+  // A late receipt can stop a switch, so the proof in clocks.stet needs those to be passed on too.
+  spec lag = caller.received - caller.stamp
+  claim if result is :accepted | :late {
+    any State.accept_receipt(_, taken, taken_lag, _) returned _ {
+      identical(taken, receipt) and taken_lag == lag
+    }
+  }
+
   route = network.route_of_bus.get(receipt.bus) else return :unknown_bus
   if not receipt.is_possible(state.release, caller.stamp) { return :impossible }
 

@@ -39,6 +39,12 @@ fn carry_out(context: Context, address: Str, envelope: Envelope) -> List<u8> {
   // Anyone can copy a datagram, so every request is put to a quota, or else is refused.
   claim if succeeds { quota.spend(request: envelope) returned _ }
 
+  // An old datagram is refused, and so is a unit that has been taken out of the network.
+  claim if succeeds {
+    (envelope.caller == "operator" or context.network.units.has(envelope.caller))
+      and any Clock.now returned time { time - 30s <= envelope.stamp <= time + 30s }
+  }
+
   now = Clock.now()
   if not (now - max_clock_error <= envelope.stamp <= now + max_clock_error) {
     fail Refusal.bad_clock
