@@ -544,16 +544,30 @@ test "whatever fails, a receipt or a switch that was acknowledged is kept" {
   })
 }
 
-test "whatever fails, a new version replaces the old one whole or not at all" {
+fn expect_one_whole_version(publish: fn() -> Text) {
   with_rollout(() => {
     _ = report("a")
-    reply = simulate(() => call("operator", "publish 2 small"))
+    reply = publish()
+
+    // Otherwise a request that's still on its way could take effect between the two fetches.
+    if reply.is_empty() { wait(1m) }
 
     is_new = fetch("a", 2, 0) == "chunk 2 0\ngreen"
     is_old = fetch("a", 1, 0) == concat(["chunk 1 0\n", timing_file()[..1_024]])
     expect is_new != is_old
     if reply.starts_with("published") { expect is_new }
   })
+}
+
+test "whatever fails, a new version replaces the old one whole or not at all" {
+  expect_one_whole_version(() => simulate(() => call("operator", "publish 2 small")))
+}
+
+test "a publication that arrives after its caller has given up leaves one whole version" {
+  faults = "late(datagram, 1), order(3241001066)"
+  expect_one_whole_version(
+    () => simulate(replay: faults, () => call("operator", "publish 2 small"))
+  )
 }
 
 test "a unit that floods the server is slowed down, and the others aren't" {
