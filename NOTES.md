@@ -3,8 +3,11 @@
 ## Open questions about the spec
 - **Does every bus get the same file?** The spec doesn't say. Here the fleet shares one file, which has numbered versions.
 - **May a bus still switch to a version that has been replaced?** Here it may not, so publishing a fix also withdraws a bad file. The cost is that each new version restarts the rollout, and a bus keeps running its old file meanwhile.
-- **Who vouches for a receipt?** Here the unit does, by signing its call. Buses never talk to the server, and the radio link between a unit and a bus is outside this program.
-- **Does a bus stay at its terminal for half a minute, out of other units' range?** The server can't tell a wrong clock from a slow link, so to keep rule 3 it switches a bus only on a receipt that's dated over 30 seconds after any other unit heard it. A bus that leaves sooner waits for its next lap, and one that's parked in range of two units doesn't switch there. Clocks that are held to less than 30 seconds would shorten the wait.
+- **Who vouches for a receipt?** Here the unit does, by signing its call. Buses never talk to the server, and the radio link between a unit and a bus is outside this program. Any unit is believed about any bus, so one stolen key can hold up every switch until it's revoked. Believing only the units on a bus's route would limit that, and lose the receipts of a diverted bus.
+- **Does a bus stay at its terminal for half a minute, out of other units' range?** The server can't tell a wrong clock from a slow link, so to keep rule 3 it switches a bus only on a receipt that's dated over 30 seconds after any other unit heard it. A bus that always leaves sooner, or that parks in range of two units, never switches there, even if both are terminals. Its status still predicts that it will. Clocks that are held to less than 30 seconds would shorten the wait.
+- **Is a bus that's unheard for one whole lap parked, or missing every contact?** Here it's parked, and no miss is added to any stop's share. So if every junction on a route keeps reporting but hears no bus, predictions still count on them.
+- **Can a report be held up for longer than the drive to the next unit?** Here that's taken to be rare, and only a bus's newest receipt is kept. A receipt that's overtaken leaves its stop with a miss. One that was held up on its way can pass for the newest, even if it's a repeat, and make confirmed pieces outstanding until the next. Keeping each bus's recent receipts would mend the first, and the repeats.
+- **Can a stranger get a copy of a report to the server before the original?** If so, the unit is told `stale`, and can't fetch until its next report, since the copy's address is taken for its own. A signed address would stop that, but a unit behind NAT doesn't know its own.
 
 ## Rules that must always hold
 1. A unit is never assigned more than it can store.
@@ -15,16 +18,18 @@
 6. Nobody can publish a file, or speak for a unit, without the key for it.
 
 ## Other rules
-- A unit's space goes first to what each bus will lack and has time to collect, nearest bus first. Spare space goes to the rest of what they will lack, and then to pieces that they're expected to collect on the way, in case they miss them.
+- A unit's space goes first to what each bus will lack and has time to collect, nearest bus first. Spare space goes to the rest of what they will lack, and then to pieces that they're expected to collect on the way, in case they miss them. No space is set aside for a bus at a stop whose share of missed contacts is 100%.
 - Among pieces that are as useful, a unit keeps those that it holds, and then gets those that the most buses lack.
 - A short last piece takes as much of a unit's space as a whole one.
 - A contact counts as missed when no receipt has come a minute after the bus should have left. The bus is assumed to have driven on with nothing.
-- A bus that has never been seen, was last seen off its route, or has missed a whole lap could be anywhere. It's served after the others, and gets no prediction.
+- A bus that has never been seen, was last seen off its route, or has missed a whole lap could be anywhere. It counts as the furthest bus, and gets no prediction.
 - A bus's newest receipt replaces the earlier ones, so a piece that it has lost becomes outstanding again.
-- One unit's receipts are put in order by its own clock. Two units' are compared by the server's, taking each report to have arrived at once. So a report that was held up can pass for the newest until the bus's next receipt.
+- One unit's receipts are put in order by its own clock. Two units' are compared by the server's, taking each report to have arrived at once. Plans and predictions use the server's clock in the same way, but `last_seen` is the receipt's own time.
 - A terminal whose clock is slow has that much less than 30 seconds in which to ask for a switch.
-- A unit that hasn't reported for five minutes isn't expected to deliver pieces or to switch buses.
+- A unit whose latest report is stamped over five minutes ago isn't expected to deliver pieces or to switch buses.
 - A stop's stopping time, and its share of missed contacts, come from the last 16 passages on that route. It's 10 seconds until a bus has been timed, and a stay of over 30 minutes isn't counted.
+- If a route passes a unit twice, a bus is taken to be at the stop that was due nearest the time that it came into range.
+- A stop is counted on for what it can send in a contact, less its share of missed contacts. A bus is predicted to finish once it has at least an even chance of a contact that brings its last pieces.
 - A prediction assumes that each unit is restocked for that bus in time, so it's early for buses that are close together and need different pieces.
 - A receipt is `impossible`, and changes nothing, if it's dated after its report, holds a piece or a version that's beyond what has been published, or is running such a version.
 - A bus counts as `switched` once it has been allowed to switch to the current version and its newest receipt says that it's running it. One that runs it without permission stays `collecting` or `complete`, and its status shows `running` above `may_switch_to`.
