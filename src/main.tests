@@ -7,7 +7,7 @@ import server/scenarios {
   write_bytes, write_file,
 }
 import ./release { piece_size }
-import ./samples { network_json }
+import ./samples { bays_json, network_json }
 import ./status { BusStatus, Place }
 
 with scenarios
@@ -484,6 +484,51 @@ test "a switch that races a new version is either allowed first or refused" {
 
     outcome = (reply, status_of("r1").may_switch_to)
     expect outcome == ("switch r1 1", 1) or outcome == ("error wrong_version", 0)
+  })
+}
+
+// ## A terminal with two bays
+
+// Gives the scenario the time at which it begins.
+fn with_bays(scenario: fn(Moment)) {
+  with_rollout(() => {
+    write_file("network.json", bays_json)
+    start([])
+    scenario(Moment.from_ms(Clock.now().ms()))
+  })
+}
+
+// Reports that r1 has the whole file, and returns the verdict.
+fn hear(unit: Str, kind: Str, at: Moment) -> Text {
+  report(unit, [complete(kind, at)]).cut_text("\nreceipts ").1 else panic("it was refused")
+}
+
+test "a bus that's parked between two bays may switch at the one that heard it last" {
+  with_bays(now => {
+    for turn in reverse 0..=12 {
+      bay = if turn % 2 == 0 { "bay-a" } else { "bay-b" }
+      expect hear(bay, "here", now - 10s * turn) == "accepted"
+    }
+
+    expect ask_to_switch("bay-b", "r1") == "error not_here"
+    expect ask_to_switch("bay-a", "r1") == "switch r1 1"
+  })
+}
+
+test "a bus that has just left the other bay has to wait" {
+  with_bays(now => {
+    expect hear("bay-b", "left", now - 10s) == "accepted"
+    expect hear("bay-a", "here", now) == "accepted"
+    expect ask_to_switch("bay-a", "r1") == "error heard_elsewhere"
+  })
+}
+
+test "the other bay doesn't cut short the wait that a junction started" {
+  with_bays(now => {
+    expect hear("calle-170", "here", now - 20s) == "accepted"
+    expect hear("bay-b", "here", now - 10s) == "accepted"
+    expect hear("bay-a", "here", now) == "accepted"
+    expect ask_to_switch("bay-a", "r1") == "error heard_elsewhere"
   })
 }
 

@@ -41,6 +41,27 @@ pub const network_json = """
 
 pub fn sample_network() -> Network { Network(json.decode<NetworkFile>(network_json)) }
 
+// A terminal that has a radio at each of two bays, and then a junction.
+pub const bays_json = """
+  \{
+    "units": \{
+      "bay-a": \{ "bytes_per_second": 16384, "is_terminal": true },
+      "bay-b": \{ "bytes_per_second": 16384, "is_terminal": true },
+      "calle-170": \{ "bytes_per_second": 16384 }
+    },
+    "routes": \{
+      "portal": \{
+        "stops": [
+          \{ "unit": "bay-a", "travel_seconds": 10 },
+          \{ "unit": "bay-b", "travel_seconds": 10 },
+          \{ "unit": "calle-170", "travel_seconds": 600 }
+        ],
+        "buses": ["r1"]
+      }
+    }
+  }
+  """
+
 pub fn sample_release(piece_count: Int) -> Release {
   Release { version: 1, size: piece_count * piece_size, digest: [7; 32] }
 }
