@@ -1,8 +1,10 @@
 // Proves that wrong clocks and slow links can't get a bus switched after it has been heard
 // elsewhere. Nothing here runs. It knows when each receipt was really made, which the server
 // never does.
-import ./bus { Receipt, SwitchRequest }
+import ./bus { Bus, Contact, Receipt, SwitchRequest }
 import ./network { Network }
+import ./refusal { Refusal }
+import ./release { Release }
 import ./state { State }
 import ./unit { Caller }
 
@@ -73,4 +75,28 @@ pub fn switch_after(
   }
 
   state.allow_switch(network, caller, request, now)
+}
+
+spec fn is_in_range_of_terminal(network: Network, contact: Contact) -> Bool {
+  network.units.get(contact.unit)?.is_terminal == true and not contact.has_left
+}
+
+// **Terminals that only report a bus as `here` never make each other wait to switch it,** whatever
+// their clocks say.
+pub fn switch_while_parked(
+  sightings: [Sighting],
+  network: Network,
+  release: Release,
+  caller: Caller,
+  request: SwitchRequest,
+  now: Moment,
+) {
+  claim if every one in sightings { is_in_range_of_terminal(network, one.receipt.contact) } {
+    not fails Refusal.heard_elsewhere
+  }
+
+  var bus = Bus.new()
+  for sighting in sightings { _ = bus.accept(sighting.receipt, sighting.lag, sighting.stop) }
+
+  bus.allow_switch(network, release, caller, request, now)
 }
