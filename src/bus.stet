@@ -27,6 +27,18 @@ pub fn Contact.by_server_clock(self, lag: Duration) -> Contact {
   Contact { ..self, at: @at + Duration.from_ms(lag.ms()) }
 }
 
+// Any contact makes other terminals wait to switch the bus, unless it's in range of a terminal.
+fn Contact.starts_wait(self, network: Network) -> Bool {
+  @has_left or network.units.get(@unit)?.is_terminal != true
+}
+
+// The latest of one unit's contacts that started a wait.
+pub data Wait {
+  unit: Text,
+  began: Moment,  // by the server's clock
+  dated: Moment,  // by the unit's
+}
+
 // A receipt lists all that the bus holds, so a later one makes up for any that were lost.
 pub data Receipt {
   bus: Text,
@@ -69,7 +81,9 @@ pub type Bus {
   pub readonly running: Int = 0,
   pub readonly may_switch_to: Int = 0,  // the latest version that it was allowed to switch to
 
-  // By the server's clock, no unit but the contact's has reported hearing the bus after this.
+  // The latest wait that any of its other contacts started. A terminal doesn't wait for itself, so
+  // `heard_elsewhere` has when the latest from a different unit began, which every terminal obeys.
+  pub readonly latest_wait: Wait? = none,
   pub readonly heard_elsewhere: Moment? = none,
 }
 
@@ -105,7 +119,13 @@ pub fn Bus.is_news(self, contact: Contact, lag: Duration) -> Bool {
 }
 
 // Returns false if the receipt isn't newer than the last one.
-pub fn Bus.accept(edit self, receipt: Receipt, lag: Duration, stop: Size?) -> Bool {
+pub fn Bus.accept(
+  edit self,
+  network: Network,
+  receipt: Receipt,
+  lag: Duration,
+  stop: Size?,
+) -> Bool {
   claim result == (old self).is_news(receipt.contact, lag)
 
   // What's confirmed is what the newest receipt says, no more and no less.
@@ -118,7 +138,11 @@ pub fn Bus.accept(edit self, receipt: Receipt, lag: Duration, stop: Size?) -> Bo
 
   claim @may_switch_to == old @may_switch_to
   claim if not result {
-    identical(self, Bus { ..old self, heard_elsewhere: @heard_elsewhere })
+    identical(self, Bus {
+      ..old self,
+      latest_wait: @latest_wait,
+      heard_elsewhere: @heard_elsewhere,
+    })
   }
 
   claim match old @contact {
@@ -137,11 +161,19 @@ pub fn Bus.accept(edit self, receipt: Receipt, lag: Duration, stop: Size?) -> Bo
 
   is_newest = @is_news(receipt.contact, lag)
 
-  // A report that was held up can put two units' receipts in the wrong order, so the time of the
-  // one that loses is kept.
-  if @contact is some(last) and last.unit != receipt.contact.unit {
-    heard = if is_newest { last.at + @lag } else { receipt.contact.at + lag }
-    @heard_elsewhere = max(heard, @heard_elsewhere else heard)
+  // A report that was held up can put two units' receipts in the wrong order, so the one that loses
+  // keeps its wait, unless its own unit has started a later one.
+  if @contact is some(last) {
+    (newer, older, older_lag) = if is_newest {
+      (receipt.contact, last, @lag)
+    } else {
+      (last, receipt.contact, lag)
+    }
+
+    if older.starts_wait(network)
+        and not (newer.unit == older.unit and newer.starts_wait(network)) {
+      @keep_wait(Wait { unit: older.unit, began: older.at + older_lag, dated: older.at })
+    }
   }
 
   if not is_newest { return false }
@@ -151,6 +183,23 @@ pub fn Bus.accept(edit self, receipt: Receipt, lag: Duration, stop: Size?) -> Bo
   @stop = stop
   @running = receipt.running
   true
+}
+
+fn Bus.keep_wait(edit self, take wait: Wait) {
+  latest = @latest_wait else wait
+  if wait.unit == latest.unit {
+    @latest_wait = Wait {
+      ..wait,
+      began: max(wait.began, latest.began),
+      dated: max(wait.dated, latest.dated),
+    }
+
+    return
+  }
+
+  earlier = min(wait.began, latest.began)
+  @heard_elsewhere = max(earlier, @heard_elsewhere else earlier)
+  if wait.began > latest.began { @latest_wait = wait }
 }
 
 // The receipt has to be recent by the server's clock too, both as it's dated, in case its report
@@ -163,16 +212,20 @@ fn Bus.is_in_range_of(self, caller: Caller, now: Moment) -> Bool {
     and now - min(contact.at, contact.at + @lag) <= max_presence_age
 }
 
-// Returns whether another unit's receipt could be the newest, if this unit's clock is as fast as it
-// may be.
+// Returns whether a receipt that started a wait could be the newest, if this unit's clock is as
+// fast as it may be. That includes its own `left`, since held-up reports can make another
+// terminal's `here`, and then an old one of its own, pass for newer.
 fn Bus.may_have_moved_on(self) -> Bool {
-  @contact is some(contact)
-    and @heard_elsewhere is some(heard)
-    and contact.at - heard <= max_clock_error
+  contact = @contact else return false
+  if @heard_elsewhere is some(heard) and contact.at - heard <= max_clock_error { return true }
+  wait = @latest_wait else return false
+  if wait.unit == contact.unit { return contact.at <= wait.dated }
+  contact.at - wait.began <= max_clock_error
 }
 
 // Its newest receipt shows it in range of the caller, which is a terminal. That receipt is at most
-// 30 seconds old by every measure, and over 30 seconds later than any other unit's.
+// 30 seconds old by every measure, is later than the caller's own `left`, and is over 30 seconds
+// later than any wait that another unit started.
 pub spec fn Bus.is_at_terminal(self, network: Network, caller: Caller, now: Moment) -> Bool {
   network.units.get(caller.unit)?.is_terminal == true
     and @contact is some(contact)
@@ -182,6 +235,12 @@ pub spec fn Bus.is_at_terminal(self, network: Network, caller: Caller, now: Mome
     and now - contact.at <= 30s
     and now - (contact.at + @lag) <= 30s
     and not (@heard_elsewhere is some(heard) and contact.at - heard <= 30s)
+    and not (@latest_wait is some(wait)
+      and if wait.unit == caller.unit {
+        contact.at <= wait.dated
+      } else {
+        contact.at - wait.began <= 30s
+      })
 }
 
 pub spec fn Bus.holds_whole(self, release: Release, request: SwitchRequest) -> Bool {

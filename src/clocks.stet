@@ -1,6 +1,6 @@
-// Proves that wrong clocks and slow links can't get a bus switched after it has been heard
-// elsewhere. Nothing here runs. It knows when each receipt was really made, which the server
-// never does.
+// Proves that wrong clocks and slow links can't get a bus switched after it has been heard leaving
+// or away from a terminal. Nothing here runs. It knows when each receipt was really made, which the
+// server never does.
 import ./bus { Bus, Contact, Receipt, SwitchRequest }
 import ./network { Network }
 import ./refusal { Refusal }
@@ -25,8 +25,27 @@ spec fn is_realistic(sightings: [Sighting]) -> Bool {
   }
 }
 
+spec fn is_in_range_of_terminal(network: Network, contact: Contact) -> Bool {
+  network.units.get(contact.unit)?.is_terminal == true and not contact.has_left
+}
+
+// The bus's row still has the wait that this receipt started, or a later one.
+spec fn keeps_wait(bus: Bus, network: Network, one: Sighting) -> Bool {
+  contact = one.receipt.contact
+  (bus.contact is some(newest)
+      and not is_in_range_of_terminal(network, newest)
+      and newest.unit == contact.unit
+      and newest.at >= contact.at)
+    or (bus.latest_wait is some(wait)
+      and wait.unit == contact.unit
+      and wait.dated >= contact.at
+      and wait.began >= one.made)
+    or (bus.heard_elsewhere is some(heard) and heard >= one.made)
+}
+
 // **If a bus is allowed to switch, then of all the receipts that the server has taken for it, the
-// one that was really made last shows it in range of that terminal.**
+// one that was really made last shows it in range of some terminal.** Only a terminal's `here` can
+// have been made after the caller's.
 pub fn switch_after(
   edit state: State,
   sightings: [Sighting],
@@ -41,9 +60,13 @@ pub fn switch_after(
     any last in sightings {
       last.receipt.bus == request.bus
         and last.receipt.contact.unit == caller.unit
-        and not last.receipt.contact.has_left
+        and is_in_range_of_terminal(network, last.receipt.contact)
         and every other in sightings {
-          if other.receipt.bus == request.bus { other.made <= last.made }
+          contact = other.receipt.contact
+          if other.receipt.bus == request.bus and not is_in_range_of_terminal(network, contact) {
+            other.made <= last.made
+              and (contact.unit == caller.unit or last.receipt.contact.at - other.made > 30s)
+          }
         }
     }
   }
@@ -62,23 +85,18 @@ pub fn switch_after(
     invariant every i in 0..done {
       if is_realistic(sightings) and sightings[i].receipt.bus == request.bus {
         newest >= 0
-          and (sightings[i].made <= sightings[newest].made
-            or (state.saved_bus(request.bus).heard_elsewhere is some(heard)
-              and sightings[i].made <= heard))
+          and (is_in_range_of_terminal(network, sightings[i].receipt.contact)
+            or keeps_wait(state.saved_bus(request.bus), network, sightings[i]))
       }
     }
 
-    is_newest = state.accept_receipt(sighting.receipt, sighting.lag, sighting.stop)
+    is_newest = state.accept_receipt(network, sighting.receipt, sighting.lag, sighting.stop)
     if is_newest and sighting.receipt.bus == request.bus {
       spec newest = done
     }
   }
 
   state.allow_switch(network, caller, request, now)
-}
-
-spec fn is_in_range_of_terminal(network: Network, contact: Contact) -> Bool {
-  network.units.get(contact.unit)?.is_terminal == true and not contact.has_left
 }
 
 // **Terminals that only report a bus as `here` never make each other wait to switch it,** whatever
@@ -92,11 +110,19 @@ pub fn switch_while_parked(
   now: Moment,
 ) {
   claim if every one in sightings { is_in_range_of_terminal(network, one.receipt.contact) } {
-    not fails Refusal.heard_elsewhere
+    never fails Refusal.heard_elsewhere
   }
 
   var bus = Bus.new()
-  for sighting in sightings { _ = bus.accept(sighting.receipt, sighting.lag, sighting.stop) }
+  for sighting in sightings {
+    invariant if every one in sightings { is_in_range_of_terminal(network, one.receipt.contact) } {
+      bus.latest_wait is none
+        and bus.heard_elsewhere is none
+        and if bus.contact is some(contact) { is_in_range_of_terminal(network, contact) }
+    }
+
+    _ = bus.accept(network, sighting.receipt, sighting.lag, sighting.stop)
+  }
 
   bus.allow_switch(network, release, caller, request, now)
 }

@@ -515,6 +515,20 @@ test "a bus that's parked between two bays may switch at the one that heard it l
   })
 }
 
+test "when both bays report a bus at once, the one that heard it last may switch it" {
+  with_bays(now => {
+    simulate(only: [], () => {
+      _ = tasks.all(
+        () => report("bay-a", [complete("here", now)]),
+        () => report("bay-b", [complete("here", now - 20s)]),
+      )
+    })
+
+    expect ask_to_switch("bay-b", "r1") == "error not_here"
+    expect ask_to_switch("bay-a", "r1") == "switch r1 1"
+  })
+}
+
 test "a bus that has just left the other bay has to wait" {
   with_bays(now => {
     expect hear("bay-b", "left", now - 10s) == "accepted"
@@ -529,6 +543,27 @@ test "the other bay doesn't cut short the wait that a junction started" {
     expect hear("bay-b", "here", now - 10s) == "accepted"
     expect hear("bay-a", "here", now) == "accepted"
     expect ask_to_switch("bay-a", "r1") == "error heard_elsewhere"
+  })
+}
+
+test "held-up reports from both bays can't switch a bus that one has reported as gone" {
+  with_bays(now => {
+    expect report_at(now - 20s, "bay-a", complete("left", now - 20s)).ends_with("accepted")
+    wait(2s)
+    expect report_at(now - 21s, "bay-b", complete("here", now - 21s)).ends_with("accepted")
+    wait(4s)
+    expect report_at(now - 19s, "bay-a", complete("here", now - 22s)).ends_with("accepted")
+    expect ask_to_switch("bay-a", "r1") == "error heard_elsewhere"
+  })
+}
+
+test "a receipt that a junction sends again over a slower link doesn't lengthen the wait" {
+  with_bays(now => {
+    expect hear("calle-170", "left", now) == "accepted"
+    wait(31s)
+    expect report_at(now + 2s, "calle-170", complete("left", now)).ends_with("late")
+    expect hear("bay-a", "here", Clock.now()) == "accepted"
+    expect ask_to_switch("bay-a", "r1") == "switch r1 1"
   })
 }
 

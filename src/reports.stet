@@ -105,8 +105,8 @@ fn take_receipt(edit state: State, network: Network, caller: Caller, receipt: Re
   // A late receipt can stop a switch, so the proof in clocks.stet needs those to be passed on too.
   spec lag = caller.received - caller.stamp
   claim if result is :accepted | :late {
-    any State.accept_receipt(_, taken, taken_lag, _) returned _ {
-      identical(taken, receipt) and taken_lag == lag
+    any State.accept_receipt(_, taken_in, taken, taken_lag, _) returned _ {
+      identical(taken_in, network) and identical(taken, receipt) and taken_lag == lag
     }
   }
 
@@ -117,7 +117,7 @@ fn take_receipt(edit state: State, network: Network, caller: Caller, receipt: Re
   previous = planning.position_of(state.bus(receipt.bus), legs)
   contact = receipt.contact.by_server_clock(caller.lag())
   stop = journey.locate(legs, previous, contact)
-  if not state.accept_receipt(receipt, caller.lag(), stop) { return :late }
+  if not state.accept_receipt(network, receipt, caller.lag(), stop) { return :late }
   if stop is some(number) {
     record_passages(edit state, route, legs, previous, Position { stop: number, contact })
   }

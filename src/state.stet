@@ -161,7 +161,13 @@ pub spec fn State.has_confirmed(self, name: Text, version: Int, piece: Int) -> B
 }
 
 // Returns false if the receipt isn't the bus's newest.
-pub fn State.accept_receipt(edit self, receipt: Receipt, lag: Duration, stop: Size?) -> Bool {
+pub fn State.accept_receipt(
+  edit self,
+  network: Network,
+  receipt: Receipt,
+  lag: Duration,
+  stop: Size?,
+) -> Bool {
   claim every name: Text, version: Int, piece: Int {
     @has_confirmed(name, version, piece)
       == if result and name == receipt.bus {
@@ -179,7 +185,7 @@ pub fn State.accept_receipt(edit self, receipt: Receipt, lag: Duration, stop: Si
   claim @buses.differs_only_at(old @buses, receipt.bus)
 
   var bus = @bus(receipt.bus)
-  is_newest = bus.accept(receipt, lag, stop)
+  is_newest = bus.accept(network, receipt, lag, stop)
   @buses.put(receipt.bus, bus)
   is_newest
 }

@@ -27,7 +27,9 @@ fn at_depot(at: Int, version: Int, has_left: Bool = false) -> Receipt {
   made
 }
 
-fn State.hear(edit self, heard: Receipt) { expect @accept_receipt(heard, 0s, none) }
+fn State.hear(edit self, heard: Receipt) {
+  expect @accept_receipt(sample_network(), heard, 0s, none)
+}
 
 test "no bus is ahead of the published version" {
   expect is_allowed(state => state.hear(Receipt { ..at_depot(0, 2), running: 2 }))
