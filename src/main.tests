@@ -567,6 +567,36 @@ test "a receipt that a junction sends again over a slower link doesn't lengthen 
   })
 }
 
+test "a terminal whose `left` was late can't switch the bus until a new `here` is accepted" {
+  with_bays(now => {
+    expect hear("bay-a", "here", now) == "accepted"
+    before = status_of("r1")
+    expect report("bay-a", ["left r1 {(now - 8s).ms()} 4 0 1 f"]).ends_with("receipts late")
+    expect ask_to_switch("bay-a", "r1") == "error not_here"
+    expect status_of("r1").outstanding == 0 and status_of("r1").last_seen == before.last_seen
+
+    power_loss()
+    start([])
+    expect ask_to_switch("bay-a", "r1") == "error not_here"
+    expect hear("bay-a", "here", now) == "late"
+    expect ask_to_switch("bay-a", "r1") == "error not_here"
+    expect hear("bay-a", "here", Clock.now()) == "accepted"
+    expect ask_to_switch("bay-a", "r1") == "switch r1 1"
+  })
+}
+
+test "the `here` from before a late `left` isn't new, even if a repeat of it is accepted" {
+  with_bays(now => {
+    expect hear("bay-a", "here", now) == "accepted"
+    expect hear("bay-a", "left", now - 8s) == "late"
+    wait(2s)
+    expect hear("bay-b", "here", now + 2s) == "accepted"
+    wait(5s)
+    expect report_at(now + 1s, "bay-a", complete("here", now)).ends_with("accepted")
+    expect ask_to_switch("bay-a", "r1") == "error not_here"
+  })
+}
+
 // ## Predictions
 
 test "a missed contact moves the predicted finish down the route" {
