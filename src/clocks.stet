@@ -126,3 +126,31 @@ pub fn switch_while_parked(
 
   bus.allow_switch(network, release, caller, request, now)
 }
+
+// **A terminal can't switch a bus that it has reported as gone, until another `here` of its own is
+// accepted.** This holds whatever the verdict on its `left` was, and however its clock jumps.
+pub fn switch_after_leaving(
+  edit bus: Bus,
+  left: Sighting,
+  later: [Sighting],
+  network: Network,
+  release: Release,
+  caller: Caller,
+  request: SwitchRequest,
+  now: Moment,
+) {
+  require left.receipt.contact.unit == caller.unit and left.receipt.contact.has_left
+
+  claim if succeeds {
+    any Bus.accept(_, _, receipt, _, _) returned true {
+      receipt.contact.unit == caller.unit and not receipt.contact.has_left
+    }
+  }
+
+  _ = bus.accept(network, left.receipt, left.lag, left.stop)
+  for sighting in later {
+    _ = bus.accept(network, sighting.receipt, sighting.lag, sighting.stop)
+  }
+
+  bus.allow_switch(network, release, caller, request, now)
+}

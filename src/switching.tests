@@ -62,14 +62,17 @@ fn World.waits(self, terminal: Str) -> List<Moment> {
 }
 
 fn World.expected_answer(self, terminal: Str) -> Refusal? {
-  var newest = @heard[0]
+  var newest = @heard[0], is_gone = @heard[0].has_left
   for one in @heard {
-    if (one.at, one.has_left) > (newest.at, newest.has_left) { newest = one }
+    if (one.at, one.has_left) > (newest.at, newest.has_left) {
+      newest = one
+      is_gone = one.has_left
+    } else if one.has_left and one.unit == newest.unit {
+      is_gone = true
+    }
   }
 
-  if newest.unit != terminal or newest.has_left or second(@now) - newest.at > 30s {
-    return :not_here
-  }
+  if newest.unit != terminal or is_gone or second(@now) - newest.at > 30s { return :not_here }
 
   if @waits(terminal).any(began => newest.at - began <= 30s) { :heard_elsewhere } else { none }
 }
