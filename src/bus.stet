@@ -85,6 +85,10 @@ pub type Bus {
   // `heard_elsewhere` has when the latest from a different unit began, which every terminal obeys.
   pub readonly latest_wait: Wait? = none,
   pub readonly heard_elsewhere: Moment? = none,
+
+  // A terminal's `here` that was the newest when that terminal's `left` came late. Its clock may
+  // have been set back in between, so this contact is no good for a switch.
+  pub readonly doubted: Contact? = none,
 }
 
 pub Bus is store.Row
@@ -142,8 +146,17 @@ pub fn Bus.accept(
       ..old self,
       latest_wait: @latest_wait,
       heard_elsewhere: @heard_elsewhere,
+      doubted: @doubted,
     })
   }
+
+  // Only a late `left` puts a contact in doubt, and only its own terminal's `here`.
+  spec says_gone = receipt.contact.has_left
+    and network.units.get(receipt.contact.unit)?.is_terminal == true
+    and (old @contact) is some(here)
+    and here.unit == receipt.contact.unit
+    and not here.has_left
+  claim @doubted == if says_gone and not result { @contact } else { old @doubted }
 
   claim match old @contact {
     none => result
@@ -176,13 +189,23 @@ pub fn Bus.accept(
     }
   }
 
-  if not is_newest { return false }
+  if not is_newest {
+    if receipt.contact.has_left { @doubt_presence(network, receipt.contact.unit) }
+    return false
+  }
+
   @confirmed = receipt.holding
   @contact = receipt.contact
   @lag = lag
   @stop = stop
   @running = receipt.running
   true
+}
+
+fn Bus.doubt_presence(edit self, network: Network, unit: Str) {
+  if @contact is some(last) and last.unit == unit and not last.starts_wait(network) {
+    @doubted = @contact
+  }
 }
 
 fn Bus.keep_wait(edit self, take wait: Wait) {
@@ -208,6 +231,7 @@ fn Bus.is_in_range_of(self, caller: Caller, now: Moment) -> Bool {
   contact = @contact else return false
   contact.unit == caller.unit
     and not contact.has_left
+    and @doubted != contact
     and 0s <= caller.stamp - contact.at <= max_presence_age
     and now - min(contact.at, contact.at + @lag) <= max_presence_age
 }
@@ -223,14 +247,15 @@ fn Bus.may_have_moved_on(self) -> Bool {
   contact.at - wait.began <= max_clock_error
 }
 
-// Its newest receipt shows it in range of the caller, which is a terminal. That receipt is at most
-// 30 seconds old by every measure, is later than the caller's own `left`, and is over 30 seconds
-// later than any wait that another unit started.
+// Its newest receipt shows it in range of the caller, which is a terminal, and isn't in doubt. That
+// receipt is at most 30 seconds old by every measure, is later than the caller's own `left`, and is
+// over 30 seconds later than any wait that another unit started.
 pub spec fn Bus.is_at_terminal(self, network: Network, caller: Caller, now: Moment) -> Bool {
   network.units.get(caller.unit)?.is_terminal == true
     and @contact is some(contact)
     and contact.unit == caller.unit
     and not contact.has_left
+    and @doubted != contact
     and 0s <= caller.stamp - contact.at <= 30s
     and now - contact.at <= 30s
     and now - (contact.at + @lag) <= 30s

@@ -149,6 +149,15 @@ pub fn switch_after_leaving(
 
   _ = bus.accept(network, left.receipt, left.lag, left.stop)
   for sighting in later {
+    invariant if bus.contact is some(contact)
+        and contact.unit == caller.unit
+        and is_in_range_of_terminal(network, contact)
+        and bus.doubted != contact {
+      any Bus.accept(_, _, receipt, _, _) returned true {
+        receipt.contact.unit == caller.unit and not receipt.contact.has_left
+      }
+    }
+
     _ = bus.accept(network, sighting.receipt, sighting.lag, sighting.stop)
   }
 

@@ -9,7 +9,7 @@ pub type Refusal =
   | wrong_version    // That isn't the version that's being rolled out.
   | report_first     // The unit's latest report didn't come from this address.
   | not_terminal     // Only a terminal can switch a bus.
-  | not_here         // The bus's newest receipt doesn't show it in range of this unit now.
+  | not_here         // The bus's receipts don't show it in range of this unit now.
   | heard_elsewhere  // Another unit may have heard the bus since. Report it afresh, and ask again.
   | incomplete       // The bus has pieces outstanding.
   | corrupt          // The bus's file has the wrong digest.
