@@ -628,6 +628,41 @@ test "a contact has its full minute, though one unit's clock is slow and another
   })
 }
 
+// Returns where r1 is predicted to switch, and how many seconds after that time, to the nearest
+// one.
+fn switch_predicted(since: Moment) -> (Text, Int) {
+  place = status_of("r1").will_switch else panic("there's no prediction")
+  (place.unit, (place.at - since + 500ms).seconds())
+}
+
+test "a switch is predicted for the end of the wait" {
+  with_bays(now => {
+    expect hear("calle-170", "left", now - 12s) == "accepted"
+    expect hear("bay-a", "here", now) == "accepted"
+    expect ask_to_switch("bay-a", "r1") == "error heard_elsewhere"
+    expect switch_predicted(now) == ("bay-a", 18)
+  })
+}
+
+test "so is that of a bus that will reach its terminal before the wait ends" {
+  with_bays(now => {
+    _ = report("bay-a")
+    expect hear("calle-170", "left", now) == "accepted"
+    expect switch_predicted(now) == ("bay-a", 30)
+  })
+}
+
+test "a prediction doesn't wait for its own terminal's `left`, or for the other bay's `here`" {
+  with_bays(now => {
+    expect hear("bay-a", "left", now - 10s) == "accepted"
+    expect hear("bay-b", "here", now - 5s) == "accepted"
+    expect switch_predicted(now) == ("bay-b", 20)
+    expect hear("bay-a", "here", now) == "accepted"
+    expect switch_predicted(now) == ("bay-a", 0)
+    expect ask_to_switch("bay-a", "r1") == "switch r1 1"
+  })
+}
+
 test "the fleet's status counts the buses at each stage" {
   with_rollout(() => {
     _ = report("depot", [here("r1", "ff"), here("r2", "ff")])
