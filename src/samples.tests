@@ -62,6 +62,8 @@ pub const bays_json = """
   }
   """
 
+pub fn bays_network() -> Network { Network(json.decode<NetworkFile>(bays_json)) }
+
 pub fn sample_release(piece_count: Int) -> Release {
   Release { version: 1, size: piece_count * piece_size, digest: [7; 32] }
 }

@@ -1,5 +1,5 @@
-// Checks the answers to switches against a plain model, which keeps every receipt. The bus is s1,
-// and it has the whole file.
+// Checks the answers to switches, and their predictions, against a plain model that keeps every
+// receipt. The bus is r1, and it has the whole file.
 import ./bus { Contact, SwitchRequest }
 import ./network { Network }
 import ./pieces { Holding }
@@ -7,47 +7,59 @@ import ./protocol { Report }
 import ./refusal { Refusal }
 import ./release { piece_size }
 import ./reports
-import ./samples { receipt, sample_network, sample_release, second }
+import ./samples { bays_network, receipt, sample_release, second }
 import ./state { State }
+import ./status
 import ./unit { Caller, Space }
 
-const terminals = ["depot", "end"]
-const units = ["depot", "end", "a"]
+const terminals = ["bay-a", "bay-b"]
+const units = ["bay-a", "bay-b", "calle-170"]
 
 type UnitNumber = Int where 0 <= it < 3
 type Pause = Int where 1 <= it <= 35
 type Age = Int where 0 <= it <= 35
+type ClockError = Int where -30 <= it <= 30
 
 // After a pause, a unit reports a receipt that's this many seconds old.
 data Step { pause: Pause, unit: UnitNumber, has_left: Bool, age: Age }
 
-data World { network: Network, state: State, now: Int = 0, heard: List<Contact> = [] }
+data World {
+  network: Network,
+  state: State,
+  fast_by: [ClockError; 3],
+  now: Moment = second(0),
+  heard: List<Contact> = [],  // with their true times
+}
 
-fn new_world() -> World {
+fn new_world(fast_by: [ClockError; 3] = [0; 3]) -> World {
   var state = State.new()
   state.publish(sample_release(1), List.filled(piece_size, u8(0)))
-  World { network: sample_network(), state }
+  World { network: bays_network(), state, fast_by }
 }
 
 fn World.caller(self, unit: Str) -> Caller {
-  Caller { unit, address: "", stamp: second(@now), received: second(@now) }
+  number = units.find_where(name => name == unit) else panic("it's in the network")
+  Caller { unit, address: "", stamp: @now + 1s * @fast_by[number], received: @now }
+}
+
+fn World.hear(edit self, unit: Str, has_left: Bool, age: Duration) {
+  caller = @caller(unit)
+  var made = receipt("r1", unit, 0, [0], has_left: has_left)
+  made.contact.at = caller.stamp - age
+  @heard.push(Contact { ..made.contact, at: @now - age })
+  report = Report { space: Space { free: 0, used: 0 }, holding: Holding {}, receipts: [made] }
+  _ = reports.take_report(edit @state, @network, caller, report)
 }
 
 fn World.take_step(edit self, step: Step) {
-  @now += step.pause
-  unit = units[step.unit]
-  made = receipt("s1", unit, @now - step.age, [0], has_left: step.has_left)
-  report = Report { space: Space { free: 0, used: 0 }, holding: Holding {}, receipts: [made] }
-  _ = reports.take_report(edit @state, @network, @caller(unit), report)
-  @heard.push(made.contact)
+  @now += 1s * step.pause
+  @hear(units[step.unit], step.has_left, 1s * step.age)
 }
 
 // Returns none if the switch is allowed.
 fn World.ask_to_switch(edit self, terminal: Str) -> Refusal? {
-  request = SwitchRequest { bus: "s1", version: 1, digest: sample_release(1).digest }
-  @state.allow_switch(@network, @caller(terminal), request, second(@now)) catch refusal {
-    return refusal
-  }
+  request = SwitchRequest { bus: "r1", version: 1, digest: sample_release(1).digest }
+  @state.allow_switch(@network, @caller(terminal), request, @now) catch refusal { return refusal }
 
   none
 }
@@ -72,7 +84,7 @@ fn World.expected_answer(self, terminal: Str) -> Refusal? {
     }
   }
 
-  if newest.unit != terminal or is_gone or second(@now) - newest.at > 30s { return :not_here }
+  if newest.unit != terminal or is_gone or @now - newest.at > 30s { return :not_here }
 
   if @waits(terminal).any(began => newest.at - began <= 30s) { :heard_elsewhere } else { none }
 }
@@ -97,4 +109,22 @@ test "the same goes for any four receipts that are 12 seconds apart" {
   expect_answers_to_match(List.filled_by(4, _ => {
     Step { pause: 12, unit: each(0..3), has_left: each(false, true), age: 0 }
   }))
+}
+
+test "a switch is predicted for after every wait, when its terminal would be allowed it" (
+  steps: List<Step>,
+  fast_by: [ClockError; 3],
+) {
+  var world = new_world(fast_by)
+  for step in steps {
+    world.take_step(step)
+    place =
+      status.of_bus(world.state, world.network, "r1", world.now + 1s).will_switch else continue
+    expect world.waits(place.unit).all(began => place.at - began > 30s)
+
+    var then = copy world
+    then.now = place.at
+    then.hear(place.unit, false, 0s)
+    expect then.ask_to_switch(place.unit) is none
+  }
 }
