@@ -220,10 +220,23 @@ fn Bus.keep_wait(edit self, take wait: Wait) {
     return
   }
 
-  earlier = min(wait.began, latest.began)
-  @heard_elsewhere = max(earlier, @heard_elsewhere else earlier)
+  @heard_elsewhere = later_of(min(wait.began, latest.began), @heard_elsewhere)
   if wait.began > latest.began { @latest_wait = wait }
 }
+
+// Returns when the last of the waits that other units have started for this terminal began, by the
+// server's clock.
+pub fn Bus.wait_began(self, network: Network, terminal: Str) -> Moment? {
+  var began = @heard_elsewhere
+  if @latest_wait is some(wait) and wait.unit != terminal { began = later_of(wait.began, began) }
+  if @contact is some(last) and last.unit != terminal and last.starts_wait(network) {
+    began = later_of(last.at + @lag, began)
+  }
+
+  began
+}
+
+fn later_of(one: Moment, other: Moment?) -> Moment { max(one, other else one) }
 
 // The receipt has to be recent by the server's clock too, both as it's dated, in case its report
 // was held up, and with the lag added, in case the unit's clock is fast.
@@ -239,12 +252,13 @@ fn Bus.is_in_range_of(self, caller: Caller, now: Moment) -> Bool {
 // Returns whether a receipt that started a wait could be the newest, if this unit's clock is as
 // fast as it may be. That includes its own `left`, since held-up reports can make another
 // terminal's `here`, and then an old one of its own, pass for newer.
-fn Bus.may_have_moved_on(self) -> Bool {
+fn Bus.may_have_moved_on(self, network: Network) -> Bool {
   contact = @contact else return false
-  if @heard_elsewhere is some(heard) and contact.at - heard <= max_clock_error { return true }
-  wait = @latest_wait else return false
-  if wait.unit == contact.unit { return contact.at <= wait.dated }
-  contact.at - wait.began <= max_clock_error
+  if @latest_wait is some(wait) and wait.unit == contact.unit and contact.at <= wait.dated {
+    return true
+  }
+
+  @wait_began(network, contact.unit) is some(began) and contact.at - began <= max_clock_error
 }
 
 // Its newest receipt shows it in range of the caller, which is a terminal, and isn't in doubt. That
@@ -295,7 +309,7 @@ pub fn Bus.allow_switch(
 
   if network.units.get(caller.unit)?.is_terminal != true { fail Refusal.not_terminal }
   if not @is_in_range_of(caller, now) { fail Refusal.not_here }
-  if @may_have_moved_on() { fail Refusal.heard_elsewhere }
+  if @may_have_moved_on(network) { fail Refusal.heard_elsewhere }
   if request.version != release.version { fail Refusal.wrong_version }
   if @outstanding(release).first_from(0) is not none { fail Refusal.incomplete }
   if request.digest != release.digest { fail Refusal.corrupt }

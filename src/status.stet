@@ -8,6 +8,7 @@ import ./planning
 import ./refusal { Refusal }
 import ./release { Release }
 import ./state { State }
+import ./unit { max_clock_error }
 
 pub type Stage = collecting | complete | switched
 
@@ -58,6 +59,13 @@ pub data BusStatus {
 pub BusStatus is Json
 
 pub fn of_bus(state: State, network: Network, name: Str, now: Moment) -> BusStatus {
+  // **No switch is predicted for a time that's inside a wait that has already started.**
+  claim if succeeds
+      and result.will_switch is some(place)
+      and state.saved_bus(name).wait_began(network, place.unit) is some(began) {
+    place.at >= began + 30s
+  }
+
   route = network.route_of_bus.get(name) else fail Refusal.unknown_bus
   release = state.current_release()
   bus = state.bus(name)
@@ -80,9 +88,18 @@ pub fn of_bus(state: State, network: Network, name: Str, now: Moment) -> BusStat
     status.will_finish = place_of(legs, visit, now)
   }
 
-  status.will_switch =
-    forecast.switching_visit(legs, services, visit).map(terminal => place_of(legs, terminal, now))
+  visit = forecast.switching_visit(legs, services, visit) else return status
+  status.will_switch = after_wait(state, network, bus, place_of(legs, visit, now))
   status
+}
+
+// A terminal needs a receipt that's dated after the wait, in whole milliseconds. If its clock is
+// slow, that takes it longer.
+fn after_wait(state: State, network: Network, bus: Bus, place: Place) -> Place {
+  began = bus.wait_began(network, place.unit) else return place
+  terminal = state.unit(place.unit) else panic("a terminal that's counted on has reported")
+  ends = began + max_clock_error + max(terminal.lag, 0s)
+  Place { ..place, at: max(place.at, ends.round_down(1ms) + 1ms) }
 }
 
 fn service_at(state: State, network: Network, name: Str, now: Moment) -> Service {

@@ -31,8 +31,9 @@ pub fn Space.slots(self) -> Size {
 }
 
 pub type Unit {
-  pub readonly stamp: Moment,  // of its latest report
-  pub readonly address: Text,  // that the report came from
+  pub readonly stamp: Moment,       // of its latest report
+  pub readonly lag: Duration = 0s,  // of that report
+  pub readonly address: Text,       // that the report came from
   pub readonly space: Space,
   pub readonly stock: Holding,  // all that it should hold, so it deletes any other piece
 }
@@ -51,5 +52,5 @@ pub fn Unit.new(caller: Caller, space: Space, version: Int, wanted: [Size]) -> U
   chosen = wanted.first_items(space.slots())
   stock = Holding { version, pieces: BitSet.of(chosen) }
   proof pigeonhole(stock.pieces.list(), piece => piece, chosen)
-  Unit { stamp: caller.stamp, address: caller.address, space, stock }
+  Unit { stamp: caller.stamp, lag: caller.lag(), address: caller.address, space, stock }
 }
