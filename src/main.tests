@@ -172,6 +172,14 @@ test "only a file in the inbox that has something in it can be published" {
   })
 }
 
+test "a folder can't be published" {
+  with_rollout(() => {
+    write_file("inbox/monday/timings", "amber")
+    expect call("operator", "publish 2 monday") == "error no_such_file"
+    expect call("operator", "status").starts_with(`{"version":1,`)
+  })
+}
+
 test "only the operator can publish" {
   with_server(() => {
     expect call("a", "publish 1 small") == "error malformed"
