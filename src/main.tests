@@ -180,6 +180,22 @@ test "a folder can't be published" {
   })
 }
 
+test "a name is published if it's a file's, and any other gets `no_such_file`" {
+  parts = ["monday", "small", "absent", "..", "x".repeat(300)]
+  with_server(() => {
+    write_file("inbox/monday/small", "green")
+    for name in parts.map(part => "{part}") + parts.flat_map(a => parts.map(b => "{a}/{b}")) {
+      wait(1s)  // for the operator's quota
+      reply = call("operator", "publish 1 {name}")
+      if name == "small" or name == "monday/small" {
+        expect reply.starts_with("published 1 5 ")
+      } else {
+        expect reply == "error no_such_file"
+      }
+    }
+  })
+}
+
 test "only the operator can publish" {
   with_server(() => {
     expect call("a", "publish 1 small") == "error malformed"

@@ -102,6 +102,11 @@ def publish(contents, digest):
     for name, data in [("timings", contents), ("too-large", contents + b"x")]:
         with open(f"inbox/{name}", "wb") as file:
             file.write(data)
+    os.mkdir("inbox/folder")
+    os.mkfifo("inbox/pipe")
+    os.symlink("loop", "inbox/loop")
+    for name in ["folder", "pipe", "loop"]:
+        assert call("operator", f"publish 1 {name}") == b"error no_such_file", name
     assert call("operator", "publish 1 too-large") == b"error bad_file_size"
     assert call("operator", "publish 1 timings").decode() == f"published 1 {len(contents)} {digest}"
 
