@@ -88,9 +88,11 @@ fn publish(inbox: Path, version: Version, file: Str) -> Text {
 
   path = inbox.inside(file) else fail Refusal.no_such_file
   contents = io.read(path, max_file_size) catch e {
-    if e.reason is :missing { fail Refusal.no_such_file }
-    if e.reason is :too_large { fail Refusal.bad_file_size }
-    fail e.error()
+    match e.reason {
+      :missing | :is_folder | :not_folder | :not_file | :invalid => fail Refusal.no_such_file
+      :too_large => fail Refusal.bad_file_size
+      else => fail e.error()
+    }
   }
 
   published = Release(version, contents)
