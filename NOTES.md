@@ -1,10 +1,11 @@
 # Notes
 
 ## Open questions about the spec
+- **After a late `left`, can a repeat of the old `here` count as new?** A repeat is normally `late`, but it can be accepted if it was held up and another terminal has reported the bus in between. Here it still gets `not_here`, since the bus may have gone. Any other `here` that's accepted lifts the refusal.
 - **Does every bus get the same file?** The spec doesn't say. Here the fleet shares one file, which has numbered versions.
 - **May a bus still switch to a version that has been replaced?** Here it may not, so publishing a fix also withdraws a bad file. The cost is that each new version restarts the rollout, and a bus keeps running its old file meanwhile.
 - **Who vouches for a receipt?** Here the unit does, by signing its call. Buses never talk to the server, and the radio link between a unit and a bus is outside this program. Any unit is believed about any bus, so one stolen key can hold up every switch until it's revoked. Believing only the units on a bus's route would limit that, and lose the receipts of a diverted bus.
-- **Does a bus stay at its terminal for half a minute, out of other units' range?** The server can't tell a wrong clock from a slow link, so to keep rule 3 it switches a bus only on a receipt that's dated over 30 seconds after any other unit heard it. A bus that always leaves sooner, or that parks in range of two units, never switches there, even if both are terminals. Its status still predicts that it will. Clocks that are held to less than 30 seconds would shorten the wait.
+- **Does a bus stay at its terminal for half a minute, out of other units' range?** The server can't tell a wrong clock from a slow link, so to keep rule 3 it switches a bus only on a receipt that's dated over 30 seconds after another unit started a wait. A bus that always leaves sooner, or that parks in range of a unit that isn't a terminal, never switches there. Its status still predicts that it will. Clocks that are held to less than 30 seconds would shorten the wait.
 - **Is a bus that's unheard for one whole lap parked, or missing every contact?** Here it's parked, and no miss is added to any stop's share. So if every junction on a route keeps reporting but hears no bus, predictions still count on them.
 - **Can a report be held up for longer than the drive to the next unit?** Here that's taken to be rare, and only a bus's newest receipt is kept. A receipt that's overtaken leaves its stop with a miss. One that was held up on its way can pass for the newest, even if it's a repeat, and make confirmed pieces outstanding until the next. Keeping each bus's recent receipts would mend the first, and the repeats.
 - **Can a stranger get a copy of a report to the server before the original?** If so, the unit is told `stale`, and can't fetch until its next report, since the copy's address is taken for its own. A signed address would stop that, but a unit behind NAT doesn't know its own.
@@ -12,10 +13,12 @@
 ## Rules that must always hold
 1. A unit is never assigned more than it can store.
 2. A piece that a bus was expected to collect stays outstanding until a receipt confirms it.
-3. A bus switches files only at a terminal, holding one complete version.
+3. A bus switches files only at a terminal, holding one complete version, whatever order the reports arrive in.
 4. A version's contents never change, and pieces of one version never count toward another.
 5. What the server has acknowledged survives a crash or a power cut.
 6. Nobody can publish a file, or speak for a unit, without the key for it.
+7. Terminals that only report a bus as `here` never make each other wait to switch it.
+8. No switch is predicted for a time that's inside a wait that has already started.
 
 ## Other rules
 - A unit's space goes first to what each bus will lack and has time to collect, nearest bus first. Spare space goes to the rest of what they will lack, and then to pieces that they're expected to collect on the way, in case they miss them. No space is set aside for a bus at a stop whose share of missed contacts is 100%.
@@ -25,7 +28,10 @@
 - A bus that has never been seen, was last seen off its route, or has missed a whole lap could be anywhere. It counts as the furthest bus, and gets no prediction.
 - A bus's newest receipt replaces the earlier ones, so a piece that it has lost becomes outstanding again.
 - One unit's receipts are put in order by its own clock. Two units' are compared by the server's, taking each report to have arrived at once. Plans and predictions use the server's clock in the same way, but `last_seen` is the receipt's own time.
-- A terminal whose clock is slow has that much less than 30 seconds in which to ask for a switch.
+- A terminal whose clock is slow has that much less than 30 seconds in which to ask for a switch. Its waits end that much later too, and `will_switch` allows for that by the lag of its latest report.
+- A terminal doesn't wait for its own `left`. But if held-up reports make a `here` from before that `left` pass for the newest, its switch gets `heard_elsewhere`.
+- A unit's wait runs from the last of its receipts that start one, by its own clock. A late `left` starts a wait too.
+- A wait moves the time of `will_switch`, and never its unit.
 - A unit whose latest report is stamped over five minutes ago isn't expected to deliver pieces or to switch buses.
 - A stop's stopping time, and its share of missed contacts, come from the last 16 passages on that route. It's 10 seconds until a bus has been timed, and a stay of over 30 minutes isn't counted.
 - If a route passes a unit twice, a bus is taken to be at the stop that was due nearest the time that it came into range.
@@ -36,4 +42,5 @@
 - A unit can fetch only from the IP address of its latest report.
 - A unit may make 10 reports or switches a second, in bursts of 100, and the operator may publish once a second, in bursts of 8. Fetches and status requests have no limit.
 - Copies of a caller's datagrams are answered from quotas of their own, so they can't use up the caller's. Those are the same size, and for a fetch or a status it's 10 a second, in bursts of 100. The server knows a copy of any of the last 500,000 requests. A restart refills the quotas, and forgets those requests.
+- Publishing a folder, a pipe or anything else that isn't a file gets `no_such_file`. A file that the server may not read, or a link that leads out of the inbox, gets `unavailable`.
 - A name has 1 to 48 letters, digits, hyphens, underscores or dots. To revoke a unit's key, rename or remove the unit in the network file, and restart the server.
