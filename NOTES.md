@@ -2,13 +2,6 @@
 
 ## Open questions about the spec
 - **After a late `left`, can a repeat of the old `here` count as new?** A repeat is normally `late`, but it can be accepted if it was held up and another terminal has reported the bus in between. Here it still gets `not_here`, since the bus may have gone. Any other `here` that's accepted lifts the refusal.
-- **Does every bus get the same file?** The spec doesn't say. Here the fleet shares one file, which has numbered versions.
-- **May a bus still switch to a version that has been replaced?** Here it may not, so publishing a fix also withdraws a bad file. The cost is that each new version restarts the rollout, and a bus keeps running its old file meanwhile.
-- **Who vouches for a receipt?** Here the unit does, by signing its call. Buses never talk to the server, and the radio link between a unit and a bus is outside this program. Any unit is believed about any bus, so one stolen key can hold up every switch until it's revoked. Believing only the units on a bus's route would limit that, and lose the receipts of a diverted bus.
-- **Does a bus stay at its terminal for half a minute, out of other units' range?** The server can't tell a wrong clock from a slow link, so to keep rule 3 it switches a bus only on a receipt that's dated over 30 seconds after another unit started a wait. A bus that always leaves sooner, or that parks in range of a unit that isn't a terminal, never switches there. Its status still predicts that it will. Clocks that are held to less than 30 seconds would shorten the wait.
-- **Is a bus that's unheard for one whole lap parked, or missing every contact?** Here it's parked, and no miss is added to any stop's share. So if every junction on a route keeps reporting but hears no bus, predictions still count on them.
-- **Can a report be held up for longer than the drive to the next unit?** Here that's taken to be rare, and only a bus's newest receipt is kept. A receipt that's overtaken leaves its stop with a miss. One that was held up on its way can pass for the newest, even if it's a repeat, and make confirmed pieces outstanding until the next. Keeping each bus's recent receipts would mend the first, and the repeats.
-- **Can a stranger get a copy of a report to the server before the original?** If so, the unit is told `stale`, and can't fetch until its next report, since the copy's address is taken for its own. A signed address would stop that, but a unit behind NAT doesn't know its own.
 
 ## Rules that must always hold
 1. A unit is never assigned more than it can store.
@@ -21,6 +14,12 @@
 8. No switch is predicted for a time that's inside a wait that has already started.
 
 ## Other rules
+- The fleet shares one file, and a replaced version can't be switched to.
+- Units vouch for receipts, and any unit is believed about any bus, since buses get diverted.
+- The wait before a switch is 30 seconds. A bus that always leaves sooner, or parks in range of a unit that isn't a terminal, doesn't switch there, whatever its status predicts.
+- A bus that's unheard for a whole lap is taken to be parked, so it adds no miss to any stop.
+- Only a bus's newest receipt is kept. A held-up report may add a miss, or make pieces outstanding until the next receipt.
+- A copy that overtakes a unit's report may block its fetches until its next report.
 - A unit's space goes first to what each bus will lack and has time to collect, nearest bus first. Spare space goes to the rest of what they will lack, and then to pieces that they're expected to collect on the way, in case they miss them. No space is set aside for a bus at a stop whose share of missed contacts is 100%.
 - Among pieces that are as useful, a unit keeps those that it holds, and then gets those that the most buses lack.
 - A short last piece takes as much of a unit's space as a whole one.
