@@ -1,25 +1,31 @@
 # Notes
 
 ## Open questions about the spec
-- **After a late `left`, can a repeat of the old `here` count as new?** A repeat is normally `late`, but it can be accepted if it was held up and another terminal has reported the bus in between. Here it still gets `not_here`, since the bus may have gone. Any other `here` that's accepted lifts the refusal.
+- **Should a plan count on the shared pieces at a unit that hasn't reported since a publication?** Here it doesn't, since that unit hasn't heard of the new version. Until its next report, the units after it may be stocked with the same pieces.
 
 ## Rules that must always hold
 1. A unit is never assigned more than it can store.
 2. A piece that a bus was expected to collect stays outstanding until a receipt confirms it.
 3. A bus switches files only at a terminal, holding one complete version, whatever order the reports arrive in.
-4. A version's contents never change, and pieces of one version never count toward another.
+4. A version's contents never change. A piece counts toward the current version only if the bus's newest receipt lists it, in a version where it has the very same bytes.
 5. What the server has acknowledged survives a crash or a power cut.
 6. Nobody can publish a file, or speak for a unit, without the key for it.
 7. Terminals that only report a bus as `here` never make each other wait to switch it.
 8. No switch is predicted for a time that's inside a wait that has already started.
+9. A preview changes nothing that's saved, and its total is what the status would show straight after publishing.
 
 ## Other rules
 - The fleet shares one file, and a replaced version can't be switched to.
+- The current version and the eight published before it are remembered. One of those shares a piece with the current version if both have a piece of that number, with the same length and bytes. Any other version shares nothing, and a repeated or refused publication forgets nothing.
+- Each shared piece in a bus's newest receipt counts as confirmed, whatever version it's running. But to switch, that receipt has to name the current version and list every piece, even if the bus is `complete`. `will_switch` allows no time for that.
+- The shared pieces in a unit's report count as pieces that it holds, and take up space like any other.
+- `same` gets `0` for a FROM that's above the current version, and `malformed` for a TO of 0, as a fetch of version 0 does.
+- The fleet's `outstanding` is the sum over every bus in the network, including one that has `switched` and no longer lists its pieces.
 - Units vouch for receipts, and any unit is believed about any bus, since buses get diverted.
 - The wait before a switch is 30 seconds. A bus that always leaves sooner, or parks in range of a unit that isn't a terminal, doesn't switch there, whatever its status predicts.
 - A bus that's unheard for a whole lap is taken to be parked, so it adds no miss to any stop.
 - Only a bus's newest receipt is kept. A held-up report may add a miss, or make pieces outstanding until the next receipt.
-- A copy that overtakes a unit's report may block its fetches until its next report.
+- A copy that overtakes a unit's report may block its fetches and `same` requests until its next report.
 - A unit's space goes first to what each bus will lack and has time to collect, nearest bus first. Spare space goes to the rest of what they will lack, and then to pieces that they're expected to collect on the way, in case they miss them. No space is set aside for a bus at a stop whose share of missed contacts is 100%.
 - Among pieces that are as useful, a unit keeps those that it holds, and then gets those that the most buses lack.
 - A short last piece takes as much of a unit's space as a whole one.
@@ -29,6 +35,7 @@
 - One unit's receipts are put in order by its own clock. Two units' are compared by the server's, taking each report to have arrived at once. Plans and predictions use the server's clock in the same way, but `last_seen` is the receipt's own time.
 - A terminal whose clock is slow has that much less than 30 seconds in which to ask for a switch. Its waits end that much later too, and `will_switch` allows for that by the lag of its latest report.
 - A terminal doesn't wait for its own `left`. But if held-up reports make a `here` from before that `left` pass for the newest, its switch gets `heard_elsewhere`.
+- After a late `left`, a repeat of the old `here` doesn't count as new, even if it's accepted. Any other `here` that's accepted lifts the refusal.
 - A unit's wait runs from the last of its receipts that start one, by its own clock. A late `left` starts a wait too.
 - A wait moves the time of `will_switch`, and never its unit.
 - A unit whose latest report is stamped over five minutes ago isn't expected to deliver pieces or to switch buses.
@@ -38,8 +45,8 @@
 - A prediction assumes that each unit is restocked for that bus in time, so it's early for buses that are close together and need different pieces.
 - A receipt is `impossible`, and changes nothing, if it's dated after its report, holds a piece or a version that's beyond what has been published, or is running such a version.
 - A bus counts as `switched` once it has been allowed to switch to the current version and its newest receipt says that it's running it. One that runs it without permission stays `collecting` or `complete`, and its status shows `running` above `may_switch_to`.
-- A unit can fetch only from the IP address of its latest report.
-- A unit may make 10 reports or switches a second, in bursts of 100, and the operator may publish once a second, in bursts of 8. Fetches and status requests have no limit.
-- Copies of a caller's datagrams are answered from quotas of their own, so they can't use up the caller's. Those are the same size, and for a fetch or a status it's 10 a second, in bursts of 100. The server knows a copy of any of the last 500,000 requests. A restart refills the quotas, and forgets those requests.
-- Publishing a folder, a pipe or anything else that isn't a file gets `no_such_file`. A file that the server may not read, or a link that leads out of the inbox, gets `unavailable`.
+- A unit can fetch, or ask `same`, only from the IP address of its latest report.
+- A unit may make 10 reports or switches a second, in bursts of 100, and the operator may publish or preview once a second, in bursts of 8. Fetches, `same` and status requests have no limit.
+- Copies of a caller's datagrams are answered from quotas of their own, so they can't use up the caller's. Those are the same size, and for a fetch, a `same` or a status it's 10 a second, in bursts of 100. The server knows a copy of any of the last 500,000 requests. A restart refills the quotas, and forgets those requests.
+- Publishing or previewing a folder, a pipe or anything else that isn't a file gets `no_such_file`. A file that the server may not read, or a link that leads out of the inbox, gets `unavailable`.
 - A name has 1 to 48 letters, digits, hyphens, underscores or dots. To revoke a unit's key, rename or remove the unit in the network file, and restart the server.
