@@ -7,7 +7,7 @@ import server/scenarios {
   write_bytes, write_file,
 }
 import ./release { piece_size }
-import ./samples { bays_json, network_json }
+import ./samples { bays_json, lettered, network_json }
 import ./status { BusStatus, Place }
 
 with scenarios
@@ -353,6 +353,65 @@ test "a unit can fetch only chunks of the current version, once it has reported"
     _ = call("operator", "publish 2 small")
     expect fetch("a", 1, 0) == "error wrong_version"
     expect fetch("a", 2, 0) == "chunk 2 0\ngreen"
+  })
+}
+
+// ## Shared pieces
+
+fn publish_file(version: Int, contents: [u8]) {
+  wait(1s)  // for the operator's quota
+  write_file("inbox/next", contents)
+  expect call("operator", "publish {version} next").starts_with("published {version} ")
+}
+
+// Returns the pieces that a unit is told the two versions share.
+fn same(from: Int, to: Int, unit: Str = "a") -> Text {
+  call(unit, "same {from} {to}").trim_prefix("same {from} {to} ")
+}
+
+test "`same` is refused as a fetch is" {
+  with_server(() => {
+    expect call("a", "same 0 1") == "error report_first"
+    _ = report("a")
+    expect call("a", "same 0 1") == "error no_release"
+    publish_file(2, "green")
+    expect call("a", "same 2 2") == "same 2 2 8"
+    expect call("a", "same 2 1") == "error wrong_version"
+    expect call("a", "same 2 3") == "error wrong_version"
+    expect call("a", "same 2 0") == "error malformed"
+    expect call("operator", "same 2 2") == "error malformed"
+  })
+}
+
+test "a piece is shared if it has the same number, length and bytes, whatever came in between" {
+  with_server(() => {
+    _ = report("a")
+    publish_file(1, lettered("abcd"))
+    publish_file(2, lettered("bbcd").first_items(4 * piece_size - 1))
+    expect same(1, 2) == "6"
+    publish_file(4, lettered("a"))
+    expect same(1, 4) == "8" and same(2, 4) == "0"
+    publish_file(5, lettered("abcde"))
+
+    power_loss()
+    start([])
+    expect [0, 1, 2, 3, 4, 5, 6].map(from => same(from, 5)) == ["0", "f", "6", "0", "8", "f8", "0"]
+  })
+}
+
+test "a version is forgotten after nine more, not counting repeated or refused publications" {
+  with_server(() => {
+    _ = report("a")
+    for number in 1..=9 { publish_file(10 * number, "green") }
+
+    publish_file(90, "green")
+    expect call("operator", "publish 90 timings") == "error version_used"
+    expect call("operator", "publish 85 small") == "error version_used"
+    expect call("operator", "publish 100 absent") == "error no_such_file"
+    expect same(10, 90) == "8"
+
+    publish_file(100, "green")
+    expect same(10, 100) == "0" and same(20, 100) == "8"
   })
 }
 
@@ -724,6 +783,7 @@ fn expect_one_whole_version(publish: fn() -> Text) {
     is_new = fetch("a", 2, 0) == "chunk 2 0\ngreen"
     is_old = fetch("a", 1, 0) == concat(["chunk 1 0\n", timing_file()[..1_024]])
     expect is_new != is_old
+    expect if is_new { same(1, 2) == "0" } else { same(1, 1) == "ff" }
     if reply.starts_with("published") { expect is_new }
   })
 }
@@ -789,7 +849,8 @@ test "copies of a publication can't hold up the next one" {
 }
 
 test "copies of a status or a fetch aren't answered without limit" {
-  (caller, body) = each(("operator", "status"), ("operator", "status r1"), ("a", "fetch 1 0"))
+  (caller, body) =
+    each(("operator", "status"), ("operator", "status r1"), ("a", "fetch 1 0"), ("a", "same 1 1"))
   with_rollout(() => {
     _ = report("a")
     answer = call(caller, body)

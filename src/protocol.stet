@@ -16,6 +16,7 @@ pub type OperatorRequest =
 pub type UnitRequest =
   | report(Report)
   | fetch(version: Version, offset: ChunkOffset)
+  | same(from: Size, to: Version)
   | switch(SwitchRequest)
 
 pub data Report { space: Space, holding: Holding, receipts: List<Receipt> }
@@ -54,6 +55,7 @@ pub fn parse_unit_request(unit: Str, body: Str) -> UnitRequest? {
     })
     ["fetch", version, offset] if lines.size == 1 =>
       :fetch(try parse_version(version), try ChunkOffset.of(try parse_size(offset)))
+    ["same", from, to] if lines.size == 1 => :same(try parse_size(from), try parse_version(to))
     else => none
   }
 }

@@ -16,6 +16,7 @@ test "a report is read with its receipts" {
 }
 
 expect parse_unit_request("a", "fetch 3 2048") == :fetch(3, 2_048)
+expect parse_unit_request("a", "same 0 3") == :same(0, 3)
 
 expect parse_unit_request("a", "switch r1 3 {"07".repeat(32)}")
   == :switch(SwitchRequest { bus: "r1", version: 3, digest: [7; 32] })
@@ -30,6 +31,9 @@ test "anything else is refused" {
     "report 0 0 0 0\ngone r1 5000 12 0 1 c",
     "report 0 0 0 0\nleft r1 999999999999999999 12 0 1 c",
     "fetch 3 2048\nfetch 3 0",
+    "same 1 0",
+    "same -1 3",
+    "same 1 3\nsame 2 3",
     "switch r1 3 07",
   )
   expect parse_unit_request("a", body) is none

@@ -118,6 +118,10 @@ fn answer_unit(network: Network, caller: Caller, envelope: Envelope) -> List<u8>
       quota.spend(quota.reads, envelope)
       answer_fetch(caller, version, offset)
     }
+    :same(from, to) => {
+      quota.spend(quota.reads, envelope)
+      answer_same(caller, from, to).into_bytes()
+    }
   }
 }
 
@@ -147,11 +151,23 @@ fn answer_fetch(caller: Caller, version: Version, offset: ChunkOffset) -> List<u
     }
   }
 
-  // The reply is ten times the size of the request, so copies of one with a forged address could
-  // flood a stranger. Only the first copy of a report is taken, and that's normally the unit's own.
   state = database.state()
-  if state.unit(caller.unit)?.address != caller.address { fail Refusal.report_first }
+  check_address(state, caller)
   concat(["chunk {version} {offset}\n", state.chunk(version, offset)])
+}
+
+fn answer_same(caller: Caller, from: Size, to: Version) -> Text {
+  state = database.state()
+  check_address(state, caller)
+  current = state.current_rollout()
+  if to != current.release.version { fail Refusal.wrong_version }
+  "same {from} {to} {pieces.to_hex(current.shared_by(from))}"
+}
+
+// A reply can be ten times the size of its request, so copies of one with a forged address could
+// flood a stranger. Only the first copy of a report is taken, and that's normally the unit's own.
+fn check_address(state: State, caller: Caller) {
+  if state.unit(caller.unit)?.address != caller.address { fail Refusal.report_first }
 }
 
 fn answer_switch(network: Network, caller: Caller, request: SwitchRequest) -> Text {

@@ -68,6 +68,11 @@ pub fn sample_release(piece_count: Int) -> Release {
   Release { version: 1, size: piece_count * piece_size, digest: [7; 32] }
 }
 
+// Returns a file that has a whole piece for each letter, which is filled with that letter.
+pub fn lettered(letters: Str) -> List<u8> {
+  letters.bytes.flat_map(letter => List.filled(piece_size, letter))
+}
+
 pub fn second(number: Int) -> Moment { Moment.from_seconds(number) }
 
 pub fn receipt(

@@ -1,4 +1,5 @@
 // The saved data, and the rules that every change to it has to follow.
+import sha256
 import server/saved_state
 import server/store
 import ./bus { Bus, Receipt, SwitchRequest }
@@ -6,9 +7,14 @@ import ./history { History, Passage }
 import ./network { Network }
 import ./refusal { Refusal }
 import ./release { chunk_size, ChunkOffset, piece_size, Release, Version }
+import ./rollout { Earlier, Rollout }
 import ./unit { Caller, Unit }
 
 data Piece { bytes: List<u8> }
+
+// The earlier versions are one row, under this key. As a field of State, they would be part of
+// every change.
+const earlier_key = 0
 
 // A stop's route, its number on the route, and its unit. With the unit in it, a stop that an edit
 // of the route has moved starts afresh.
@@ -17,6 +23,7 @@ pub type StopKey = (Text, Int, Text)
 pub type State {
   pub readonly release: Release? = none,  // the version that's being rolled out
   pieces: store.Table<Int, Piece> = store.Table(),
+  earlier: store.Table<Int, List<Earlier>> = store.Table(),
   buses: store.Table<Text, Bus> = store.Table(),
   units: store.Table<Text, Unit> = store.Table(),
   histories: store.Table<StopKey, History> = store.Table(),
@@ -35,6 +42,7 @@ pub State is saved_state.Stored {
     is_newer = (after.release?.version else 0) > (before.release?.version else 0)
     is_unchanged = after.release == before.release
       and after.pieces.all_changes(before.pieces, (_, _, _) => false)
+      and after.earlier.all_changes(before.earlier, (_, _, _) => false)
     kept_file =
       tx.keeps_rule("the file changes only along with a higher version", is_newer or is_unchanged)
     proved require kept_file
@@ -81,6 +89,24 @@ fn has_earned_permission(bus: Bus, release: Release, now: Moment) -> Bool {
 
 pub fn State.current_release(self) -> Release { @release else fail Refusal.no_release }
 
+fn State.earlier_versions(self) -> List<Earlier> { @earlier.get(earlier_key) else [] }
+
+pub fn State.current_rollout(self) -> Rollout {
+  Rollout { release: @current_release(), earlier: @earlier_versions() }
+}
+
+// Returns what the earlier versions would be if this file replaced the current one.
+fn State.earlier_after(self, contents: [u8]) -> List<Earlier> {
+  current = @release else return []
+  digests = List.filled_by(current.piece_count(), index => {
+    @pieces.read(index, piece => sha256.sha256(piece.bytes))
+      else panic("each piece is saved with its release")
+  })
+
+  replaced = Earlier { version: current.version, digests: Frozen.of(digests) }
+  rollout.remember([replaced] + @earlier_versions(), contents)
+}
+
 // The saved pieces are these bytes, in order.
 pub spec fn State.holds_file(self, contents: [u8]) -> Bool {
   @release?.size == contents.size and @holds_pieces(contents, contents.size.ceil_div(piece_size))
@@ -120,6 +146,7 @@ pub fn State.publish(edit self, release: Release, contents: [u8]) {
     if release.version <= current.version { fail Refusal.version_used }
   }
 
+  @earlier.put(earlier_key, @earlier_after(contents))
   @release = release
   @pieces.clear()
   for index in 0..release.piece_count() {

@@ -16,6 +16,7 @@ fn is_allowed<E>(make_edit: fn(edit State) fails E) -> Bool {
 test "the file changes only along with a higher version" {
   expect is_allowed(state => state.publish(Release(3, "amber"), "amber"))
   expect not is_allowed(state => state.pieces.put(0, Piece { bytes: "amber".bytes }))
+  expect not is_allowed(state => state.earlier.put(earlier_key, state.earlier_after("amber")))
   expect not is_allowed(state => { state.release = Release(2, "amber") })
   expect not is_allowed(state => { state.release = Release(1, "green") })
 }
