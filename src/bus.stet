@@ -6,6 +6,7 @@ import ./network { Network }
 import ./pieces { Holding }
 import ./refusal { Refusal }
 import ./release { Digest, Release, Version }
+import ./rollout { Rollout }
 import ./unit { Caller, max_clock_error }
 
 // A receipt that shows a bus in range is believed for this long.
@@ -95,14 +96,26 @@ pub Bus is store.Row
 
 pub fn Bus.new() -> Bus { Bus {} }
 
-pub fn Bus.outstanding(self, release: Release) -> BitSet {
-  // A piece of this version is outstanding exactly when it isn't confirmed.
+pub fn Bus.outstanding(self, rollout: Rollout) -> BitSet {
+  // A piece is outstanding exactly when it isn't confirmed in a version that shares it.
   claim every piece: Int {
     result.has(piece)
-      == (0 <= piece < release.piece_count() and not @has_confirmed(release.version, piece))
+      == (0 <= piece < rollout.release.piece_count() and not @has_counted(rollout, piece))
   }
 
-  @confirmed.pieces_of(release).complement(release.piece_count())
+  rollout.pieces_in(@confirmed).complement(rollout.release.piece_count())
+}
+
+pub spec fn Bus.has_counted(self, rollout: Rollout, piece: Int) -> Bool {
+  @confirmed.pieces.has(piece) and rollout.shares(@confirmed.version, piece)
+}
+
+// Shared pieces aren't enough for a switch. The bus has to take them over, and list them under this
+// version.
+pub fn Bus.lists_every_piece(self, release: Release) -> Bool {
+  claim result == every piece in 0..release.piece_count() { @has_confirmed(release.version, piece) }
+
+  @confirmed.pieces_of(release).complement(release.piece_count()).first_from(0) is none
 }
 
 pub spec fn Bus.has_confirmed(self, version: Int, piece: Int) -> Bool {
@@ -311,7 +324,7 @@ pub fn Bus.allow_switch(
   if not @is_in_range_of(caller, now) { fail Refusal.not_here }
   if @may_have_moved_on(network) { fail Refusal.heard_elsewhere }
   if request.version != release.version { fail Refusal.wrong_version }
-  if @outstanding(release).first_from(0) is not none { fail Refusal.incomplete }
+  if not @lists_every_piece(release) { fail Refusal.incomplete }
   if request.digest != release.digest { fail Refusal.corrupt }
   @may_switch_to = release.version
 }

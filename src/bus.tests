@@ -1,12 +1,13 @@
-import ./samples { receipt, sample_network, sample_release, second }
+import ./rollout { Earlier }
+import ./samples { receipt, sample_network, sample_release, sample_rollout, second }
 
 test "the newest receipt says what's outstanding, even if the bus has lost pieces" {
   var bus = Bus.new()
-  expect bus.outstanding(sample_release(4)).list() == [0, 1, 2, 3]
+  expect bus.outstanding(sample_rollout(4)).list() == [0, 1, 2, 3]
   expect bus.accept(sample_network(), receipt("r1", "a", 100, [0, 2]), 0s, none)
-  expect bus.outstanding(sample_release(4)).list() == [1, 3]
+  expect bus.outstanding(sample_rollout(4)).list() == [1, 3]
   expect bus.accept(sample_network(), receipt("r1", "b", 200, [3]), 0s, none)
-  expect bus.outstanding(sample_release(4)).list() == [0, 1, 2]
+  expect bus.outstanding(sample_rollout(4)).list() == [0, 1, 2]
 }
 
 test "a repeated or overtaken receipt changes nothing" {
@@ -16,13 +17,17 @@ test "a repeated or overtaken receipt changes nothing" {
   expect not bus.accept(sample_network(), receipt("r1", "b", 200, [0, 1]), 0s, none)
   expect not bus.accept(sample_network(), receipt("r1", "b", 200, [0], has_left: false), 0s, none)
   expect not bus.accept(sample_network(), receipt("r1", "a", 100, [0]), 0s, none)
-  expect bus.outstanding(sample_release(4)).list() == [2, 3]
+  expect bus.outstanding(sample_rollout(4)).list() == [2, 3]
 }
 
-test "pieces of one version don't count toward the next" {
+test "pieces of one version count toward the next only if they're listed and shared" {
   var bus = Bus.new()
   expect bus.accept(sample_network(), receipt("r1", "a", 100, [0, 1]), 0s, none)
-  expect bus.outstanding(Release { ..sample_release(2), version: 2 }).list() == [0, 1]
+  release = Release { ..sample_release(3), version: 2 }
+  expect bus.outstanding(Rollout { release }).list() == [0, 1, 2]
+
+  earlier = Earlier { version: 1, digests: Frozen.of([]), shared: BitSet.of([1, 2]) }
+  expect bus.outstanding(Rollout { release, earlier: [earlier] }).list() == [0, 2]
 }
 
 test "a receipt that's sent again over a slower link is still a repeat" {

@@ -9,7 +9,7 @@ import ./pieces { Holding }
 import ./protocol { Report }
 import ./release { piece_size }
 import ./reports
-import ./samples { sample_release, second }
+import ./samples { sample_release, sample_rollout, second }
 import ./state { State }
 import ./status
 import ./unit { Caller, Space }
@@ -194,7 +194,7 @@ fn World.tick(edit self) {
   }
 
   for bus in @buses {
-    outstanding = @state.bus(bus.name).outstanding(sample_release(piece_count))
+    outstanding = @state.bus(bus.name).outstanding(sample_rollout(piece_count))
     expect outstanding.count() == piece_count - bus.receipted
     expect outstanding.complement(piece_count).list().all(piece => bus.held.has(piece))
   }

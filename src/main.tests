@@ -415,6 +415,39 @@ test "a version is forgotten after nine more, not counting repeated or refused p
   })
 }
 
+test "a bus keeps the shared pieces that it lists, until a newer receipt drops them" {
+  with_server(() => {
+    publish_file(1, lettered("abcd"))
+    _ = report("a", [left("r1", "e")])
+    publish_file(2, lettered("axcd"))
+    expect status_of("r1").outstanding == 2
+
+    // This receipt lists pieces that version 1 never had, and is running a version it doesn't list.
+    expect report("a", [left("r2", "ff"), "left s1 {Clock.now().ms()} 4 2 1 0"])
+      .ends_with("receipts accepted accepted")
+    expect status_of("r2").outstanding == 1 and status_of("s1").outstanding == 4
+    expect report("b") == "stock 2 65536 5\nreceipts"
+
+    _ = report("b", [left("r1", "0")])
+    expect status_of("r1").outstanding == 4
+  })
+}
+
+test "a bus that's complete by shared pieces has to take them over before it can switch" {
+  with_rollout(() => {
+    _ = report("depot", [here("r1", "ff")])
+    publish_file(2, timing_file())
+    status = status_of("r1")
+    expect status.stage is :complete and status.will_finish is none
+    expect status.will_switch?.unit == "depot"
+
+    request = "switch r1 2 {digest_of(timing_file())}"
+    expect call("depot", request) == "error incomplete"
+    _ = report("depot", ["here r1 {Clock.now().ms()} 4 0 2 ff"])
+    expect call("depot", request) == "switch r1 2"
+  })
+}
+
 // ## Switching
 
 // A receipt from a bus that's still in range.

@@ -7,7 +7,7 @@ const pieces_per_digit = 4
 // Some pieces of one version. Version 0 stands for no file at all.
 pub data Holding { version: Int = 0, pieces: BitSet = BitSet.new() }
 
-// Pieces of any other version count for nothing.
+// Returns nothing for any other version, even one that shares pieces with this one.
 pub fn Holding.pieces_of(self, release: Release) -> BitSet {
   claim every piece: Int {
     result.has(piece) == (@version == release.version and @pieces.has(piece))

@@ -5,7 +5,7 @@ import ./bus { Bus }
 import ./journey { Leg, Position, Visit }
 import ./network { Network }
 import ./ranking { Demand }
-import ./release { Release }
+import ./rollout { Rollout }
 import ./state { State }
 import ./unit { Unit }
 
@@ -43,18 +43,21 @@ pub fn live_unit(state: State, name: Str, now: Moment) -> Unit? {
 pub fn demands_at(
   state: State,
   network: Network,
-  release: Release,
+  rollout: Rollout,
   unit: Str,
   now: Moment,
 ) -> List<Demand> {
   var demands = List<Demand>()
   for route in network.routes_through(unit) {
     legs = legs_of(state, network, route)
-    stocks =
-      legs.map(leg => live_unit(state, leg.unit, now)?.stock.pieces_of(release) else BitSet.new())
+
+    // A unit whose stock is of an earlier version hasn't heard of this one yet.
+    stocks = legs.map(
+      leg => live_unit(state, leg.unit, now)?.stock.pieces_of(rollout.release) else BitSet.new()
+    )
     for name in network.route(route).buses {
       bus = state.bus(name)
-      outstanding = bus.outstanding(release)
+      outstanding = bus.outstanding(rollout)
       if outstanding.is_empty() { continue }
       demands.push(match next_visit_of(bus, legs, now) {
         some(visit) => demand_on_arrival(legs, stocks, visit, outstanding, unit)

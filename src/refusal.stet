@@ -11,7 +11,7 @@ pub type Refusal =
   | not_terminal     // Only a terminal can switch a bus.
   | not_here         // The bus's receipts don't show it in range of this unit now.
   | heard_elsewhere  // Another unit may have heard the bus since. Report it afresh, and ask again.
-  | incomplete       // The bus has pieces outstanding.
+  | incomplete       // The bus's newest receipt doesn't list every piece under this version.
   | corrupt          // The bus's file has the wrong digest.
   | no_such_file     // The inbox has no file of that name.
   | bad_file_size    // The file is empty or too large.

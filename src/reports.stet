@@ -81,10 +81,10 @@ pub fn take_report(edit state: State, network: Network, caller: Caller, report: 
 }
 
 fn wanted_pieces(state: State, network: Network, caller: Caller, held: Holding) -> List<Size> {
-  release = state.release else return []
+  rollout = state.rollout() else return []
   ranking.rank(
-    planning.demands_at(state, network, release, caller.unit, caller.received),
-    held.pieces_of(release),
+    planning.demands_at(state, network, rollout, caller.unit, caller.received),
+    held.pieces_of(rollout.release),
   )
 }
 

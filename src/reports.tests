@@ -1,6 +1,6 @@
 // These tests follow one bus, r1, around the ring, with a file of 40 pieces. The other buses
 // already have it all.
-import ./samples { receipt, sample_network, sample_release, second }
+import ./samples { receipt, sample_network, sample_release, sample_rollout, second }
 import ./status { Place }
 import ./unit { Space }
 
@@ -36,7 +36,7 @@ fn State.report(
 }
 
 fn State.outstanding(self, bus: Str) -> List<Size> {
-  @bus(bus).outstanding(sample_release(40)).list()
+  @bus(bus).outstanding(sample_rollout(40)).list()
 }
 
 // The bus leaves the depot at second 0, with nothing. It's due at a from 100 to 110, and at b
@@ -83,6 +83,21 @@ test "a unit that has gone silent isn't counted on" {
   expect state.report("c", 1, 4) == span(0, 4)
   expect state.report("depot", 301, 4) == span(4, 8)
   expect state.report("depot", 302, 4) == span(0, 4)
+}
+
+test "after a small change, a bus is planned for just the pieces that it lacks" {
+  var state = after_leaving_depot()
+  _ = state.report("depot", 1, 0, [receipt("r1", "depot", 1, span(0, 38))])
+  expect state.report("a", 2, 4) == [38, 39]
+
+  var contents = List.filled(40 * piece_size, u8(0))
+  contents[5 * piece_size] = 1
+  state.publish(Release(2, contents), contents)
+
+  // a isn't counted on until it has heard of the new version.
+  expect state.report("b", 3, 2) == [5, 38]
+  expect state.report("a", 4, 4) == [5, 38, 39]
+  expect state.will_finish(4)?.unit == "a"
 }
 
 test "a receipt from off the route still confirms pieces" {

@@ -1,6 +1,7 @@
 // The version that's being rolled out, and the pieces that earlier versions share with it.
 import bitset { BitSet }
 import sha256
+import ./pieces { Holding }
 import ./release { Digest, piece_size, Release }
 
 // How many versions are remembered besides the current one.
@@ -37,8 +38,22 @@ fn matching_pieces(earlier: [Digest], current: [Digest]) -> BitSet {
   pieces
 }
 
+pub spec fn Rollout.shares(self, version: Int, piece: Int) -> Bool {
+  if version == @release.version { return 0 <= piece < @release.piece_count() }
+  @earlier.first_where(one => one.version == version) is some(found) and found.shared.has(piece)
+}
+
 // A version that isn't remembered shares nothing.
 pub fn Rollout.shared_by(self, version: Int) -> BitSet {
+  claim every piece: Int { result.has(piece) == @shares(version, piece) }
+
   if version == @release.version { return BitSet.new().complement(@release.piece_count()) }
   @earlier.first_where(one => one.version == version)?.shared else BitSet.new()
+}
+
+// Returns the pieces that count toward the current version.
+pub fn Rollout.pieces_in(self, holding: Holding) -> BitSet {
+  var counted = @shared_by(holding.version)
+  counted.retain_all(holding.pieces)
+  counted
 }

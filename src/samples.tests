@@ -6,6 +6,7 @@ import ./bus { Contact, Receipt }
 import ./network { Network, NetworkFile }
 import ./pieces { Holding }
 import ./release { piece_size, Release }
+import ./rollout { Rollout }
 
 pub const network_json = """
   \{
@@ -66,6 +67,10 @@ pub fn bays_network() -> Network { Network(json.decode<NetworkFile>(bays_json)) 
 
 pub fn sample_release(piece_count: Int) -> Release {
   Release { version: 1, size: piece_count * piece_size, digest: [7; 32] }
+}
+
+pub fn sample_rollout(piece_count: Int) -> Rollout {
+  Rollout { release: sample_release(piece_count) }
 }
 
 // Returns a file that has a whole piece for each letter, which is filled with that letter.

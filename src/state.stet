@@ -47,7 +47,7 @@ pub State is saved_state.Stored {
       tx.keeps_rule("the file changes only along with a higher version", is_newer or is_unchanged)
     proved require kept_file
 
-    // So a new version starts with every piece outstanding, and with no bus running it.
+    // So a new version starts with no bus listing its pieces, or running it.
     published = after.release?.version else 0
     is_published = after.buses.all_new_values(
       before.buses,
@@ -79,7 +79,7 @@ pub State is saved_state.Stored {
 // The saved data doesn't say which units are terminals, so `Bus.allow_switch` alone checks that.
 fn has_earned_permission(bus: Bus, release: Release, now: Moment) -> Bool {
   bus.may_switch_to == release.version
-    and bus.outstanding(release).first_from(0) is none
+    and bus.lists_every_piece(release)
     and bus.contact is some(contact)
     and not contact.has_left
     and now - contact.at <= 30s
@@ -91,9 +91,12 @@ pub fn State.current_release(self) -> Release { @release else fail Refusal.no_re
 
 fn State.earlier_versions(self) -> List<Earlier> { @earlier.get(earlier_key) else [] }
 
-pub fn State.current_rollout(self) -> Rollout {
-  Rollout { release: @current_release(), earlier: @earlier_versions() }
+// Returns none until the first publication.
+pub fn State.rollout(self) -> Rollout? {
+  Rollout { release: try @release, earlier: @earlier_versions() }
 }
+
+pub fn State.current_rollout(self) -> Rollout { @rollout() else fail Refusal.no_release }
 
 // Returns what the earlier versions would be if this file replaced the current one.
 fn State.earlier_after(self, contents: [u8]) -> List<Earlier> {
@@ -133,7 +136,7 @@ pub fn State.publish(edit self, release: Release, contents: [u8]) {
     identical(self, old self)
   }
 
-  // Publishing confirms nothing.
+  // Publishing changes no bus's list of pieces.
   claim every name: Text, version: Int, piece: Int {
     @has_confirmed(name, version, piece) == old @has_confirmed(name, version, piece)
   }

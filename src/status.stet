@@ -6,22 +6,23 @@ import ./journey { Leg, Visit }
 import ./network { Network }
 import ./planning
 import ./refusal { Refusal }
-import ./release { Release }
+import ./rollout { Rollout }
 import ./state { State }
 import ./unit { max_clock_error }
 
 pub type Stage = collecting | complete | switched
 
-fn stage_of(bus: Bus, release: Release) -> Stage {
+fn stage_of(bus: Bus, rollout: Rollout) -> Stage {
   // A bus's word alone doesn't count as a switch, and nor does a permission that it hasn't used.
   claim (result is :switched)
-    == (bus.running == release.version and bus.may_switch_to == release.version)
+    == (bus.running == rollout.release.version and bus.may_switch_to == rollout.release.version)
   claim if result is :complete {
-    every piece in 0..release.piece_count() { bus.has_confirmed(release.version, piece) }
+    every piece in 0..rollout.release.piece_count() { bus.has_counted(rollout, piece) }
   }
 
-  if bus.running == release.version and bus.may_switch_to == release.version { return :switched }
-  if bus.outstanding(release).is_empty() { :complete } else { :collecting }
+  version = rollout.release.version
+  if bus.running == version and bus.may_switch_to == version { return :switched }
+  if bus.outstanding(rollout).is_empty() { :complete } else { :collecting }
 }
 
 // How many buses are at each stage.
@@ -30,10 +31,10 @@ pub data FleetStatus { version: Int, collecting: Int = 0, complete: Int = 0, swi
 pub FleetStatus is Json
 
 pub fn of_fleet(state: State, network: Network) -> FleetStatus {
-  release = state.current_release()
-  var status = FleetStatus { version: release.version }
+  rollout = state.current_rollout()
+  var status = FleetStatus { version: rollout.release.version }
   for name, _ in network.route_of_bus {
-    match stage_of(state.bus(name), release) {
+    match stage_of(state.bus(name), rollout) {
       :collecting => status.collecting += 1
       :complete => status.complete += 1
       :switched => status.switched += 1
@@ -67,14 +68,14 @@ pub fn of_bus(state: State, network: Network, name: Str, now: Moment) -> BusStat
   }
 
   route = network.route_of_bus.get(name) else fail Refusal.unknown_bus
-  release = state.current_release()
+  rollout = state.current_rollout()
   bus = state.bus(name)
   var status = BusStatus {
     route,
-    stage: stage_of(bus, release),
+    stage: stage_of(bus, rollout),
     running: bus.running,
     may_switch_to: bus.may_switch_to,
-    outstanding: bus.outstanding(release).count(),
+    outstanding: bus.outstanding(rollout).count(),
     last_seen: bus.contact.map(contact => Place { unit: contact.unit, at: contact.at }),
   }
 
