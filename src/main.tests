@@ -448,6 +448,19 @@ test "a bus that's complete by shared pieces has to take them over before it can
   })
 }
 
+test "a unit keeps the shared pieces that it holds, as far as they fit" {
+  with_server(() => {
+    publish_file(1, lettered("abcd"))
+    publish_file(3, lettered("abcz"))
+    expect call("b", "report 0 {piece_size} 1 2") == "stock 3 65536 2\nreceipts"
+    expect call("b", "report 0 {2 * piece_size} 1 3") == "stock 3 65536 a\nreceipts"
+    expect call("b", "report 0 {piece_size} 1 6") == "stock 3 65536 4\nreceipts"
+    for other in [0, 2, 4] {
+      expect call("b", "report 0 {piece_size} {other} 2") == "stock 3 65536 8\nreceipts"
+    }
+  })
+}
+
 // ## Switching
 
 // A receipt from a bus that's still in range.

@@ -84,7 +84,7 @@ fn wanted_pieces(state: State, network: Network, caller: Caller, held: Holding) 
   rollout = state.rollout() else return []
   ranking.rank(
     planning.demands_at(state, network, rollout, caller.unit, caller.received),
-    held.pieces_of(rollout.release),
+    rollout.pieces_in(held),
   )
 }
 
