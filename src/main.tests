@@ -8,7 +8,7 @@ import server/scenarios {
 }
 import ./release { piece_size }
 import ./samples { bays_json, lettered, network_json }
-import ./status { BusStatus, Place }
+import ./status { BusStatus, FleetStatus, Place }
 
 with scenarios
 
@@ -119,7 +119,11 @@ test "a new secret shuts out the old keys, and changes nothing in a reply but it
     for (caller, body, answer) in [
       ("operator", "status", "error no_release"),
       ("operator", "publish 1 small", "published 1 5 {digest_of("green")}"),
-      ("operator", "status", `{"version":1,"collecting":3,"complete":0,"switched":0}`),
+      (
+        "operator",
+        "status",
+        `{"version":1,"collecting":3,"complete":0,"switched":0,"outstanding":3}`,
+      ),
       ("retired-unit", "fetch 1 0", "error forbidden"),
       ("depot", "report 0 0 0 0\n{here("r1", "8")}", "stock 1 5 0\nreceipts accepted"),
       ("depot", "fetch 1 0", "chunk 1 0\ngreen"),
@@ -797,9 +801,27 @@ test "the fleet's status counts the buses at each stage" {
     _ = report("depot", [here("r1", "ff"), here("r2", "ff")])
     _ = ask_to_switch("depot", "r2")
     _ = report("depot", ["left r2 {Clock.now().ms()} 4 1 1 ff"])
-    expect call("operator", "status") == `{"version":1,"collecting":1,"complete":1,"switched":1}`
+    expect call("operator", "status")
+      == `{"version":1,"collecting":1,"complete":1,"switched":1,"outstanding":8}`
     expect status_of("r1").will_finish is none and status_of("r1").will_switch?.unit == "depot"
     expect status_of("r2").will_switch is none
+  })
+}
+
+fn fleet() -> FleetStatus {
+  json.try_decode<FleetStatus>(call("operator", "status")) else panic("that isn't a status")
+}
+
+test "the fleet's total covers every bus in the network, at any stage, and no other" {
+  with_rollout(() => {
+    _ = report("depot", [here("r1", "ff"), here("r2", "f")])
+    _ = ask_to_switch("depot", "r1")
+    _ = report("depot", ["left r1 {Clock.now().ms()} 4 1 1 fe"])
+    expect fleet() is FleetStatus { switched: 1, outstanding: 13, .. }
+
+    write_file("network.json", network_json.replace("r2", "r3"))
+    start([])
+    expect fleet().outstanding == 17
   })
 }
 

@@ -25,14 +25,24 @@ fn stage_of(bus: Bus, rollout: Rollout) -> Stage {
   if bus.outstanding(rollout).is_empty() { :complete } else { :collecting }
 }
 
-// How many buses are at each stage.
-pub data FleetStatus { version: Int, collecting: Int = 0, complete: Int = 0, switched: Int = 0 }
+// How many buses are at each stage, and how many pieces they have outstanding in all.
+pub data FleetStatus {
+  version: Int,
+  collecting: Int = 0,
+  complete: Int = 0,
+  switched: Int = 0,
+  outstanding: Int,
+}
 
 pub FleetStatus is Json
 
 pub fn of_fleet(state: State, network: Network) -> FleetStatus {
   rollout = state.current_rollout()
-  var status = FleetStatus { version: rollout.release.version }
+  var status = FleetStatus {
+    version: rollout.release.version,
+    outstanding: total_outstanding(state, network, rollout),
+  }
+
   for name, _ in network.route_of_bus {
     match stage_of(state.bus(name), rollout) {
       :collecting => status.collecting += 1
@@ -42,6 +52,10 @@ pub fn of_fleet(state: State, network: Network) -> FleetStatus {
   }
 
   status
+}
+
+fn total_outstanding(state: State, network: Network, rollout: Rollout) -> Int {
+  network.route_of_bus.keys().sum(name => state.bus(name).outstanding(rollout).count())
 }
 
 pub data Place { unit: Text, at: Moment }

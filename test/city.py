@@ -18,6 +18,7 @@ from concurrent.futures import ThreadPoolExecutor
 SECRET = "a secret for the city test"
 ADDRESS = ("127.0.0.1", int(os.environ["PORT"]))
 PIECE_SIZE, PIECES, CHUNK_SIZE = 16384, 2048, 1024
+EVERY_PIECE = (1 << PIECES) - 1
 UNITS, ROUTES, STOPS, BUSES_PER_ROUTE = 1500, 400, 60, 25
 SLOTS, TRAVEL_SECONDS = 256, 90
 
@@ -93,8 +94,9 @@ def start_server():
 
 def timed(title, work):
     began = time.monotonic()
-    work()
+    result = work()
     print(f"{title}: {time.monotonic() - began:.2f} s")
+    return result
 
 
 def publish(contents, digest):
@@ -112,16 +114,25 @@ def publish(contents, digest):
 
 
 def report_every_bus(network):
-    """Each bus is at a random stop with a random half of the pieces, so no two want the same."""
-    receipts = {unit: [] for unit in network["units"]}
+    """Each bus is at a random stop with a random half of the pieces, so no two want the same.
+
+    Returns each bus's pieces, as a bitmap.
+    """
+    receipts, held = {unit: [] for unit in network["units"]}, {}
     for route in network["routes"].values():
         for bus in route["buses"]:
             receipts[rng.choice(route["stops"])["unit"]].append(bus)
+            held[bus] = rng.getrandbits(PIECES)
     for unit, buses in receipts.items():
         for first in range(0, len(buses), 12):
             at = now_ms() - TRAVEL_SECONDS * 1000  # It may be at its next stop by now.
-            report(unit, [f"left {bus} {at} 9 0 1 {rng.getrandbits(PIECES):0512x}"
+            report(unit, [f"left {bus} {at} 9 0 1 {held[bus]:0512x}"
                           for bus in buses[first:first + 12]])
+    return held
+
+
+def outstanding(held, shared=EVERY_PIECE):
+    return sum(PIECES - bin(pieces & shared).count("1") for pieces in held.values())
 
 
 def restock(unit):
@@ -152,19 +163,21 @@ def main():
     server = start_server()
     try:
         timed("publishing 32 MiB", lambda: publish(contents, digest))
-        timed("receipts from 10,000 buses", lambda: report_every_bus(network))
+        held = timed("receipts from 10,000 buses", lambda: report_every_bus(network))
         timed("restocking 1,500 units, 500 at once", lambda: restock_together(network["units"]))
         timed("restocking the busiest unit", lambda: restock("u0"))
         assert "will_switch" in json.loads(call("operator", "status b0-1"))
         report("u0", [f"here b0-0 {now_ms()} 9 0 1 {'f' * 512}"])
         assert call("u0", f"switch b0-0 1 {digest}") == b"switch b0-0 1"
+        held["b0-0"] = EVERY_PIECE
 
         server.kill()
         server.wait()
         server = start_server()
         assert json.loads(call("operator", "status b0-0"))["may_switch_to"] == 1
         assert json.loads(call("operator", "status")) == {
-            "version": 1, "collecting": 9999, "complete": 1, "switched": 0}
+            "version": 1, "collecting": 9999, "complete": 1, "switched": 0,
+            "outstanding": outstanding(held)}
         assert call("u0", "fetch 1 0", open_socket("127.0.0.2")) == b"error report_first"
         timed("fetching 32 MiB", lambda: fetch_whole_file(contents))
 
