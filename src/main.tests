@@ -465,6 +465,74 @@ test "a unit keeps the shared pieces that it holds, as far as they fit" {
   })
 }
 
+// ## Previews
+
+fn preview_file(contents: [u8]) -> Text {
+  wait(1s)  // for the operator's quota
+  write_file("inbox/next", contents)
+  call("operator", "preview next")
+}
+
+test "before the first publication, every piece has changed and every bus lacks it" {
+  with_server(() => {
+    _ = report("a", ["left r1 {Clock.now().ms()} 4 0 0 ff"])
+    expect call("operator", "preview timings") == "preview 8 8 24"
+    expect call("operator", "status") == "error no_release"
+  })
+}
+
+test "a preview counts the pieces of its own file, and needs no room on the disk" {
+  with_server(() => {
+    publish_file(1, lettered("abcd"))
+    _ = report("a", [left("r1", "f")])
+    write_file("inbox/shorter", lettered("ab"))
+    write_file("inbox/longer", lettered("xbcdef"))
+    before = fleet()
+
+    set_disk_fault(:full, optional: true)  // Nothing should run into it.
+    expect call("operator", "preview shorter") == "preview 2 0 4"
+    expect call("operator", "preview longer") == "preview 6 3 15"
+    expect fleet() == before
+  })
+}
+
+test "a preview refuses a file as `publish` does, and only the operator can ask for one" {
+  with_server(() => {
+    write_file("inbox/monday/timings", "amber")
+    for name in ["absent", "../outside", "monday"] {
+      expect call("operator", "preview {name}") == "error no_such_file"
+    }
+
+    expect preview_file([]) == "error bad_file_size"
+    expect call("a", "preview small") == "error malformed"
+  })
+}
+
+test "previews spend the quota for publications" {
+  with_server(() => {
+    for _ in 0..8 { expect call("operator", "preview small") == "preview 1 1 3" }
+
+    expect call("operator", "preview small") == "error too_fast"
+    expect call("operator", "publish 1 small") == "error too_fast"
+  })
+}
+
+test "a preview that races a publication and a receipt sees each whole or not at all" {
+  with_rollout(() => {
+    _ = report("a", [left("r1", "ff")])
+    (cost, _, _) = simulate(only: [], () => {
+      tasks.all(
+        () => send_copies(1, "operator", "preview timings")[0],  // from a socket of its own
+        () => call("operator", "publish 2 small"),
+        () => report("b", [left("r2", "f")]),
+      )
+    })
+
+    expect ["0 16", "0 12", "8 16", "8 12"].any(rest => cost.ends_with(" preview 8 {rest}"))
+    expect call("operator", "preview timings") == "preview 8 8 12"
+  })
+}
+
 // ## Switching
 
 // A receipt from a bus that's still in range.

@@ -10,6 +10,7 @@ const max_receipts = 32
 
 pub type OperatorRequest =
   | publish(version: Version, file: Text)
+  | preview(file: Text)
   | fleet_status
   | bus_status(bus: Text)
 
@@ -24,6 +25,7 @@ pub data Report { space: Space, holding: Holding, receipts: List<Receipt> }
 pub fn parse_operator_request(body: Str) -> OperatorRequest? {
   match body.words().list() {
     ["publish", version, file] => :publish(try parse_version(version), file)
+    ["preview", file] => :preview(file)
     ["status"] => :fleet_status
     ["status", bus] => :bus_status(bus)
     else => none

@@ -22,6 +22,7 @@ expect parse_unit_request("a", "switch r1 3 {"07".repeat(32)}")
   == :switch(SwitchRequest { bus: "r1", version: 3, digest: [7; 32] })
 
 expect parse_operator_request("publish 3 timings") == :publish(3, "timings")
+expect parse_operator_request("preview timings") == :preview("timings")
 
 test "anything else is refused" {
   body = each(

@@ -67,6 +67,10 @@ fn answer_operator(context: Context, envelope: Envelope) -> Text {
       quota.spend(quota.publications, envelope)
       publish(context.inbox, version, file)
     }
+    :preview(file) => {
+      quota.spend(quota.publications, envelope)
+      preview(context, file)
+    }
     :fleet_status => {
       quota.spend(quota.reads, envelope)
       json.encode(status.of_fleet(database.state(), context.network))
@@ -86,18 +90,30 @@ fn publish(inbox: Path, version: Version, file: Str) -> Text {
 
   claim if succeeds { State.publish returned _ and Database.change returned _ }
 
+  contents = read_file(inbox, file)
+  published = Release(version, contents)
+  database.change(rules.no_caller(), (state, _) => state.publish(published, contents))
+  "published {version} {published.size} {codec.hex(published.digest)}"
+}
+
+fn preview(context: Context, file: Str) -> Text {
+  // **A preview changes nothing that's saved.**
+  claim never uses saved_state.Store except [Database.state]
+
+  contents = read_file(context.inbox, file)
+  cost = status.preview(database.state(), context.network, contents)
+  "preview {cost.count} {cost.changed} {cost.outstanding}"
+}
+
+fn read_file(inbox: Path, file: Str) -> List<u8> {
   path = inbox.inside(file) else fail Refusal.no_such_file
-  contents = io.read(path, max_file_size) catch e {
+  io.read(path, max_file_size) catch e {
     match e.reason {
       :missing | :is_folder | :not_folder | :not_file | :invalid => fail Refusal.no_such_file
       :too_large => fail Refusal.bad_file_size
       else => fail e.error()
     }
   }
-
-  published = Release(version, contents)
-  database.change(rules.no_caller(), (state, _) => state.publish(published, contents))
-  "published {version} {published.size} {codec.hex(published.digest)}"
 }
 
 // ## Units

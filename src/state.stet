@@ -99,7 +99,7 @@ pub fn State.rollout(self) -> Rollout? {
 pub fn State.current_rollout(self) -> Rollout { @rollout() else fail Refusal.no_release }
 
 // Returns what the earlier versions would be if this file replaced the current one.
-fn State.earlier_after(self, contents: [u8]) -> List<Earlier> {
+pub fn State.earlier_after(self, contents: [u8]) -> List<Earlier> {
   current = @release else return []
   digests = List.filled_by(current.piece_count(), index => {
     @pieces.read(index, piece => sha256.sha256(piece.bytes))

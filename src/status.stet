@@ -6,6 +6,7 @@ import ./journey { Leg, Visit }
 import ./network { Network }
 import ./planning
 import ./refusal { Refusal }
+import ./release { Release }
 import ./rollout { Rollout }
 import ./state { State }
 import ./unit { max_clock_error }
@@ -56,6 +57,25 @@ pub fn of_fleet(state: State, network: Network) -> FleetStatus {
 
 fn total_outstanding(state: State, network: Network, rollout: Rollout) -> Int {
   network.route_of_bus.keys().sum(name => state.bus(name).outstanding(rollout).count())
+}
+
+// What a publication would cost, in pieces.
+pub data Preview { count: Size, changed: Int, outstanding: Int }
+
+pub fn preview(state: State, network: Network, contents: [u8]) -> Preview {
+  // No bus is ahead of the current version, so any higher one would give the same answer.
+  current = state.release?.version else 0
+  rollout = Rollout {
+    release: Release(current + 1, contents),
+    earlier: state.earlier_after(contents),
+  }
+
+  count = rollout.release.piece_count()
+  Preview {
+    count,
+    changed: count - rollout.shared_by(current).count(),
+    outstanding: total_outstanding(state, network, rollout),
+  }
 }
 
 pub data Place { unit: Text, at: Moment }
