@@ -1,4 +1,5 @@
 // These tests run the real main on a simulated network, disk and clock.
+import arrays
 import codec
 import json
 import sha256
@@ -530,6 +531,140 @@ test "a preview that races a publication and a receipt sees each whole or not at
 
     expect ["0 16", "0 12", "8 16", "8 12"].any(rest => cost.ends_with(" preview 8 {rest}"))
     expect call("operator", "preview timings") == "preview 8 8 12"
+  })
+}
+
+// ## A run of small changes
+
+const portal_json = """
+  \{
+    "units": \{
+      "portal": \{ "bytes_per_second": 131072, "is_terminal": true },
+      "calle": \{ "bytes_per_second": 131072 }
+    },
+    "routes": \{
+      "line": \{
+        "stops": [
+          \{ "unit": "portal", "travel_seconds": 600 },
+          \{ "unit": "calle", "travel_seconds": 600 }
+        ],
+        "buses": ["A", "B", "C"]
+      }
+    }
+  }
+  """
+
+fn hear_at_portal(bus: Str, version: Int, hex: Str) {
+  receipt = "here {bus} {Clock.now().ms()} 4 0 {version} {hex}"
+  expect call("portal", "report 0 0 0 0\n{receipt}").ends_with("receipts accepted")
+}
+
+fn outstanding_of_each() -> [Int; 3] {
+  arrays.map(["A", "B", "C"], bus => status_of(bus).outstanding)
+}
+
+fn change_one_piece() {
+  expect preview_file(lettered("axcd")) == "preview 4 1 8"
+  expect fleet() is FleetStatus { version: 1, outstanding: 6, .. }
+  publish_file(2, lettered("axcd"))
+  expect fleet().outstanding == 8 and outstanding_of_each() == [1, 3, 4]
+}
+
+fn ask_after_restart() {
+  expect call("calle", "same 1 2") == "error report_first"
+  _ = report("calle")
+  start([])
+  expect call("calle", "same 1 2") == "same 1 2 b"
+  expect call("calle", "same 2 2") == "same 2 2 f"
+  expect call("calle", "same 0 2") == "same 0 2 0"
+  expect call("calle", "same 1 1") == "error wrong_version"
+}
+
+fn hear_later_receipts() {
+  hear_at_portal("C", 1, "f")
+  expect status_of("C").outstanding == 1
+  hear_at_portal("B", 2, "0")
+  expect status_of("B").outstanding == 4
+  hear_at_portal("B", 2, "f")
+  expect status_of("B").outstanding == 0
+  expect call("calle", "report 131072 0 0 0") == "stock 2 65536 4\nreceipts"
+}
+
+fn go_back_and_switch() {
+  expect preview_file(lettered("abcd")) == "preview 4 1 1"
+  publish_file(4, lettered("abcd"))
+  expect [1, 2, 3].map(from => same(from, 4, "calle")) == ["f", "b", "0"]
+  expect status_of("A").stage is :complete and status_of("B").outstanding == 1
+
+  request = "switch A 4 {digest_of(lettered("abcd"))}"
+  hear_at_portal("A", 1, "f")
+  expect call("portal", request) == "error incomplete"
+  hear_at_portal("A", 4, "f")
+  expect call("portal", request) == "switch A 4"
+}
+
+fn keep_piece_at_unit() {
+  for bus in ["A", "B", "C"] { hear_at_portal(bus, 4, "0") }
+
+  publish_file(5, lettered("abcz"))
+  expect call("calle", "report 0 16384 4 2") == "stock 5 65536 2\nreceipts"
+}
+
+fn change_lengths() {
+  for (version, contents, shared) in [
+    (6, lettered("abc") + "z".repeat(100).bytes, "e"),
+    (7, lettered("abc") + "z".repeat(200).bytes, "e"),
+    (8, lettered("abc") + "z".repeat(200).bytes, "f"),
+    (9, lettered("zabc"), "0"),
+  ] {
+    publish_file(version, contents)
+    expect same(version - 1, version, "calle") == shared
+  }
+}
+
+fn forget_first_version() {
+  for _ in 0..2 { publish_file(10, lettered("abcd")) }
+
+  expect same(1, 10, "calle") == "f"
+  for (bus, version) in [("A", 1), ("B", 2), ("C", 10)] { hear_at_portal(bus, version, "f") }
+
+  expect fleet().outstanding == 1
+  expect preview_file(lettered("abcd")) == "preview 4 0 5"
+  publish_file(11, lettered("abcd"))
+  expect same(1, 11, "calle") == "0" and same(2, 11, "calle") == "b"
+  expect fleet().outstanding == 5
+}
+
+fn change_byte_of_largest_file() {
+  expect call("operator", "preview absent") == "error no_such_file"
+  expect preview_file([]) == "error bad_file_size"
+
+  var contents = List.filled(32 << 20, u8(0))
+  publish_file(12, contents)
+  for bus in ["A", "B", "C"] { hear_at_portal(bus, 12, "f".repeat(512)) }
+
+  contents[0] = 1
+  expect preview_file(contents) == "preview 2048 1 3"
+  publish_file(13, contents)
+  expect call("calle", "report 131072 0 0 0") == "stock 13 33554432 8\nreceipts"
+}
+
+test "over thirteen versions, only the pieces that changed are sent" {
+  with_server(() => {
+    write_file("network.json", portal_json)
+    start([])
+    publish_file(1, lettered("abcd"))
+    hear_at_portal("A", 1, "f")
+    hear_at_portal("B", 1, "c")
+
+    change_one_piece()
+    ask_after_restart()
+    hear_later_receipts()
+    go_back_and_switch()
+    keep_piece_at_unit()
+    change_lengths()
+    forget_first_version()
+    change_byte_of_largest_file()
   })
 }
 
