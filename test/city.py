@@ -57,11 +57,11 @@ def call(caller, body, over=connection):
     return signed.split(b" ", 1)[1]
 
 
-def report(unit, receipts=(), over=connection):
+def report(unit, receipts=(), over=connection, version=1):
     """Returns how many pieces the unit is assigned."""
     time.sleep(0.001)  # Each of a unit's reports needs a later stamp than the one before.
     reply = call(unit, "\n".join([f"report {SLOTS * PIECE_SIZE} 0 0 0", *receipts]), over).decode()
-    assert reply.startswith("stock 1 "), reply
+    assert reply.startswith(f"stock {version} "), reply
     stock, verdicts = reply.split("\n")
     assert verdicts == "receipts" + " accepted" * len(receipts), verdicts
     return bin(int(stock.split()[3], 16)).count("1")
@@ -110,6 +110,7 @@ def publish(contents, digest):
     for name in ["folder", "pipe", "loop"]:
         assert call("operator", f"publish 1 {name}") == b"error no_such_file", name
     assert call("operator", "publish 1 too-large") == b"error bad_file_size"
+    assert call("operator", "preview too-large") == b"error bad_file_size"
     assert call("operator", "publish 1 timings").decode() == f"published 1 {len(contents)} {digest}"
 
 
@@ -153,6 +154,26 @@ def fetch_whole_file(contents):
         assert call("u0", f"fetch 1 {offset}") == expected
 
 
+def change_pieces(contents, held):
+    """Publishes versions 2 to 9, each of which changes one more piece of version 1."""
+    contents, shared = bytearray(contents), EVERY_PIECE
+    for version in range(2, 10):
+        piece = PIECES - version + 1
+        contents[(piece + 1) * PIECE_SIZE - 1] ^= 1
+        shared &= ~(1 << (PIECES - 1 - piece))
+        with open("inbox/timings", "wb") as file:
+            file.write(contents)
+
+        total = outstanding(held, shared)
+        if version == 9:
+            time.sleep(1)  # The operator's quota is a burst of eight.
+            cost = timed("previewing 32 MiB", lambda: call("operator", "preview timings"))
+            assert cost.decode() == f"preview {PIECES} 1 {total}"
+        assert call("operator", f"publish {version} timings").startswith(b"published ")
+        assert json.loads(call("operator", "status"))["outstanding"] == total
+    return shared
+
+
 def main():
     network = make_network()
     with open("network.json", "w") as file:
@@ -180,6 +201,14 @@ def main():
             "outstanding": outstanding(held)}
         assert call("u0", "fetch 1 0", open_socket("127.0.0.2")) == b"error report_first"
         timed("fetching 32 MiB", lambda: fetch_whole_file(contents))
+
+        shared = timed("publishing eight small changes", lambda: change_pieces(contents, held))
+        server.kill()
+        server.wait()
+        server = start_server()
+        assert timed("restocking the busiest unit again", lambda: report("u0", version=9)) == SLOTS
+        assert call("u0", "same 1 9").decode() == f"same 1 9 {shared:0512x}".rstrip("0")
+        assert call("u0", "same 1 9", open_socket("127.0.0.2")) == b"error report_first"
 
         server.terminate()
         assert server.wait(30) == 0
