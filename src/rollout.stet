@@ -18,9 +18,40 @@ pub data Earlier {
 // The newest of `earlier` comes first.
 pub data Rollout { release: Release, earlier: List<Earlier> = [] }
 
+spec fn piece_digest(file: [u8], piece: Int) -> Digest? {
+  start = piece * 16_384
+  if start < 0 or start >= file.size { return none }
+  sha256.sha256(file[start..min(start + 16_384, file.size)])
+}
+
+// Both files have a piece of that number, with the same SHA-256.
+pub spec fn have_same_piece(one: [u8], other: [u8], piece: Int) -> Bool {
+  piece_digest(one, piece) is some(digest) and piece_digest(other, piece) == digest
+}
+
+pub spec fn are_digests_of(digests: [Digest], file: [u8]) -> Bool {
+  digests.size == file.size.ceil_div(16_384)
+    and every piece in 0..digests.size { piece_digest(file, piece) == digests[piece] }
+}
+
+// It's marked as sharing exactly the pieces whose digests are the same in this file.
+pub spec fn Earlier.is_compared_with(self, file: [u8]) -> Bool {
+  every piece: Int {
+    @shared.has(piece)
+      == (0 <= piece < @digests.size and piece_digest(file, piece) == @digests[piece])
+  }
+}
+
 // Returns the versions that are remembered once `contents` is published, out of those so far, with
 // the newest first. Each is compared afresh, so the versions in between don't matter.
 pub fn remember(versions: [Earlier], contents: [u8]) -> List<Earlier> {
+  claim result.size == min(versions.size, 8)
+  claim every age, one in result {
+    one.version == versions[age].version
+      and one.digests == versions[age].digests
+      and one.is_compared_with(contents)
+  }
+
   digests = List.filled_by(contents.size.ceil_div(piece_size), piece => {
     sha256.sha256(contents[piece * piece_size..].first_items(piece_size))
   })
@@ -30,6 +61,11 @@ pub fn remember(versions: [Earlier], contents: [u8]) -> List<Earlier> {
 }
 
 fn matching_pieces(earlier: [Digest], current: [Digest]) -> BitSet {
+  claim every piece: Int {
+    result.has(piece)
+      == (0 <= piece < min(earlier.size, current.size) and earlier[piece] == current[piece])
+  }
+
   var pieces = BitSet.new()
   for piece, digest in current {
     if earlier.get(piece) == digest { pieces.add(piece) }

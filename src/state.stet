@@ -7,7 +7,7 @@ import ./history { History, Passage }
 import ./network { Network }
 import ./refusal { Refusal }
 import ./release { chunk_size, ChunkOffset, piece_size, Release, Version }
-import ./rollout { Earlier, Rollout }
+import ./rollout { are_digests_of, Earlier, Rollout }
 import ./unit { Caller, Unit }
 
 data Piece { bytes: List<u8> }
@@ -89,7 +89,7 @@ fn has_earned_permission(bus: Bus, release: Release, now: Moment) -> Bool {
 
 pub fn State.current_release(self) -> Release { @release else fail Refusal.no_release }
 
-fn State.earlier_versions(self) -> List<Earlier> { @earlier.get(earlier_key) else [] }
+pub fn State.earlier_versions(self) -> List<Earlier> { @earlier.get(earlier_key) else [] }
 
 // Returns none until the first publication.
 pub fn State.rollout(self) -> Rollout? {
@@ -100,6 +100,8 @@ pub fn State.current_rollout(self) -> Rollout { @rollout() else fail Refusal.no_
 
 // Returns what the earlier versions would be if this file replaced the current one.
 pub fn State.earlier_after(self, contents: [u8]) -> List<Earlier> {
+  claim @is_followed_by(result, contents)
+
   current = @release else return []
   digests = List.filled_by(current.piece_count(), index => {
     @pieces.read(index, piece => sha256.sha256(piece.bytes))
@@ -108,6 +110,21 @@ pub fn State.earlier_after(self, contents: [u8]) -> List<Earlier> {
 
   replaced = Earlier { version: current.version, digests: Frozen.of(digests) }
   rollout.remember([replaced] + @earlier_versions(), contents)
+}
+
+// These are the current version and the seven before it, each compared with the new file.
+spec fn State.is_followed_by(self, next: [Earlier], contents: [u8]) -> Bool {
+  current = @release else return next.is_empty()
+  before = @earlier_versions()
+  next.size == min(before.size + 1, 8)
+    and next[0].version == current.version
+    and every file: List<u8> {
+      if @holds_file(file) { are_digests_of(next[0].digests, file) }
+    }
+    and every age in 1..next.size {
+      next[age].version == before[age - 1].version and next[age].digests == before[age - 1].digests
+    }
+    and every one in next { one.is_compared_with(contents) }
 }
 
 // The saved pieces are these bytes, in order.
@@ -135,6 +152,8 @@ pub fn State.publish(edit self, release: Release, contents: [u8]) {
   } else {
     identical(self, old self)
   }
+
+  claim if is_higher { (old self).is_followed_by(@earlier_versions(), contents) }
 
   // Publishing changes no bus's list of pieces.
   claim every name: Text, version: Int, piece: Int {
