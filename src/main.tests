@@ -1,5 +1,4 @@
 // These tests run the real main on a simulated network, disk and clock.
-import arrays
 import codec
 import json
 import sha256
@@ -559,15 +558,12 @@ fn hear_at_portal(bus: Str, version: Int, hex: Str) {
   expect call("portal", "report 0 0 0 0\n{receipt}").ends_with("receipts accepted")
 }
 
-fn outstanding_of_each() -> [Int; 3] {
-  arrays.map(["A", "B", "C"], bus => status_of(bus).outstanding)
-}
-
 fn change_one_piece() {
   expect preview_file(lettered("axcd")) == "preview 4 1 8"
   expect fleet() is FleetStatus { version: 1, outstanding: 6, .. }
   publish_file(2, lettered("axcd"))
-  expect fleet().outstanding == 8 and outstanding_of_each() == [1, 3, 4]
+  expect fleet().outstanding == 8
+  expect ["A", "B", "C"].map(bus => status_of(bus).outstanding) == [1, 3, 4]
 }
 
 fn ask_after_restart() {
