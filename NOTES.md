@@ -1,7 +1,9 @@
 # Notes
 
 ## Open questions about the spec
-- **Should a plan count on the shared pieces at a unit that hasn't reported since a publication?** Here it doesn't, since that unit hasn't heard of the new version. Until its next report, the units after it may be stocked with the same pieces.
+- **May a forgotten bus's old receipts still hold up its switch?** The ticket has it switch as a new bus does, but then a held-up `here` could switch a bus that had been heard leaving, or losing pieces. That breaks rule 3, so here they may, for the seconds in which that could happen. README.md says when.
+- **Should a receipt that was made before a `forget` count as the bus's first?** Here it does, since the ticket says that the next one does. So if the old computer's receipt arrives afterwards, its pieces count until the new computer is heard, or the bus is forgotten again.
+- **Should a copy of a `forget` datagram count as a repeat?** Here it does, like a copy of any request. So while its stamp is good, anyone who copied it can have that bus forgotten again, which lasts until the bus next reports and asks to switch.
 
 ## Rules that must always hold
 1. A unit is never assigned more than it can store.
@@ -13,12 +15,17 @@
 7. Terminals that only report a bus as `here` never make each other wait to switch it.
 8. No switch is predicted for a time that's inside a wait that has already started.
 9. A preview changes nothing that's saved, and its total is what the status would show straight after publishing.
+10. Only the operator can forget a bus.
+11. Forgetting a bus changes no other bus's pieces, stage or permission.
+12. A forgotten bus has every piece outstanding until another receipt of its own is accepted.
 
 ## Other rules
 - The fleet shares one file, and a replaced version can't be switched to.
 - The current version and the eight published before it are remembered. One of those shares a piece with the current version if both have a piece of that number, with the same length and bytes. Any other version shares nothing, and a repeated or refused publication forgets nothing.
 - Each shared piece in a bus's newest receipt counts as confirmed, whatever version it's running. But to switch, that receipt has to name the current version and list every piece, even if the bus is `complete`. `will_switch` allows no time for that.
 - The shared pieces in a unit's report count as pieces that it holds, and take up space like any other.
+- A plan doesn't count on a unit's shared pieces until that unit has reported since the publication. Until then, the units after it may be stocked with the same pieces.
+- If a `left` is sent again after its bus was forgotten, and is accepted, its stopping time counts a second time.
 - `same` gets `0` for a FROM that's above the current version, and `malformed` for a TO of 0, as a fetch of version 0 does.
 - The fleet's `outstanding` is the sum over every bus in the network, including one that has `switched` and no longer lists its pieces.
 - Units vouch for receipts, and any unit is believed about any bus, since buses get diverted.
@@ -46,7 +53,7 @@
 - A receipt is `impossible`, and changes nothing, if it's dated after its report, holds a piece or a version that's beyond what has been published, or is running such a version.
 - A bus counts as `switched` once it has been allowed to switch to the current version and its newest receipt says that it's running it. One that runs it without permission stays `collecting` or `complete`, and its status shows `running` above `may_switch_to`.
 - A unit can fetch, or ask `same`, only from the IP address of its latest report.
-- A unit may make 10 reports or switches a second, in bursts of 100, and the operator may publish or preview once a second, in bursts of 8. Fetches, `same` and status requests have no limit.
+- A unit may make 10 reports or switches a second, in bursts of 100, and the operator may publish, preview or forget once a second, in bursts of 8. Fetches, `same` and status requests have no limit.
 - Copies of a caller's datagrams are answered from quotas of their own, so they can't use up the caller's. Those are the same size, and for a fetch, a `same` or a status it's 10 a second, in bursts of 100. The server knows a copy of any of the last 500,000 requests. A restart refills the quotas, and forgets those requests.
 - Publishing or previewing a folder, a pipe or anything else that isn't a file gets `no_such_file`. A file that the server may not read, or a link that leads out of the inbox, gets `unavailable`.
 - A name has 1 to 48 letters, digits, hyphens, underscores or dots. To revoke a unit's key, rename or remove the unit in the network file, and restart the server.
