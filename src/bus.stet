@@ -1,5 +1,5 @@
-// What's known about one bus. Other modules can't write its fields, so only a receipt can change
-// which pieces are outstanding.
+// What's known about one bus. Other modules can't write its fields, so only a receipt can confirm
+// a piece.
 import bitset { BitSet }
 import server/store
 import ./network { Network }
@@ -32,6 +32,16 @@ pub fn Contact.by_server_clock(self, lag: Duration) -> Contact {
 fn Contact.starts_wait(self, network: Network) -> Bool {
   @has_left or network.units.get(@unit)?.is_terminal != true
 }
+
+// Receipts may be repeated, or arrive out of order. One unit's are compared by its own clock, and
+// two units' by the server's. In a tie, leaving comes after being in range.
+fn Contact.is_after(self, lag: Duration, last: Contact, last_lag: Duration) -> Bool {
+  gap = if @unit == last.unit { @at - last.at } else { (@at + lag) - (last.at + last_lag) }
+  gap > 0s or (gap == 0s and @has_left and not last.has_left)
+}
+
+// A contact from before its bus was forgotten, and the lag of the report that brought it.
+pub data Forgotten { contact: Contact, lag: Duration }
 
 // The latest of one unit's contacts that started a wait.
 pub data Wait {
@@ -90,11 +100,23 @@ pub type Bus {
   // A terminal's `here` that was the newest when that terminal's `left` came late. Its clock may
   // have been set back in between, so this contact is no good for a switch.
   pub readonly doubted: Contact? = none,
+
+  // The newest contact that was forgotten. Only a newer one is any good for a switch.
+  pub readonly forgotten: Forgotten? = none,
 }
 
 pub Bus is store.Row
 
 pub fn Bus.new() -> Bus { Bus {} }
+
+// A bus is blank until its first receipt, and again once it's forgotten.
+pub fn Bus.is_blank(self) -> Bool {
+  @confirmed.version == 0
+    and @confirmed.pieces.is_empty()
+    and @contact is none
+    and @running == 0
+    and @may_switch_to == 0
+}
 
 pub fn Bus.outstanding(self, rollout: Rollout) -> BitSet {
   // A piece is outstanding exactly when it isn't confirmed in a version that shares it.
@@ -122,17 +144,16 @@ pub spec fn Bus.has_confirmed(self, version: Int, piece: Int) -> Bool {
   @confirmed.version == version and @confirmed.pieces.has(piece)
 }
 
-// Receipts may be repeated, or arrive out of order. One unit's are compared by its own clock, and
-// two units' by the server's. In a tie, leaving comes after being in range.
 pub fn Bus.is_news(self, contact: Contact, lag: Duration) -> Bool {
   last = @contact else return true
-  gap = if contact.unit == last.unit {
-    contact.at - last.at
-  } else {
-    (contact.at + lag) - (last.at + @lag)
-  }
+  contact.is_after(lag, last, @lag)
+}
 
-  gap > 0s or (gap == 0s and contact.has_left and not last.has_left)
+// Returns whether its receipt would have been late, if the bus hadn't been forgotten.
+fn Bus.is_outdated(self) -> Bool {
+  @contact is some(contact)
+    and @forgotten is some(last)
+    and not contact.is_after(@lag, last.contact, last.lag)
 }
 
 // Returns false if the receipt isn't newer than the last one.
@@ -215,6 +236,24 @@ pub fn Bus.accept(
   true
 }
 
+// Makes it a bus that was never heard, except for what can stop a switch. Without that, a held-up
+// `here` could switch a bus that has since left its terminal, or lost pieces.
+pub fn Bus.forget(edit self, network: Network) {
+  if @contact is some(last) {
+    if not @is_outdated() { @forgotten = Forgotten { contact: last, lag: @lag } }
+    if last.starts_wait(network) {
+      @keep_wait(Wait { unit: last.unit, began: last.at + @lag, dated: last.at })
+    }
+  }
+
+  self = Bus {
+    latest_wait: @latest_wait,
+    heard_elsewhere: @heard_elsewhere,
+    doubted: @doubted,
+    forgotten: @forgotten,
+  }
+}
+
 fn Bus.doubt_presence(edit self, network: Network, unit: Str) {
   if @contact is some(last) and last.unit == unit and not last.starts_wait(network) {
     @doubted = @contact
@@ -258,6 +297,7 @@ fn Bus.is_in_range_of(self, caller: Caller, now: Moment) -> Bool {
   contact.unit == caller.unit
     and not contact.has_left
     and @doubted != contact
+    and not @is_outdated()
     and 0s <= caller.stamp - contact.at <= max_presence_age
     and now - min(contact.at, contact.at + @lag) <= max_presence_age
 }
@@ -275,14 +315,20 @@ fn Bus.may_have_moved_on(self, network: Network) -> Bool {
 }
 
 // Its newest receipt shows it in range of the caller, which is a terminal, and isn't in doubt. That
-// receipt is at most 30 seconds old by every measure, is later than the caller's own `left`, and is
-// over 30 seconds later than any wait that another unit started.
+// receipt is at most 30 seconds old by every measure, is later than the caller's own `left` and
+// than what was forgotten, and is over 30 seconds later than any wait that another unit started.
 pub spec fn Bus.is_at_terminal(self, network: Network, caller: Caller, now: Moment) -> Bool {
   network.units.get(caller.unit)?.is_terminal == true
     and @contact is some(contact)
     and contact.unit == caller.unit
     and not contact.has_left
     and @doubted != contact
+    and not (@forgotten is some(last)
+      and if last.contact.unit == caller.unit {
+        contact.at <= last.contact.at
+      } else {
+        contact.at + @lag <= last.contact.at + last.lag
+      })
     and 0s <= caller.stamp - contact.at <= 30s
     and now - contact.at <= 30s
     and now - (contact.at + @lag) <= 30s

@@ -108,6 +108,12 @@ fn World.hear(edit self) {
   }
 }
 
+fn World.forget(edit self) {
+  bus = buses[@rng.below(buses.size)]
+  @state.forget(@network, bus)
+  @listed[bus] = Holding {}
+}
+
 fn World.expect_to_match(self) {
   rollout = @state.current_rollout()
   for version in 0..=@version() + 1 { expect rollout.shared_by(version).list() == @shared(version) }
@@ -123,9 +129,10 @@ test "what's shared, outstanding, previewed and switched is what the files thems
   var world = World { rng: random.new(each(0..10)), network: sample_network(), state: State.new() }
   world.preview_and_publish()
   while world.files.size < 20 {
-    match world.rng.below(6) {
+    match world.rng.below(7) {
       0 => world.repeat_and_be_refused()
       1 | 2 => world.preview_and_publish()
+      3 => world.forget()
       else => world.hear()
     }
 

@@ -65,6 +65,7 @@ pub State is saved_state.Stored {
     now = tx.now
     is_earned = after.buses.all_changes(before.buses, (_, old_bus, new_bus) => {
       (new_bus?.may_switch_to else 0) == (old_bus?.may_switch_to else 0)
+        or (new_bus is some(forgotten) and forgotten.is_blank())
         or (new_bus is some(bus)
           and after.release is some(release)
           and has_earned_permission(bus, release, now))
@@ -200,7 +201,7 @@ pub fn State.chunk(self, version: Version, offset: ChunkOffset) -> List<u8> {
 
 // ## Buses
 
-// A bus has no row until its first receipt.
+// A bus has no row until it's first heard or forgotten.
 pub fn State.bus(self, name: Str) -> Bus { @buses.get(name) else Bus.new() }
 
 pub spec fn State.saved_bus(self, name: Text) -> Bus { @buses.row(name) else Bus.new() }
@@ -271,6 +272,13 @@ pub fn State.allow_switch(
   var bus = @bus(request.bus)
   bus.allow_switch(network, @current_release(), caller, request, now)
   @buses.put(request.bus, bus)
+}
+
+pub fn State.forget(edit self, network: Network, name: Str) {
+  if not network.route_of_bus.has(name) { fail Refusal.unknown_bus }
+  var bus = @bus(name)
+  bus.forget(network)
+  @buses.put(name, bus)
 }
 
 // ## Units

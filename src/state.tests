@@ -60,3 +60,17 @@ test "only a complete bus that's in range gets a permission" {
     })
   }
 }
+
+test "a bus loses its permission only along with all that it has reported" {
+  var before = State.new()
+  before.publish(Release(2, "green"), "green")
+  before.permit(-1, 2)
+
+  var after = copy before, tx = saved_state.fake_tx("", Moment.epoch())
+  tx.skip_proof()
+  after.forget(sample_network(), "r1")
+  has_receipt = each(false, true)
+  if has_receipt { after.hear(at_depot(-1, 2)) }
+  saved_state.run_rules(before, after, edit tx)
+  expect (tx.broken_rule is not none) == has_receipt
+}

@@ -111,6 +111,34 @@ test "the same goes for any four receipts that are 12 seconds apart" {
   }))
 }
 
+test "forgetting a bus never allows a switch that its receipts rule out" (
+  steps: List<(Step, Bool)>,
+) {
+  var world = new_world()
+  for (step, is_forgotten_first) in steps {
+    if is_forgotten_first { world.state.forget(world.network, "r1") }
+    world.take_step(step)
+    for terminal in terminals {
+      if world.ask_to_switch(terminal) is none { expect world.expected_answer(terminal) is none }
+    }
+  }
+}
+
+test "nor does it change the answer for a fresh receipt, whatever the clocks say" (
+  steps: List<(Step, Bool)>,
+  fast_by: [ClockError; 3],
+) {
+  var plain = new_world(fast_by), forgetful = new_world(fast_by)
+  for (step, is_forgotten_first) in steps {
+    if is_forgotten_first { forgetful.state.forget(forgetful.network, "r1") }
+    plain.take_step(Step { ..step, age: 0 })
+    forgetful.take_step(Step { ..step, age: 0 })
+    for terminal in terminals {
+      expect forgetful.ask_to_switch(terminal) == plain.ask_to_switch(terminal)
+    }
+  }
+}
+
 test "a switch is predicted for after every wait, when its terminal would be allowed it" (
   steps: List<Step>,
   fast_by: [ClockError; 3],
