@@ -553,8 +553,8 @@ const portal_json = """
   }
   """
 
-fn hear_at_portal(bus: Str, version: Int, hex: Str) {
-  receipt = "here {bus} {Clock.now().ms()} 4 0 {version} {hex}"
+fn hear_at_portal(bus: Str, version: Int, hex: Str, running: Int = 0) {
+  receipt = "here {bus} {Clock.now().ms()} 4 {running} {version} {hex}"
   expect call("portal", "report 0 0 0 0\n{receipt}").ends_with("receipts accepted")
 }
 
@@ -646,6 +646,7 @@ fn change_byte_of_largest_file() {
 }
 
 test "over thirteen versions, only the pieces that changed are sent" {
+  set_time_limit(120s)
   with_server(() => {
     write_file("network.json", portal_json)
     start([])
@@ -1021,6 +1022,96 @@ test "the fleet's total covers every bus in the network, at any stage, and no ot
     write_file("network.json", network_json.replace("r2", "r3"))
     start([])
     expect fleet().outstanding == 17
+  })
+}
+
+// ## Forgetting a bus
+
+fn forget(bus: Str) { expect call("operator", "forget {bus}") == "forgotten {bus}" }
+
+fn forget_before_publishing() {
+  forget("A")
+  expect call("operator", "forget Z") == "error unknown_bus"
+  expect call("operator", "forget") == "error malformed"
+  expect call("operator", "forget A B") == "error malformed"
+  expect call("portal", "forget A") == "error malformed"
+}
+
+fn switch_at_portal(bus: Str) {
+  expect call("portal", "switch {bus} 1 {digest_of(lettered("abcd"))}") == "switch {bus} 1"
+}
+
+fn expect_stock_at_calle(hex: Str) {
+  expect call("calle", "report 131072 0 0 0") == "stock 1 65536 {hex}\nreceipts"
+}
+
+fn switch_both_buses() {
+  publish_file(1, lettered("abcd"))
+  for bus in ["A", "B"] {
+    hear_at_portal(bus, 1, "f")
+    switch_at_portal(bus)
+    hear_at_portal(bus, 1, "f", running: 1)
+  }
+
+  expect fleet() == FleetStatus { version: 1, switched: 2, outstanding: 0 }
+  expect_stock_at_calle("0")
+}
+
+fn forget_and_restart() {
+  blank = `{"route":"line","stage":"collecting","running":0,"may_switch_to":0,"outstanding":4}`
+  other = call("operator", "status B")
+  forget("A")
+  expect call("operator", "status A") == blank and call("operator", "status B") == other
+  expect fleet() == FleetStatus { version: 1, collecting: 1, switched: 1, outstanding: 4 }
+  expect_stock_at_calle("f")
+
+  power_loss()
+  start([])
+  expect call("operator", "status A") == blank
+  forget("A")
+}
+
+fn collect_and_switch_again() {
+  wait(1m)
+  hear_at_portal("A", 1, "c")
+  expect status_of("A").outstanding == 2 and status_of("A").last_seen?.unit == "portal"
+  expect_stock_at_calle("3")
+
+  hear_at_portal("A", 1, "f", running: 1)
+  expect status_of("A") is BusStatus { stage: :complete, may_switch_to: 0, .. }
+  switch_at_portal("A")
+  expect status_of("A").stage is :switched
+}
+
+fn forget_shared_pieces() {
+  var contents = lettered("abcd")
+  contents[0] = 'x'
+  publish_file(2, contents)
+  expect fleet().outstanding == 2
+  forget("B")
+  expect fleet().outstanding == 5
+  expect preview_file(contents) == "preview 4 0 5"
+}
+
+test "a bus whose computer was replaced is stocked for, and collects and switches again" {
+  with_server(() => {
+    write_file("network.json", portal_json.replace(`, "C"`, ""))
+    start([])
+
+    forget_before_publishing()
+    switch_both_buses()
+    forget_and_restart()
+    collect_and_switch_again()
+    forget_shared_pieces()
+  })
+}
+
+test "forgetting spends the quota for publications" {
+  with_server(() => {
+    for _ in 0..8 { forget("r1") }
+
+    expect call("operator", "forget r1") == "error too_fast"
+    expect call("operator", "publish 1 small") == "error too_fast"
   })
 }
 

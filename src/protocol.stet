@@ -11,6 +11,7 @@ const max_receipts = 32
 pub type OperatorRequest =
   | publish(version: Version, file: Text)
   | preview(file: Text)
+  | forget(bus: Text)
   | fleet_status
   | bus_status(bus: Text)
 
@@ -26,6 +27,7 @@ pub fn parse_operator_request(body: Str) -> OperatorRequest? {
   match body.words().list() {
     ["publish", version, file] => :publish(try parse_version(version), file)
     ["preview", file] => :preview(file)
+    ["forget", bus] => :forget(bus)
     ["status"] => :fleet_status
     ["status", bus] => :bus_status(bus)
     else => none

@@ -23,6 +23,7 @@ expect parse_unit_request("a", "switch r1 3 {"07".repeat(32)}")
 
 expect parse_operator_request("publish 3 timings") == :publish(3, "timings")
 expect parse_operator_request("preview timings") == :preview("timings")
+expect parse_operator_request("forget r1") == :forget("r1")
 
 test "anything else is refused" {
   body = each(

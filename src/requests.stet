@@ -71,6 +71,10 @@ fn answer_operator(context: Context, envelope: Envelope) -> Text {
       quota.spend(quota.publications, envelope)
       preview(context, file)
     }
+    :forget(bus) => {
+      quota.spend(quota.publications, envelope)
+      forget(context.network, bus)
+    }
     :fleet_status => {
       quota.spend(quota.reads, envelope)
       json.encode(status.of_fleet(database.state(), context.network))
@@ -114,6 +118,11 @@ fn read_file(inbox: Path, file: Str) -> List<u8> {
       else => fail e.error()
     }
   }
+}
+
+fn forget(network: Network, bus: Str) -> Text {
+  database.change(rules.no_caller(), (state, _) => state.forget(network, bus))
+  "forgotten {bus}"
 }
 
 // ## Units
