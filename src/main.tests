@@ -1115,6 +1115,95 @@ test "forgetting spends the quota for publications" {
   })
 }
 
+test "a forgotten bus's next receipt is its first, however old, and a repeat forgets that too" {
+  with_rollout(() => {
+    older = left("r1", "c")
+    wait(1m)
+    _ = report("depot")
+    _ = report("a", [left("r1", "ff")])
+    forget("r1")
+    expect report("a", [left("r1", "ff8"), left("r2", "f")]).ends_with("impossible accepted")
+    expect status_of("r1").outstanding == 8
+
+    expect report("a", [older]).ends_with("receipts accepted")
+    expect status_of("r1").outstanding == 6
+    forget("r1")
+    expect status_of("r1") == BusStatus {
+      route: "ring",
+      stage: :collecting,
+      running: 0,
+      may_switch_to: 0,
+      outstanding: 8,
+      last_seen: none,
+    }
+  })
+}
+
+test "a held-up `here` can't switch a forgotten bus that had left or lost pieces" {
+  (unit, kind, hex) =
+    each(("depot", "left", "ff"), ("a", "here", "ff"), ("depot", "here", "0"), ("end", "here", "0"))
+  with_rollout(() => {
+    held_up = here("r1", "ff")
+    wait(5s)
+    _ = report(unit, ["{kind} r1 {Clock.now().ms()} 4 0 1 {hex}"])
+    for _ in 0..2 {
+      forget("r1")
+      start([])
+      expect report("depot", [held_up]).ends_with("receipts accepted")
+      expect ask_to_switch("depot", "r1") == "error not_here"
+    }
+
+    _ = report("depot", [here("r1", "ff")])
+    expect ask_to_switch("depot", "r1")
+      == if unit == "a" { "error heard_elsewhere" } else { "switch r1 1" }
+  })
+}
+
+test "nor can a repeat of the old computer's last receipt" {
+  with_bays(now => {
+    expect hear("bay-a", "here", now) == "accepted"
+    forget("r1")
+    expect ask_to_switch("bay-a", "r1") == "error not_here"
+    expect hear("bay-a", "here", now) == "accepted"
+    expect ask_to_switch("bay-a", "r1") == "error not_here"
+  })
+}
+
+test "a wait outlasts a `forget`, since a fast clock and a slow link can make a `here` look fresh" {
+  with_rollout(() => {
+    arrived = Clock.now() + 25s
+    wait(20s)
+    passed = Clock.now()
+    _ = report("a", [complete("left", passed)])
+    forget("r1")
+    wait(5s)
+    expect report_at(arrived, "depot", complete("here", arrived)).ends_with("accepted")
+    expect switch_at(arrived + 1s) == "error heard_elsewhere"
+    expect switch_predicted(passed) == ("depot", 30)
+
+    wait(26s)
+    _ = report("depot", [here("r1", "ff")])
+    expect ask_to_switch("depot", "r1") == "switch r1 1"
+  })
+}
+
+test "a `forget` that races a switch and a report leaves no permission, and spares other buses" {
+  with_rollout(() => {
+    _ = report("depot", [here("r1", "ff")])
+    (_, reply, _) = simulate(only: [], () => {
+      tasks.all(
+        () => forget("r1"),
+        () => ask_to_switch("depot", "r1"),
+        () => report("a", [left("r1", "c"), left("r2", "f")]),
+      )
+    })
+
+    expect reply == "switch r1 1" or reply == "error not_here"
+    expect status_of("r1") is BusStatus { may_switch_to: 0, outstanding: 6 | 8, .. }
+    expect status_of("r2").outstanding == 4
+  })
+}
+
 // ## Faults and floods
 
 // This runs many times, with a crash, a power cut or a bad disk at each step in turn.
@@ -1127,6 +1216,20 @@ test "whatever fails, a receipt or a switch that was acknowledged is kept" {
     outstanding = (status_of("r1").outstanding, status_of("r2").outstanding)
     expect outstanding == (0, 4) or (outstanding == (8, 8) and not stocked.starts_with("stock"))
     if switched == "switch r1 1" { expect status_of("r1").may_switch_to == 1 }
+  })
+}
+
+test "whatever fails, a bus is forgotten whole or not at all, and stays so once that's acknowledged" {
+  with_rollout(() => {
+    blank = status_of("r1")
+    _ = report("depot", ["here r1 {Clock.now().ms()} 4 1 1 ff", here("r2", "f")])
+    expect ask_to_switch("depot", "r1") == "switch r1 1"
+    before = status_of("r1")
+
+    reply = simulate(() => call("operator", "forget r1"))
+    after = status_of("r1")
+    expect after == blank or (after == before and reply != "forgotten r1")
+    expect status_of("r2").outstanding == 4
   })
 }
 

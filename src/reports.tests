@@ -122,6 +122,17 @@ test "less is expected of a junction that buses miss" {
   expect state.report("b", 442, 4) == span(0, 4)
 }
 
+test "a forgotten bus's stopping times and misses stay, and its next receipt adds no miss" {
+  var state = after_leaving_depot()
+  _ = state.report("b", 213, 0, [receipt("r1", "b", 213, [], stopped: 3s)])
+  state.forget(sample_network(), "r1")
+  _ = state.report("depot", 440, 0, [receipt("r1", "depot", 440, [])])
+
+  expect state.history(("ring", 1, "a")).contact_chance() == 0.0
+  expect state.history(("ring", 2, "b")).usual_stop() == 3s
+  expect state.history(("ring", 3, "c")).contact_chance() == 1.0
+}
+
 // Of the last 16 buses to pass a, this many missed it, and the others stopped for this long.
 fn State.observe_a(edit self, misses: Int, stopped: Duration) {
   for i in 0..16 {
