@@ -239,6 +239,14 @@ pub fn Bus.accept(
 // Makes it a bus that was never heard, except for what can stop a switch. Without that, a held-up
 // `here` could switch a bus that has since left its terminal, or lost pieces.
 pub fn Bus.forget(edit self, network: Network) {
+  // A repeat keeps all that can stop a switch, so the proofs in clocks.stet needn't repeat it.
+  claim if (old @contact) is none {
+    @latest_wait == old @latest_wait
+      and @heard_elsewhere == old @heard_elsewhere
+      and @doubted == old @doubted
+      and @forgotten == old @forgotten
+  }
+
   if @contact is some(last) {
     if not @is_outdated() { @forgotten = Forgotten { contact: last, lag: @lag } }
     if last.starts_wait(network) {

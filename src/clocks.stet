@@ -1,6 +1,6 @@
 // Proves that wrong clocks and slow links can't get a bus switched after it has been heard leaving
 // or away from a terminal. Nothing here runs. It knows when each receipt was really made, which the
-// server never does.
+// server never does. Each proof holds however often the bus is forgotten along the way.
 import ./bus { Bus, Contact, Receipt, SwitchRequest }
 import ./network { Network }
 import ./refusal { Refusal }
@@ -9,7 +9,13 @@ import ./state { State }
 import ./unit { Caller }
 
 // A receipt as it reaches the server, and when it was really made, by the server's clock.
-pub data Sighting { receipt: Receipt, lag: Duration, stop: Size?, made: Moment }
+pub data Sighting {
+  receipt: Receipt,
+  lag: Duration,
+  stop: Size?,
+  made: Moment,
+  is_then_forgotten: Bool,  // whether the operator forgets the bus before its next receipt
+}
 
 // No clock is over 30 seconds fast, no report arrives before it's sent, and no clock jumps.
 // Reports may take any time, come in any order, and be repeated or lost.
@@ -73,10 +79,8 @@ pub fn switch_after(
 
   spec var newest = -1
   for done, sighting in sightings {
-    invariant if newest < 0 {
-      state.saved_bus(request.bus).contact is none
-    } else {
-      newest < done
+    invariant if state.saved_bus(request.bus).contact is not none {
+      0 <= newest < done
         and sightings[newest].receipt.bus == request.bus
         and state.saved_bus(request.bus).contact == sightings[newest].receipt.contact
         and state.saved_bus(request.bus).lag == sightings[newest].lag
@@ -84,9 +88,8 @@ pub fn switch_after(
 
     invariant every i in 0..done {
       if is_realistic(sightings) and sightings[i].receipt.bus == request.bus {
-        newest >= 0
-          and (is_in_range_of_terminal(network, sightings[i].receipt.contact)
-            or keeps_wait(state.saved_bus(request.bus), network, sightings[i]))
+        is_in_range_of_terminal(network, sightings[i].receipt.contact)
+          or keeps_wait(state.saved_bus(request.bus), network, sightings[i])
       }
     }
 
@@ -94,6 +97,8 @@ pub fn switch_after(
     if is_newest and sighting.receipt.bus == request.bus {
       spec newest = done
     }
+
+    if sighting.is_then_forgotten { state.forget(network, sighting.receipt.bus) }
   }
 
   state.allow_switch(network, caller, request, now)
@@ -122,6 +127,7 @@ pub fn switch_while_parked(
     }
 
     _ = bus.accept(network, sighting.receipt, sighting.lag, sighting.stop)
+    if sighting.is_then_forgotten { bus.forget(network) }
   }
 
   bus.allow_switch(network, release, caller, request, now)
@@ -148,6 +154,7 @@ pub fn switch_after_leaving(
   }
 
   _ = bus.accept(network, left.receipt, left.lag, left.stop)
+  if left.is_then_forgotten { bus.forget(network) }
   for sighting in later {
     invariant if bus.contact is some(contact)
         and contact.unit == caller.unit
@@ -159,6 +166,7 @@ pub fn switch_after_leaving(
     }
 
     _ = bus.accept(network, sighting.receipt, sighting.lag, sighting.stop)
+    if sighting.is_then_forgotten { bus.forget(network) }
   }
 
   bus.allow_switch(network, release, caller, request, now)

@@ -38,6 +38,16 @@ claim before requests.answer_switch(_, caller, request) inside server.handle_dat
   was_signed(caller, :switch(request))
 }
 
+// **Only the operator can forget a bus,** and it's the bus that was named.
+claim before requests.forget(_, bus) inside server.handle_datagram {
+  any envelope.open_request returned some(signed) {
+    signed.caller == "operator"
+      and any protocol.parse_operator_request(body) returned some(:forget(name)) {
+        body == signed.body and name == bus
+      }
+  }
+}
+
 spec fn was_signed(caller: Caller, request: UnitRequest) -> Bool {
   any envelope.open_request returned some(signed) {
     signed.caller == caller.unit
@@ -52,8 +62,10 @@ spec fn was_signed(caller: Caller, request: UnitRequest) -> Bool {
 claim never uses State.publish except [requests.publish]
 claim never uses reports.take_report except [requests.answer_report]
 claim never uses State.allow_switch except [requests.answer_switch]
+claim never uses State.forget except [requests.forget]
 claim never uses Bus.accept except [reports.take_report]
 claim never uses Bus.allow_switch except [State.allow_switch]
+claim never uses Bus.forget except [State.forget]
 claim never uses State.put_unit except [reports.take_report]
 
 const min_secret_size = 16

@@ -275,6 +275,24 @@ pub fn State.allow_switch(
 }
 
 pub fn State.forget(edit self, network: Network, name: Str) {
+  claim succeeds == network.route_of_bus.has(name)
+
+  // **A forgotten bus has every piece of any version outstanding,** and no place or permission.
+  claim if succeeds {
+    forgotten = @saved_bus(name)
+    forgotten.contact is none
+      and forgotten.running == 0
+      and forgotten.may_switch_to == 0
+      and every version: Int, piece: Int { not @has_confirmed(name, version, piece) }
+  }
+
+  // **No other bus changes,** and nor does the file, a unit or a stop's history.
+  claim every other: Text {
+    if fails or other != name { identical(@saved_bus(other), old @saved_bus(other)) }
+  }
+
+  claim identical(self, State { ..old self, buses: @buses })
+
   if not network.route_of_bus.has(name) { fail Refusal.unknown_bus }
   var bus = @bus(name)
   bus.forget(network)
