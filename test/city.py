@@ -203,9 +203,16 @@ def main():
         timed("fetching 32 MiB", lambda: fetch_whole_file(contents))
 
         shared = timed("publishing eight small changes", lambda: change_pieces(contents, held))
+        time.sleep(1)  # for the operator's quota
+        assert timed("forgetting a bus", lambda: call("operator", "forget b0-0")) == b"forgotten b0-0"
+        held["b0-0"] = 0
         server.kill()
         server.wait()
         server = start_server()
+        assert json.loads(call("operator", "status b0-0")) == {
+            "route": "r0", "stage": "collecting", "running": 0, "may_switch_to": 0,
+            "outstanding": PIECES}
+        assert json.loads(call("operator", "status"))["outstanding"] == outstanding(held, shared)
         assert timed("restocking the busiest unit again", lambda: report("u0", version=9)) == SLOTS
         assert call("u0", "same 1 9").decode() == f"same 1 9 {shared:0512x}".rstrip("0")
         assert call("u0", "same 1 9", open_socket("127.0.0.2")) == b"error report_first"
