@@ -7,6 +7,7 @@ PROGRAM and PORT.
 import contextlib
 import hashlib
 import hmac
+import itertools
 import json
 import os
 import random
@@ -21,6 +22,7 @@ PIECE_SIZE, PIECES, CHUNK_SIZE = 16384, 2048, 1024
 EVERY_PIECE = (1 << PIECES) - 1
 UNITS, ROUTES, STOPS, BUSES_PER_ROUTE = 1500, 400, 60, 25
 SLOTS, TRAVEL_SECONDS = 256, 90
+RUSH_HOUR_RATE = 300  # requests a second, of which 200 are reports
 
 rng = random.Random(1)
 
@@ -43,18 +45,25 @@ def sign(key, message):
     return hmac.new(key, message, "sha256").hexdigest().encode()
 
 
-def call(caller, body, over=connection):
-    stamp = now_ms()
+def send(caller, body, over):
+    """Returns the key and the tag that the reply is checked with."""
     key = hmac.digest(SECRET.encode(), caller.encode(), "sha256")
-    signed = f"{caller} {stamp} {body}".encode()
+    signed = f"{caller} {now_ms()} {body}".encode()
     request_tag = sign(key, signed)
     over.sendto(request_tag + b" " + signed, ADDRESS)
+    return key, request_tag
 
+
+def receive(key, request_tag, over):
     datagram = over.recv(65536)
     assert len(datagram) <= 1200, "a reply should fit in one packet"
     tag, signed = datagram.split(b" ", 1)
     assert tag == sign(key, request_tag + b" " + signed)
     return signed.split(b" ", 1)[1]
+
+
+def call(caller, body, over=connection):
+    return receive(*send(caller, body, over), over)
 
 
 def report(unit, receipts=(), over=connection, version=1):
@@ -114,22 +123,43 @@ def publish(contents, digest):
     assert call("operator", "publish 1 timings").decode() == f"published 1 {len(contents)} {digest}"
 
 
-def report_every_bus(network):
-    """Each bus is at a random stop with a random half of the pieces, so no two want the same.
+def random_half():
+    return rng.getrandbits(PIECES)
 
-    Returns each bus's pieces, as a bitmap.
+
+def report_every_bus(network, draw_pieces=random_half):
+    """Each bus is at a random stop. With a random half of the pieces, no two want the same.
+
+    Returns each bus's pieces, as a bitmap, and the units that it will pass from there.
     """
-    receipts, held = {unit: [] for unit in network["units"]}, {}
+    receipts, held, ahead = {unit: [] for unit in network["units"]}, {}, {}
     for route in network["routes"].values():
+        path = [stop["unit"] for stop in route["stops"]]
         for bus in route["buses"]:
-            receipts[rng.choice(route["stops"])["unit"]].append(bus)
-            held[bus] = rng.getrandbits(PIECES)
+            stop = rng.randrange(STOPS)
+            ahead[bus] = itertools.cycle(path[stop:] + path[:stop])
+            receipts[next(ahead[bus])].append(bus)
+            held[bus] = draw_pieces()
     for unit, buses in receipts.items():
         for first in range(0, len(buses), 12):
             at = now_ms() - TRAVEL_SECONDS * 1000  # It may be at its next stop by now.
             report(unit, [f"left {bus} {at} 9 0 1 {held[bus]:0512x}"
                           for bus in buses[first:first + 12]])
-    return held
+    return held, ahead
+
+
+def rush_hour(network, held, ahead):
+    """Yields a caller, a request and how its reply starts, for as long as it's asked.
+
+    The units report in turn. Between each two, one reports a bus at its next stop, and one fetches.
+    """
+    units, buses = list(network["units"]), rng.sample(list(held), len(held))
+    space, stock = f"report {SLOTS * PIECE_SIZE} 0 0 0", f"stock 1 {PIECES * PIECE_SIZE} "
+    for unit, bus in zip(itertools.cycle(units), itertools.cycle(buses)):
+        yield unit, space, stock
+        yield next(ahead[bus]), f"{space}\nleft {bus} {now_ms()} 9 0 1 {held[bus]:0512x}", stock
+        offset = rng.randrange(0, PIECES * PIECE_SIZE, CHUNK_SIZE)
+        yield rng.choice(units), f"fetch 1 {offset}", f"chunk 1 {offset}\n"
 
 
 def outstanding(held, shared=EVERY_PIECE):
@@ -184,7 +214,7 @@ def main():
     server = start_server()
     try:
         timed("publishing 32 MiB", lambda: publish(contents, digest))
-        held = timed("receipts from 10,000 buses", lambda: report_every_bus(network))
+        held, _ = timed("receipts from 10,000 buses", lambda: report_every_bus(network))
         timed("restocking 1,500 units, 500 at once", lambda: restock_together(network["units"]))
         timed("restocking the busiest unit", lambda: restock("u0"))
         assert "will_switch" in json.loads(call("operator", "status b0-1"))
@@ -223,4 +253,5 @@ def main():
         server.kill()
 
 
-main()
+if __name__ == "__main__":
+    main()
