@@ -162,6 +162,26 @@ def rush_hour(network, held, ahead):
         yield rng.choice(units), f"fetch 1 {offset}", f"chunk 1 {offset}\n"
 
 
+def processor_seconds(process):
+    with open(f"/proc/{process.pid}/stat") as file:
+        fields = file.read().rpartition(")")[2].split()
+    return (int(fields[11]) + int(fields[12])) / os.sysconf("SC_CLK_TCK")  # its own and the kernel's
+
+
+def check_pace(server, requests, seconds=10):
+    """Requests take turns on one core, so rush hour has to take less of its time than it lasts.
+
+    Unlike the delays that slow/rush_hour.py measures, that doesn't depend on what else is running.
+    """
+    before = processor_seconds(server)
+    for caller, body, expected in itertools.islice(requests, RUSH_HOUR_RATE * seconds):
+        assert call(caller, body).startswith(expected.encode())
+        time.sleep(0.001)  # Each of a unit's reports needs a later stamp than the one before.
+    share = (processor_seconds(server) - before) / seconds
+    print(f"rush hour takes {share:.0%} of a core")
+    assert share < 1, "the server would fall behind"
+
+
 def outstanding(held, shared=EVERY_PIECE):
     return sum(PIECES - bin(pieces & shared).count("1") for pieces in held.values())
 
@@ -214,7 +234,7 @@ def main():
     server = start_server()
     try:
         timed("publishing 32 MiB", lambda: publish(contents, digest))
-        held, _ = timed("receipts from 10,000 buses", lambda: report_every_bus(network))
+        held, ahead = timed("receipts from 10,000 buses", lambda: report_every_bus(network))
         timed("restocking 1,500 units, 500 at once", lambda: restock_together(network["units"]))
         timed("restocking the busiest unit", lambda: restock("u0"))
         assert "will_switch" in json.loads(call("operator", "status b0-1"))
@@ -231,6 +251,7 @@ def main():
             "outstanding": outstanding(held)}
         assert call("u0", "fetch 1 0", open_socket("127.0.0.2")) == b"error report_first"
         timed("fetching 32 MiB", lambda: fetch_whole_file(contents))
+        check_pace(server, rush_hour(network, held, ahead))
 
         shared = timed("publishing eight small changes", lambda: change_pieces(contents, held))
         time.sleep(1)  # for the operator's quota
