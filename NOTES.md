@@ -18,6 +18,7 @@
 10. Only the operator can forget a bus.
 11. Forgetting a bus changes no other bus's pieces, stage or permission.
 12. A forgotten bus has every piece outstanding until another receipt of its own is accepted.
+13. Keeping up changes no stock, and nothing is acknowledged before it's saved.
 
 ## Other rules
 - The fleet shares one file, and a replaced version can't be switched to.

@@ -3,7 +3,8 @@
 
     stet build && PROGRAM=$PWD/tmp/main PORT=7400 slow/rush_hour.py [REQUESTS_A_SECOND [SECONDS]]
 
-It does that twice: for buses that have half of the pieces, and for buses that have none.
+It does that for buses that have half of the pieces, for buses that have none, and for a server
+that has been running long enough to have a full history at every stop.
 """
 import contextlib
 import hashlib
@@ -56,7 +57,18 @@ def time_replies(requests):
     return sorted(delays), refusals
 
 
-def keeps_up(title, draw_pieces):
+def fill_histories(network):
+    """A day ago, a bus passed each stop 16 times, with no drive between that could add a miss."""
+    at = city.now_ms() - 86_400_000
+    for route in network["routes"].values():
+        bus = route["buses"][0]
+        for stop in route["stops"]:
+            at += 1000
+            receipts = [f"left {bus} {at + i} {city.rng.randrange(5, 15)} 0 0 0" for i in range(16)]
+            city.report(stop["unit"], receipts, version=0)
+
+
+def keeps_up(title, draw_pieces, has_histories=False):
     network = city.make_network()
     with open("network.json", "w") as file:
         json.dump(network, file)
@@ -64,6 +76,8 @@ def keeps_up(title, draw_pieces):
 
     server = city.start_server()
     try:
+        if has_histories:
+            fill_histories(network)
         city.publish(contents, hashlib.sha256(contents).hexdigest())
         held, ahead = city.report_every_bus(network, draw_pieces)
         city.restock_together(network["units"])
@@ -86,9 +100,13 @@ def main():
     resource.setrlimit(resource.RLIMIT_NOFILE, (most_files, most_files))
 
     results = []
-    for title, draw_pieces in [("half of the pieces", city.random_half), ("no pieces", lambda: 0)]:
+    for case in [
+        ("half of the pieces", city.random_half),
+        ("no pieces", lambda: 0),
+        ("half of the pieces, and full histories", city.random_half, True),
+    ]:
         with tempfile.TemporaryDirectory() as folder, contextlib.chdir(folder):
-            results.append(keeps_up(title, draw_pieces))
+            results.append(keeps_up(*case))
     assert all(results), "every request should be answered, and 99 in 100 within a second"
 
 

@@ -318,6 +318,15 @@ test "a unit drops the pieces that all of its buses have, until there's a new ve
   })
 }
 
+test "a unit is stocked for the buses that an edit of the network has put on its route" {
+  with_rollout(() => {
+    expect report("b", [left("r1", "ff"), left("r2", "fd")]).starts_with("stock 1 116188 02\n")
+    write_file("network.json", network_json.replace("r2", "r3"))
+    start([])
+    expect report("b") == "stock 1 116188 f\nreceipts"
+  })
+}
+
 test "a report that was repeated or overtaken is refused, even after a restart" {
   with_rollout(() => {
     now = Clock.now()
@@ -1216,6 +1225,19 @@ test "whatever fails, a receipt or a switch that was acknowledged is kept" {
     outstanding = (status_of("r1").outstanding, status_of("r2").outstanding)
     expect outstanding == (0, 4) or (outstanding == (8, 8) and not stocked.starts_with("stock"))
     if switched == "switch r1 1" { expect status_of("r1").may_switch_to == 1 }
+  })
+}
+
+test "whatever fails, a unit is stocked by the receipts that were saved, and no others" {
+  with_rollout(() => {
+    _ = report("b", [left("r1", "ff"), left("r2", "f")])
+    reply = simulate(() => report("b", [left("r2", "fd")]))
+
+    // Otherwise a report that's still on its way could take effect between the two requests.
+    if reply.is_empty() { wait(1m) }
+
+    hex = if status_of("r2").outstanding == 1 { "02" } else { "0f" }
+    expect report("c") == "stock 1 116188 {hex}\nreceipts"
   })
 }
 

@@ -12,31 +12,19 @@ import ./unit { Unit }
 // A unit that hasn't reported for this long isn't counted on.
 const max_silence = 5m
 
-pub fn legs_of(state: State, network: Network, route: Str) -> List<Leg> {
-  var legs = List<Leg>()
-  for number, stop in network.route(route).stops {
-    history = state.history((route, number, stop.unit))
-    legs.push(Leg {
-      unit: stop.unit,
-      travel: Duration.from_seconds(stop.travel_seconds),
-      stopping: history.usual_stop(),
-      bytes_per_second: network.radio(stop.unit).bytes_per_second,
-      contact_chance: history.contact_chance(),
-    })
-  }
-
-  legs
-}
-
 // Returns none if the bus wasn't last seen on this route, which may have been edited since then.
 pub fn position_of(bus: Bus, legs: [Leg]) -> Position? {
   position = Position { stop: try bus.stop, contact: (try bus.contact).by_server_clock(bus.lag) }
   if legs.get(position.stop)?.unit == position.contact.unit { position } else { none }
 }
 
-pub fn live_unit(state: State, name: Str, now: Moment) -> Unit? {
-  unit = try state.unit(name)
-  if now - unit.stamp <= max_silence { unit } else { none }
+pub fn is_live(unit: Unit, now: Moment) -> Bool { now - unit.stamp <= max_silence }
+
+// A unit whose stock is of an earlier version hasn't heard of this one yet.
+fn stock_at(state: State, rollout: Rollout, name: Str, now: Moment) -> BitSet {
+  state.read_unit(name, unit => {
+    if is_live(unit, now) { unit.stock.pieces_of(rollout.release) } else { BitSet.new() }
+  }) else BitSet.new()
 }
 
 // Returns a demand for each bus that passes the unit and has pieces outstanding.
@@ -49,14 +37,10 @@ pub fn demands_at(
 ) -> List<Demand> {
   var demands = List<Demand>()
   for route in network.routes_through(unit) {
-    legs = legs_of(state, network, route)
-
-    // A unit whose stock is of an earlier version hasn't heard of this one yet.
-    stocks = legs.map(
-      leg => live_unit(state, leg.unit, now)?.stock.pieces_of(rollout.release) else BitSet.new()
-    )
-    for name in network.route(route).buses {
-      bus = state.bus(name)
+    line = state.line(network, route)
+    legs = line.legs
+    stocks = legs.map(leg => stock_at(state, rollout, leg.unit, now))
+    for bus in line.buses {
       outstanding = bus.outstanding(rollout)
       if outstanding.is_empty() { continue }
       demands.push(match next_visit_of(bus, legs, now) {
@@ -74,23 +58,23 @@ pub fn next_visit_of(bus: Bus, legs: [Leg], now: Moment) -> Visit? {
 }
 
 // Follows a bus to the unit, which has to be on its route.
-fn demand_on_arrival(
+simd fn demand_on_arrival(
   legs: [Leg],
   stocks: [BitSet],
   first: Visit,
   outstanding: BitSet,
   unit: Str,
 ) -> Demand {
-  var visit = first, will_lack = copy outstanding
+  var visit = first, lacking = copy outstanding.key()
   while legs[visit.stop].unit != unit {
-    collect(edit will_lack, stocks[visit.stop], legs[visit.stop], visit)
+    collect(edit lacking, stocks[visit.stop].key(), legs[visit.stop], visit)
     visit = visit.next(legs)
   }
 
   Demand {
     arrives: visit.arrives,
     appetite: space_for(legs[visit.stop].appetite(visit.stays), visit.contact_chance),
-    will_lack,
+    will_lack: BitSet.of_words(lacking),
     outstanding,
   }
 }
@@ -111,15 +95,31 @@ fn space_for(appetite: Size, contact_chance: F64) -> Size {
 }
 
 // A unit sends a bus the pieces that it lacks in ascending order, until time runs out. Only a
-// share of those is counted on if some buses miss it.
-fn collect(edit lacking: BitSet, stock: BitSet, leg: Leg, visit: Visit) {
-  var offered = copy stock
-  offered.retain_all(lacking)
-  expected = F64(min(offered.count(), leg.appetite(visit.stays))) * visit.contact_chance
+// share of those is counted on if some buses miss it. This runs for each stop ahead of each
+// bus, so it works on the sets' words, 64 pieces at a time.
+inline fn collect(edit lacking: [u64], stock: [u64], leg: Leg, visit: Visit) {
+  words = min(lacking.size, stock.size)  // A set leaves off the words after its last piece.
+  var offered = 0
+  for i in 0..words { offered += (stock[i] & lacking[i]).count_ones() }
+
+  expected = F64(min(offered, leg.appetite(visit.stays))) * visit.contact_chance
   var room = expected.round().to_int() else panic("a chance is from 0 to 1")
-  for piece in offered.iter() {
-    if room == 0 { break }
-    lacking.remove(piece)
-    room -= 1
+  if room == offered {  // This is the usual case, and can be vectorized.
+    for i in 0..words { lacking[i] &= ~stock[i] }
+
+    return
+  }
+
+  for i in 0..words {
+    var unsent = stock[i] & lacking[i]
+    if unsent.count_ones() >= room {
+      for _ in 0..room { unsent &= unsent - 1 }  // Each pass sends the lowest piece.
+
+      lacking[i] = (lacking[i] & ~stock[i]) | unsent
+      return
+    }
+
+    room -= unsent.count_ones()
+    lacking[i] &= ~stock[i]
   }
 }

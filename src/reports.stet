@@ -74,17 +74,19 @@ pub fn take_report(edit state: State, network: Network, caller: Caller, report: 
     verdicts.push(take_receipt(edit state, network, caller, receipt))
   }
 
-  wanted = wanted_pieces(state, network, caller, report.holding)
+  state.keep_lines_through(network, caller.unit)
+  wanted = wanted_pieces(state, network, caller, report)
   unit = Unit(caller, report.space, state.release?.version else 0, wanted)
   state.put_unit(caller.unit, unit)
   Outcome { stock: unit.stock, file_size: state.release?.size else 0, verdicts }
 }
 
-fn wanted_pieces(state: State, network: Network, caller: Caller, held: Holding) -> List<Size> {
+fn wanted_pieces(state: State, network: Network, caller: Caller, report: Report) -> List<Size> {
   rollout = state.rollout() else return []
   ranking.rank(
     planning.demands_at(state, network, rollout, caller.unit, caller.received),
-    rollout.pieces_in(held),
+    rollout.pieces_in(report.holding),
+    report.space.slots(),
   )
 }
 
@@ -113,7 +115,7 @@ fn take_receipt(edit state: State, network: Network, caller: Caller, receipt: Re
   route = network.route_of_bus.get(receipt.bus) else return :unknown_bus
   if not receipt.is_possible(state.release, caller.stamp) { return :impossible }
 
-  legs = planning.legs_of(state, network, route)
+  legs = state.legs_of(network, route)
   previous = planning.position_of(state.bus(receipt.bus), legs)
   contact = receipt.contact.by_server_clock(caller.lag())
   stop = journey.locate(legs, previous, contact)

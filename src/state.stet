@@ -4,6 +4,7 @@ import server/saved_state
 import server/store
 import ./bus { Bus, Receipt, SwitchRequest }
 import ./history { History, Passage }
+import ./journey { Leg }
 import ./network { Network }
 import ./refusal { Refusal }
 import ./release { chunk_size, ChunkOffset, piece_size, Release, Version }
@@ -20,6 +21,9 @@ const earlier_key = 0
 // of the route has moved starts afresh.
 pub type StopKey = (Text, Int, Text)
 
+// A route's stops and buses, in the network's order, as the saved rows have them.
+pub data Line { legs: List<Leg>, buses: List<Bus> }
+
 pub type State {
   pub readonly release: Release? = none,  // the version that's being rolled out
   pieces: store.Table<Int, Piece> = store.Table(),
@@ -27,6 +31,10 @@ pub type State {
   buses: store.Table<Text, Bus> = store.Table(),
   units: store.Table<Text, Unit> = store.Table(),
   histories: store.Table<StopKey, History> = store.Table(),
+
+  // A report plans with over a thousand stops and buses, and changes only a few. So each route's
+  // are kept until one of them changes. The network changes only at a restart, which empties this.
+  lines: store.Table<Text, Frozen<Line>, store.Unsaved> = store.Table(),
 }
 
 pub State is store.Tables
@@ -204,6 +212,11 @@ pub fn State.chunk(self, version: Version, offset: ChunkOffset) -> List<u8> {
 // A bus has no row until it's first heard or forgotten.
 pub fn State.bus(self, name: Str) -> Bus { @buses.get(name) else Bus.new() }
 
+fn State.put_bus(edit self, network: Network, name: Str, take bus: Bus) {
+  @buses.put(name, bus)
+  if network.route_of_bus.get(name) is some(route) { @lines.remove(route) }
+}
+
 pub spec fn State.saved_bus(self, name: Text) -> Bus { @buses.row(name) else Bus.new() }
 
 pub spec fn State.has_confirmed(self, name: Text, version: Int, piece: Int) -> Bool {
@@ -236,7 +249,7 @@ pub fn State.accept_receipt(
 
   var bus = @bus(receipt.bus)
   is_newest = bus.accept(network, receipt, lag, stop)
-  @buses.put(receipt.bus, bus)
+  @put_bus(network, receipt.bus, bus)
   is_newest
 }
 
@@ -271,7 +284,7 @@ pub fn State.allow_switch(
   if not network.route_of_bus.has(request.bus) { fail Refusal.unknown_bus }
   var bus = @bus(request.bus)
   bus.allow_switch(network, @current_release(), caller, request, now)
-  @buses.put(request.bus, bus)
+  @put_bus(network, request.bus, bus)
 }
 
 pub fn State.forget(edit self, network: Network, name: Str) {
@@ -291,18 +304,23 @@ pub fn State.forget(edit self, network: Network, name: Str) {
     if fails or other != name { identical(@saved_bus(other), old @saved_bus(other)) }
   }
 
-  claim identical(self, State { ..old self, buses: @buses })
+  claim identical(self, State { ..old self, buses: @buses, lines: @lines })
 
   if not network.route_of_bus.has(name) { fail Refusal.unknown_bus }
   var bus = @bus(name)
   bus.forget(network)
-  @buses.put(name, bus)
+  @put_bus(network, name, bus)
 }
 
 // ## Units
 
 // Returns none until the unit's first report.
 pub fn State.unit(self, name: Str) -> Unit? { @units.get(name) }
+
+// Doesn't copy the unit, as `unit` does.
+pub fn State.read_unit<R: Owned>(self, name: Str, look: fn(Unit) -> R) -> R? {
+  @units.read(name, look)
+}
 
 pub fn State.put_unit(edit self, name: Str, take unit: Unit) { @units.put(name, unit) }
 
@@ -314,4 +332,36 @@ pub fn State.add_passage(edit self, stop: StopKey, passage: Passage) {
   var history = @history(stop)
   history.add(passage)
   @histories.put(stop, history)
+  @lines.remove(stop.0)
+}
+
+// ## Routes
+
+pub fn State.legs_of(self, network: Network, route: Str) -> List<Leg> {
+  var legs = List<Leg>()
+  for number, stop in network.route(route).stops {
+    history = @history((route, number, stop.unit))
+    legs.push(Leg {
+      unit: stop.unit,
+      travel: Duration.from_seconds(stop.travel_seconds),
+      stopping: history.usual_stop(),
+      bytes_per_second: network.radio(stop.unit).bytes_per_second,
+      contact_chance: history.contact_chance(),
+    })
+  }
+
+  legs
+}
+
+pub fn State.line(self, network: Network, route: Str) -> Frozen<Line> {
+  @lines.get(route) else Frozen.of(Line {
+    legs: @legs_of(network, route),
+    buses: network.route(route).buses.map(name => @bus(name)),
+  })
+}
+
+pub fn State.keep_lines_through(edit self, network: Network, unit: Str) {
+  for route in network.routes_through(unit) {
+    if not @lines.has(route) { @lines.put(route, @line(network, route)) }
+  }
 }

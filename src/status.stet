@@ -115,7 +115,7 @@ pub fn of_bus(state: State, network: Network, name: Str, now: Moment) -> BusStat
 
   if status.stage is :switched { return status }
 
-  legs = planning.legs_of(state, network, route)
+  legs = state.legs_of(network, route)
   services = legs.map(leg => service_at(state, network, leg.unit, now))
   var visit = planning.next_visit_of(bus, legs, now) else return status
   if status.stage is :collecting {
@@ -138,7 +138,8 @@ fn after_wait(state: State, network: Network, bus: Bus, place: Place) -> Place {
 }
 
 fn service_at(state: State, network: Network, name: Str, now: Moment) -> Service {
-  unit = planning.live_unit(state, name, now) else return Service {}
+  unit = state.unit(name) else return Service {}
+  if not planning.is_live(unit, now) { return Service {} }
   Service { slots: unit.space.slots(), can_switch: network.radio(name).is_terminal }
 }
 

@@ -17,7 +17,7 @@ import ./unit { Caller, Space }
 const piece_count = 200
 
 const unit_count = 6
-const routes = ["r", "r1", "r10"]
+const routes = ["r", "s", "t"]
 
 data World { rng: random.Rng, network: Network, state: State, now: Moment = second(10_000) }
 
@@ -98,7 +98,7 @@ fn by_preference(pieces: [Size], held: BitSet, lacked_by: [Int]) -> List<Size> {
 
 // ## Steps
 
-// A route may pass a unit more than once. The same names get other stops each time.
+// A route may pass a unit more than once.
 fn draw_network(edit rng: random.Rng) -> Network {
   var file = NetworkFile { units: Map(), routes: Map() }
   for unit in 0..unit_count {
@@ -125,6 +125,13 @@ fn World.publish(edit self) {
   @state.publish(Release((@state.release?.version else 0) + 1, contents), contents)
 }
 
+fn World.draw_bus(edit self) -> Text { "{routes[@rng.below(routes.size)]}-{@rng.below(3)}" }
+
+fn World.forget(edit self) {
+  bus = @draw_bus()
+  @state.forget(@network, bus)
+}
+
 fn World.draw_holding(edit self) -> Holding {
   version = @state.current_release().version - if @rng.chance(0.2) { 1 } else { 0 }
   var holding = Holding { version }
@@ -139,7 +146,7 @@ fn World.draw_holding(edit self) -> Holding {
 fn World.report(edit self) {
   @now += 1s * @rng.between(1, 30)
   unit = "u{@rng.below(unit_count)}"
-  bus = "{routes[@rng.below(routes.size)]}-{@rng.below(3)}"
+  bus = @draw_bus()
   var heard = receipt(bus, unit, @now.seconds(), [], 1s * @rng.below(30), @rng.chance(0.8))
   heard.holding = @draw_holding()
 
@@ -159,7 +166,7 @@ test "each stock is what following every bus a piece at a time calls for" {
   world.publish()
   for step in 1..=150 {
     if step == 60 { world.publish() }
-    if step == 110 { world.network = draw_network(edit world.rng) }
+    if step % 10 == 0 { world.forget() }
     world.report()
   }
 }
