@@ -1213,6 +1213,52 @@ test "a `forget` that races a switch and a report leaves no permission, and spar
   })
 }
 
+// ## Copies of the operator's datagrams
+
+// Starts a server whose only bus is A, and on which version 1 has four pieces.
+fn with_portal(scenario: fn()) {
+  with_server(() => {
+    write_file("network.json", portal_json.replace(`, "B", "C"`, ""))
+    start([])
+    publish_file(1, lettered("abcd"))
+    scenario()
+  })
+}
+
+fn from_operator(body: Str, fast_by: Duration = 0s) -> Text {
+  envelope.seal_request(key_of("operator"), "operator", Clock.now() + fast_by, body)
+}
+
+test "a copy of a refused `publish` doesn't publish a file that's half written" {
+  with_portal(() => {
+    datagram = from_operator("publish 2 g")
+    expect send("operator", datagram).ends_with(" error no_such_file")
+    contents = lettered("wxyz")
+    write_file("inbox/g", contents[..20_000])
+    _ = send("stranger", datagram)
+    expect fleet().version == 1
+
+    write_file("inbox/g", contents)
+    expect call("operator", "publish 2 g") == "published 2 65536 {digest_of(contents)}"
+  })
+}
+
+test "a copy of a `forget` doesn't wipe what the bus has gained since" {
+  with_portal(() => {
+    datagram = from_operator("forget A")
+    expect send("operator", datagram).ends_with(" forgotten A")
+    wait(1s)
+    hear_at_portal("A", 1, "f")
+    switch_at_portal("A")
+    hear_at_portal("A", 1, "f", running: 1)
+    _ = send("stranger", datagram)
+    expect status_of("A").stage is :switched
+
+    forget("A")
+    expect status_of("A") is BusStatus { stage: :collecting, outstanding: 4, .. }
+  })
+}
+
 // ## Faults and floods
 
 // This runs many times, with a crash, a power cut or a bad disk at each step in turn.
