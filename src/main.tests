@@ -3,9 +3,10 @@ import codec
 import json
 import sha256
 import server/scenarios {
-  checkpoint, power_loss, run_command, send_sigterm, set_disk_fault, start, wait, udp_connect_to,
-  write_bytes, write_file,
+  checkpoint, move_clock, power_loss, run_command, send_sigterm, set_disk_fault, start, wait,
+  udp_connect_to, write_bytes, write_file,
 }
+import ./quota
 import ./release { piece_size }
 import ./samples { bays_json, lettered, network_json }
 import ./status { BusStatus, FleetStatus, Place }
@@ -1256,6 +1257,53 @@ test "a copy of a `forget` doesn't wipe what the bus has gained since" {
 
     forget("A")
     expect status_of("A") is BusStatus { stage: :collecting, outstanding: 4, .. }
+  })
+}
+
+// Stands for a server that's so busy that the quotas have forgotten each request by the next.
+type Swamped {}
+
+Swamped is quota.SeenTags {
+  fn add(self, _tag: Int) -> Bool { true }
+}
+
+// What's in the way when a datagram first arrives.
+type Obstacle = nothing | missing_file | fast_clock | spent_quota | full_disk
+
+// Returns the datagram and its reply. By then, the obstacle has gone or soon will.
+fn send_first(body: Str, obstacle: Obstacle) -> (Text, List<u8>) {
+  if obstacle is not :missing_file { write_file("inbox/g", lettered("wx")) }
+  if obstacle is :spent_quota {
+    for _ in 0..10 { _ = call("operator", "preview small") }
+  }
+
+  if obstacle is :full_disk { set_disk_fault(:full, optional: true) }
+  datagram = from_operator(body, fast_by: if obstacle is :fast_clock { 1h } else { 0s })
+  reply = send("operator", datagram)
+  set_disk_fault(:ok)
+  write_file("inbox/g", lettered("wxyz"))
+  (datagram, reply)
+}
+
+test "a copy changes nothing, however the first was answered and however long ago"
+    with quota.SeenTags = Swamped {} {
+  body = each("publish 2 g", "forget A", "preview g", "status")
+  obstacle = each(Obstacle.all)
+  with_portal(() => {
+    (datagram, first_reply) = send_first(body, obstacle)
+
+    // The last of these sets the server's clock back, so that the first stamp is good again.
+    for pause in [2s, 40s, 1h - 1m, -1h] {
+      if pause > 0s { wait(pause) } else { move_clock(pause) }
+      receipt = "here A {Clock.now().ms()} 4 0 {fleet().version} c"
+      _ = call("calle", "report 0 0 0 0\n{receipt}")
+      before = fleet()
+      reply = send("stranger", datagram)
+      expect fleet() == before
+      if body.starts_with("publish") or body.starts_with("forget") {
+        expect reply.is_empty() or reply == first_reply
+      }
+    }
   })
 }
 
