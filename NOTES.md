@@ -3,7 +3,6 @@
 ## Open questions about the spec
 - **May a forgotten bus's old receipts still hold up its switch?** The ticket has it switch as a new bus does, but then a held-up `here` could switch a bus that had been heard leaving, or losing pieces. That breaks rule 3, so here they may, for the seconds in which that could happen. README.md says when.
 - **Should a receipt that was made before a `forget` count as the bus's first?** Here it does, since the ticket says that the next one does. So if the old computer's receipt arrives afterwards, its pieces count until the new computer is heard, or the bus is forgotten again.
-- **Should a copy of a `forget` datagram count as a repeat?** Here it does, like a copy of any request. So while its stamp is good, anyone who copied it can have that bus forgotten again, which lasts until the bus next reports and asks to switch.
 
 ## Rules that must always hold
 1. A unit is never assigned more than it can store.
@@ -19,6 +18,7 @@
 11. Forgetting a bus changes no other bus's pieces, stage or permission.
 12. A forgotten bus has every piece outstanding until another receipt of its own is accepted.
 13. Keeping up changes no stock, and nothing is acknowledged before it's saved.
+14. While the server runs, a copy of the operator's datagram changes nothing.
 
 ## Other rules
 - The fleet shares one file, and a replaced version can't be switched to.
@@ -55,6 +55,6 @@
 - A bus counts as `switched` once it has been allowed to switch to the current version and its newest receipt says that it's running it. One that runs it without permission stays `collecting` or `complete`, and its status shows `running` above `may_switch_to`.
 - A unit can fetch, or ask `same`, only from the IP address of its latest report.
 - A unit may make 10 reports or switches a second, in bursts of 100, and the operator may publish, preview or forget once a second, in bursts of 8. Fetches, `same` and status requests have no limit.
-- Copies of a caller's datagrams are answered from quotas of their own, so they can't use up the caller's. Those are the same size, and for a fetch, a `same` or a status it's 10 a second, in bursts of 100. The server knows a copy of any of the last 500,000 requests. A restart refills the quotas, and forgets those requests.
+- Apart from a `publish` or a `forget`, copies of a caller's datagrams are answered from quotas of their own, so they can't use up the caller's. Those are the same size, and for a fetch, a `same` or a status it's 10 a second, in bursts of 100. The quotas know a copy of any of the last 500,000 requests. A restart refills the quotas, and forgets those requests.
 - Publishing or previewing a folder, a pipe or anything else that isn't a file gets `no_such_file`. A file that the server may not read, or a link that leads out of the inbox, gets `unavailable`.
 - A name has 1 to 48 letters, digits, hyphens, underscores or dots. To revoke a unit's key, rename or remove the unit in the network file, and restart the server.

@@ -12,6 +12,7 @@ import ./bus { Bus }
 import ./client
 import ./envelope { Key }
 import ./network { Network, NetworkFile, Problem }
+import ./orders
 import ./protocol { UnitRequest }
 import ./reports
 import ./requests { Context }
@@ -45,6 +46,22 @@ claim before requests.forget(_, bus) inside server.handle_datagram {
       and any protocol.parse_operator_request(body) returned some(:forget(name)) {
         body == signed.body and name == bus
       }
+  }
+}
+
+// **A copy of the operator's datagram changes nothing.** A publication or a `forget` is carried out
+// only for a tag that hadn't been seen, and then always has been.
+claim before requests.publish(_, _, _) inside server.handle_datagram { was_first() }
+claim before requests.forget(_, _) inside server.handle_datagram { was_first() }
+
+// A tag is noted before anything can refuse its request.
+claim before requests.answer(_, _, request) inside server.handle_datagram {
+  any orders.is_copy(noted) returned false { noted.tag == request.tag }
+}
+
+spec fn was_first() -> Bool {
+  any envelope.open_request returned some(signed) {
+    any orders.SeenOrders.add(tag) returned true { tag == signed.tag }
   }
 }
 

@@ -1420,6 +1420,15 @@ test "copies of a switch or a report can't use up the unit's quota" {
 test "copies of a publication can't hold up the next one" {
   with_server(() => {
     replies = send_copies(30, "operator", "publish 1 small")
+    expect replies.count(reply => reply.contains(" published 1 ")) == 1
+    expect replies.count(reply => reply.is_empty()) == 29
+    expect call("operator", "publish 2 timings").starts_with("published 2 ")
+  })
+}
+
+test "nor can copies of a preview" {
+  with_server(() => {
+    replies = send_copies(30, "operator", "preview small")
     expect replies.any(reply => reply.ends_with("error too_fast"))
     expect call("operator", "publish 2 timings").starts_with("published 2 ")
   })

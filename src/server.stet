@@ -3,6 +3,7 @@ import net
 import settings
 import tasks
 import ./envelope
+import ./orders
 import ./requests { Context }
 
 const max_datagram_size = 8_192
@@ -44,6 +45,8 @@ fn handle_datagram(
 ) {
   // A stranger gets no reply, since its address may be forged.
   request = envelope.open_request(secret, datagram.bytes) else return
+  if orders.is_copy(request) { return }
+
   sender = datagram.sender.endpoint() else panic("a UDP sender has an address")
   reply = requests.answer(context, "{sender.address}", request)
 
