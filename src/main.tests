@@ -940,6 +940,68 @@ test "the `here` from before a late `left` isn't new, even if a repeat of it is 
   })
 }
 
+// ## A bus that has lost its pieces
+
+// Starts a server on which A's route is bay1, calle, with the terminal bay2 beside bay1. Gives the
+// scenario the time at which it begins.
+fn with_bay_beside(scenario: fn(Moment)) {
+  with_portal(() => {
+    bay2 = `"bay2": { "bytes_per_second": 131072, "is_terminal": true }, "calle": {`
+    network = portal_json.replace(`, "B", "C"`, "").replace("portal", "bay1")
+    write_file("network.json", network.replace(`"calle": {`, bay2))
+    start([])
+    scenario(Moment.from_ms(Clock.now().ms()))
+  })
+}
+
+fn wait_until(time: Moment) { wait(time - Clock.now()) }
+
+// The report is stamped with its receipt's time, so it was held up if that has passed.
+fn hear_at_bay(bay: Str, at: Moment, hex: Str) {
+  expect report_at(at, bay, "here A {at.ms()} 5 0 1 {hex}").ends_with("receipts accepted")
+}
+
+fn switch_at_bay1() -> Text { call("bay1", "switch A 1 {digest_of(lettered("abcd"))}") }
+
+test "a held-up `here` can't switch a bus that another terminal has since heard with no pieces" {
+  is_forgotten = each(false, true)
+  with_bay_beside(now => {
+    wait_until(now + 1s)
+    hear_at_bay("bay2", now + 1s, "0")
+    wait_until(now + 1500ms)
+    if is_forgotten { forget("A") }
+    wait_until(now + 2s)
+    hear_at_bay("bay1", now, "f")
+    expect switch_at_bay1() == "error heard_elsewhere"
+    expect status_of("A").will_switch is some(place) and place.at >= now + 31s
+
+    start([])
+    expect switch_at_bay1() == "error heard_elsewhere"
+    wait_until(now + 33s)
+    hear_at_bay("bay1", now + 33s, "f")
+    expect switch_at_bay1() == "switch A 1"
+  })
+}
+
+test "it can if that terminal heard it with every piece" {
+  with_bay_beside(now => {
+    wait_until(now + 1s)
+    hear_at_bay("bay2", now + 1s, "f")
+    wait_until(now + 2s)
+    hear_at_bay("bay1", now, "f")
+    expect switch_at_bay1() == "switch A 1"
+  })
+}
+
+test "a terminal doesn't wait for its own `here` that lacked a piece" {
+  with_bay_beside(now => {
+    hear_at_bay("bay1", now, "e")
+    wait_until(now + 1s)
+    hear_at_bay("bay1", now + 1s, "f")
+    expect switch_at_bay1() == "switch A 1"
+  })
+}
+
 // ## Predictions
 
 test "a missed contact moves the predicted finish down the route" {
