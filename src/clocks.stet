@@ -1,5 +1,5 @@
-// Proves that wrong clocks and slow links can't get a bus switched after it has been heard leaving
-// or away from a terminal. Nothing here runs. It knows when each receipt was really made, which the
+// Proves that wrong clocks and slow links can't get a bus switched after it has been heard leaving,
+// away from a terminal, or lacking a piece. Nothing here runs. It knows when each receipt was really made, which the
 // server never does. Each proof holds however often the bus is forgotten along the way.
 import ./bus { Bus, Contact, Receipt, SwitchRequest }
 import ./network { Network }
@@ -35,6 +35,14 @@ spec fn is_in_range_of_terminal(network: Network, contact: Contact) -> Bool {
   network.units.get(contact.unit)?.is_terminal == true and not contact.has_left
 }
 
+// It shows the bus in range of a terminal, holding the whole of that version.
+spec fn is_ready(network: Network, release: Release?, receipt: Receipt) -> Bool {
+  is_in_range_of_terminal(network, receipt.contact)
+    and release is some(current)
+    and receipt.holding.version == current.version
+    and every piece in 0..current.piece_count() { receipt.holding.pieces.has(piece) }
+}
+
 // The bus's row still has the wait that this receipt started, or a later one.
 spec fn keeps_wait(bus: Bus, network: Network, one: Sighting) -> Bool {
   contact = one.receipt.contact
@@ -50,8 +58,8 @@ spec fn keeps_wait(bus: Bus, network: Network, one: Sighting) -> Bool {
 }
 
 // **If a bus is allowed to switch, then of all the receipts that the server has taken for it, the
-// one that was really made last shows it in range of some terminal.** Only a terminal's `here` can
-// have been made after the caller's.
+// one that was really made last shows it in range of some terminal, with every piece.** Only such a
+// `here` can have been made after the caller's.
 pub fn switch_after(
   edit state: State,
   sightings: [Sighting],
@@ -66,10 +74,10 @@ pub fn switch_after(
     any last in sightings {
       last.receipt.bus == request.bus
         and last.receipt.contact.unit == caller.unit
-        and is_in_range_of_terminal(network, last.receipt.contact)
+        and is_ready(network, state.release, last.receipt)
         and every other in sightings {
           contact = other.receipt.contact
-          if other.receipt.bus == request.bus and not is_in_range_of_terminal(network, contact) {
+          if other.receipt.bus == request.bus and not is_ready(network, state.release, other.receipt) {
             other.made <= last.made
               and (contact.unit == caller.unit or last.receipt.contact.at - other.made > 30s)
           }
@@ -84,11 +92,12 @@ pub fn switch_after(
         and sightings[newest].receipt.bus == request.bus
         and state.saved_bus(request.bus).contact == sightings[newest].receipt.contact
         and state.saved_bus(request.bus).lag == sightings[newest].lag
+        and identical(state.saved_bus(request.bus).confirmed, sightings[newest].receipt.holding)
     }
 
     invariant every i in 0..done {
       if is_realistic(sightings) and sightings[i].receipt.bus == request.bus {
-        is_in_range_of_terminal(network, sightings[i].receipt.contact)
+        is_ready(network, state.release, sightings[i].receipt)
           or keeps_wait(state.saved_bus(request.bus), network, sightings[i])
       }
     }

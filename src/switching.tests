@@ -1,6 +1,6 @@
 // Checks the answers to switches, and their predictions, against a plain model that keeps every
-// receipt. The bus is r1, and it has the whole file.
-import ./bus { Contact, SwitchRequest }
+// receipt. The bus is r1, and the file has one piece.
+import ./bus { SwitchRequest }
 import ./network { Network }
 import ./pieces { Holding }
 import ./protocol { Report }
@@ -21,14 +21,17 @@ type Age = Int where 0 <= it <= 35
 type ClockError = Int where -30 <= it <= 30
 
 // After a pause, a unit reports a receipt that's this many seconds old.
-data Step { pause: Pause, unit: UnitNumber, has_left: Bool, age: Age }
+data Step { pause: Pause, unit: UnitNumber, has_left: Bool, age: Age, is_empty: Bool }
+
+// A receipt, with its true time.
+data Heard { unit: Text, at: Moment, has_left: Bool, is_empty: Bool }
 
 data World {
   network: Network,
   state: State,
   fast_by: [ClockError; 3],
   now: Moment = second(0),
-  heard: List<Contact> = [],  // with their true times
+  heard: List<Heard> = [],
 }
 
 fn new_world(fast_by: [ClockError; 3] = [0; 3]) -> World {
@@ -42,18 +45,19 @@ fn World.caller(self, unit: Str) -> Caller {
   Caller { unit, address: "", stamp: @now + 1s * @fast_by[number], received: @now }
 }
 
-fn World.hear(edit self, unit: Str, has_left: Bool, age: Duration) {
+fn World.hear(edit self, unit: Str, has_left: Bool, age: Duration, is_empty: Bool = false) {
   caller = @caller(unit)
   var made = receipt("r1", unit, 0, [0], has_left: has_left)
+  if is_empty { made.holding.pieces.clear() }
   made.contact.at = caller.stamp - age
-  @heard.push(Contact { ..made.contact, at: @now - age })
+  @heard.push(Heard { unit, at: @now - age, has_left, is_empty })
   report = Report { space: Space { free: 0, used: 0 }, holding: Holding {}, receipts: [made] }
   _ = reports.take_report(edit @state, @network, caller, report)
 }
 
 fn World.take_step(edit self, step: Step) {
   @now += 1s * step.pause
-  @hear(units[step.unit], step.has_left, 1s * step.age)
+  @hear(units[step.unit], step.has_left, 1s * step.age, step.is_empty)
 }
 
 // Returns none if the switch is allowed.
@@ -69,7 +73,9 @@ fn World.ask_to_switch(edit self, terminal: Str) -> Refusal? {
 // Returns the date of each receipt that makes this terminal wait.
 fn World.waits(self, terminal: Str) -> List<Moment> {
   @heard
-    .filter(one => one.unit != terminal and (one.has_left or not terminals.has(one.unit)))
+    .filter(
+      one => one.unit != terminal and (one.has_left or one.is_empty or not terminals.has(one.unit))
+    )
     .map(one => one.at)
 }
 
@@ -86,7 +92,11 @@ fn World.expected_answer(self, terminal: Str) -> Refusal? {
 
   if newest.unit != terminal or is_gone or @now - newest.at > 30s { return :not_here }
 
-  if @waits(terminal).any(began => newest.at - began <= 30s) { :heard_elsewhere } else { none }
+  if @waits(terminal).any(began => newest.at - began <= 30s) { return :heard_elsewhere }
+  if newest.is_empty { return :incomplete }
+
+  // Its own receipts of the same instant disagree, so either could be the later.
+  if @heard.any(one => one.is_empty and one.at == newest.at) { :heard_elsewhere } else { none }
 }
 
 // ## Tests
@@ -107,7 +117,8 @@ test "a terminal is refused exactly when the receipts so far call for it" (steps
 
 test "the same goes for any four receipts that are 12 seconds apart" {
   expect_answers_to_match(List.filled_by(4, _ => {
-    Step { pause: 12, unit: each(0..3), has_left: each(false, true), age: 0 }
+    (has_left, is_empty) = each((false, false), (false, true), (true, false))
+    Step { pause: 12, unit: each(0..3), has_left, age: 0, is_empty }
   }))
 }
 
