@@ -11,7 +11,7 @@
 4. A version's contents never change. A piece counts toward the current version only if the bus's newest receipt lists it, in a version where it has the very same bytes.
 5. What the server has acknowledged survives a crash or a power cut.
 6. Nobody can publish a file, or speak for a unit, without the key for it.
-7. Terminals that only report a bus as `here` never make each other wait to switch it.
+7. Terminals that only report a bus as `here`, with every piece of the current version, never make each other wait to switch it.
 8. No switch is predicted for a time that's inside a wait that has already started.
 9. A preview changes nothing that's saved, and its total is what the status would show straight after publishing.
 10. Only the operator can forget a bus.
@@ -32,7 +32,7 @@
 - Units vouch for receipts, and any unit is believed about any bus, since buses get diverted.
 - The wait before a switch is 30 seconds. A bus that always leaves sooner, or parks in range of a unit that isn't a terminal, doesn't switch there, whatever its status predicts.
 - A bus that's unheard for a whole lap is taken to be parked, so it adds no miss to any stop.
-- Only a bus's newest receipt is kept. A held-up report may add a miss, or make pieces outstanding until the next receipt.
+- Only a bus's newest receipt is kept. A held-up report may add a miss, or make pieces outstanding or confirmed until the next receipt.
 - A copy that overtakes a unit's report may block its fetches and `same` requests until its next report.
 - A unit's space goes first to what each bus will lack and has time to collect, nearest bus first. Spare space goes to the rest of what they will lack, and then to pieces that they're expected to collect on the way, in case they miss them. No space is set aside for a bus at a stop whose share of missed contacts is 100%.
 - Among pieces that are as useful, a unit keeps those that it holds, and then gets those that the most buses lack.
@@ -42,9 +42,10 @@
 - A bus's newest receipt replaces the earlier ones, so a piece that it has lost becomes outstanding again.
 - One unit's receipts are put in order by its own clock. Two units' are compared by the server's, taking each report to have arrived at once. Plans and predictions use the server's clock in the same way, but `last_seen` is the receipt's own time.
 - A terminal whose clock is slow has that much less than 30 seconds in which to ask for a switch. Its waits end that much later too, and `will_switch` allows for that by the lag of its latest report.
-- A terminal doesn't wait for its own `left`. But if held-up reports make a `here` from before that `left` pass for the newest, its switch gets `heard_elsewhere`.
+- A terminal doesn't wait for its own `left`, or its own `here` that lacked a piece. But if held-up reports make a `here` that's no later than one of those pass for the newest, its switch gets `heard_elsewhere`.
+- A terminal's `here` starts a wait if it lists an earlier version, even one that shares every piece, or if nothing has been published. A later publication doesn't make it start one.
 - After a late `left`, a repeat of the old `here` doesn't count as new, even if it's accepted. Any other `here` that's accepted lifts the refusal.
-- A unit's wait runs from the last of its receipts that start one, by its own clock. A late `left` starts a wait too.
+- A unit's wait runs from the last of its receipts that start one, by its own clock. A late receipt starts a wait too.
 - A wait moves the time of `will_switch`, and never its unit.
 - A unit whose latest report is stamped over five minutes ago isn't expected to deliver pieces or to switch buses.
 - A stop's stopping time, and its share of missed contacts, come from the last 16 passages on that route. It's 10 seconds until a bus has been timed, and a stay of over 30 minutes isn't counted.

@@ -28,9 +28,14 @@ pub fn Contact.by_server_clock(self, lag: Duration) -> Contact {
   Contact { ..self, at: @at + Duration.from_ms(lag.ms()) }
 }
 
-// Any contact makes other terminals wait to switch the bus, unless it's in range of a terminal.
-fn Contact.starts_wait(self, network: Network) -> Bool {
-  @has_left or network.units.get(@unit)?.is_terminal != true
+fn Contact.is_at_terminal(self, network: Network) -> Bool {
+  not @has_left and network.units.get(@unit)?.is_terminal == true
+}
+
+// Any contact makes other terminals wait to switch the bus, unless it's in range of a terminal and
+// its receipt listed every piece.
+fn Contact.starts_wait(self, network: Network, was_whole: Bool) -> Bool {
+  not (was_whole and @is_at_terminal(network))
 }
 
 // Receipts may be repeated, or arrive out of order. One unit's are compared by its own clock, and
@@ -49,6 +54,8 @@ pub data Wait {
   began: Moment,  // by the server's clock
   dated: Moment,  // by the unit's
 }
+
+fn Contact.wait(self, lag: Duration) -> Wait { Wait { unit: @unit, began: @at + lag, dated: @at } }
 
 // A receipt lists all that the bus holds, so a later one makes up for any that were lost.
 pub data Receipt {
@@ -103,6 +110,9 @@ pub type Bus {
 
   // The newest contact that was forgotten. Only a newer one is any good for a switch.
   pub readonly forgotten: Forgotten? = none,
+
+  // Whether the contact's receipt listed every piece of the version that was current when it came.
+  pub readonly was_whole: Bool = false,
 }
 
 pub Bus is store.Row
@@ -137,7 +147,7 @@ pub spec fn Bus.has_counted(self, rollout: Rollout, piece: Int) -> Bool {
 pub fn Bus.lists_every_piece(self, release: Release) -> Bool {
   claim result == every piece in 0..release.piece_count() { @has_confirmed(release.version, piece) }
 
-  @confirmed.pieces_of(release).complement(release.piece_count()).first_from(0) is none
+  @confirmed.is_whole(release)
 }
 
 pub spec fn Bus.has_confirmed(self, version: Int, piece: Int) -> Bool {
@@ -160,6 +170,7 @@ fn Bus.is_outdated(self) -> Bool {
 pub fn Bus.accept(
   edit self,
   network: Network,
+  release: Release?,
   receipt: Receipt,
   lag: Duration,
   stop: Size?,
@@ -207,19 +218,16 @@ pub fn Bus.accept(
   }
 
   is_newest = @is_news(receipt.contact, lag)
+  is_whole = release is some(current) and receipt.holding.is_whole(current)
 
   // A report that was held up can put two units' receipts in the wrong order, so the one that loses
   // keeps its wait, unless its own unit has started a later one.
   if @contact is some(last) {
-    (newer, older, older_lag) = if is_newest {
-      (receipt.contact, last, @lag)
-    } else {
-      (last, receipt.contact, lag)
-    }
-
-    if older.starts_wait(network)
-        and not (newer.unit == older.unit and newer.starts_wait(network)) {
-      @keep_wait(Wait { unit: older.unit, began: older.at + older_lag, dated: older.at })
+    last_starts_wait = last.starts_wait(network, @was_whole)
+    starts_wait = receipt.contact.starts_wait(network, is_whole)
+    if not (last_starts_wait and starts_wait and last.unit == receipt.contact.unit) {
+      if is_newest and last_starts_wait { @keep_wait(last.wait(@lag)) }
+      if not is_newest and starts_wait { @keep_wait(receipt.contact.wait(lag)) }
     }
   }
 
@@ -233,6 +241,7 @@ pub fn Bus.accept(
   @lag = lag
   @stop = stop
   @running = receipt.running
+  @was_whole = is_whole
   true
 }
 
@@ -249,9 +258,7 @@ pub fn Bus.forget(edit self, network: Network) {
 
   if @contact is some(last) {
     if not @is_outdated() { @forgotten = Forgotten { contact: last, lag: @lag } }
-    if last.starts_wait(network) {
-      @keep_wait(Wait { unit: last.unit, began: last.at + @lag, dated: last.at })
-    }
+    if last.starts_wait(network, @was_whole) { @keep_wait(last.wait(@lag)) }
   }
 
   self = Bus {
@@ -259,11 +266,12 @@ pub fn Bus.forget(edit self, network: Network) {
     heard_elsewhere: @heard_elsewhere,
     doubted: @doubted,
     forgotten: @forgotten,
+    was_whole: false,
   }
 }
 
 fn Bus.doubt_presence(edit self, network: Network, unit: Str) {
-  if @contact is some(last) and last.unit == unit and not last.starts_wait(network) {
+  if @contact is some(last) and last.unit == unit and last.is_at_terminal(network) {
     @doubted = @contact
   }
 }
@@ -289,7 +297,7 @@ fn Bus.keep_wait(edit self, take wait: Wait) {
 pub fn Bus.wait_began(self, network: Network, terminal: Str) -> Moment? {
   var began = @heard_elsewhere
   if @latest_wait is some(wait) and wait.unit != terminal { began = later_of(wait.began, began) }
-  if @contact is some(last) and last.unit != terminal and last.starts_wait(network) {
+  if @contact is some(last) and last.unit != terminal and last.starts_wait(network, @was_whole) {
     began = later_of(last.at + @lag, began)
   }
 

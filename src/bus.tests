@@ -1,28 +1,32 @@
 import ./rollout { Earlier }
 import ./samples { receipt, sample_network, sample_release, sample_rollout, second }
 
+fn Bus.hear(edit self, heard: Receipt, lag: Duration = 0s) -> Bool {
+  @accept(sample_network(), sample_release(4), heard, lag, none)
+}
+
 test "the newest receipt says what's outstanding, even if the bus has lost pieces" {
   var bus = Bus.new()
   expect bus.outstanding(sample_rollout(4)).list() == [0, 1, 2, 3]
-  expect bus.accept(sample_network(), receipt("r1", "a", 100, [0, 2]), 0s, none)
+  expect bus.hear(receipt("r1", "a", 100, [0, 2]))
   expect bus.outstanding(sample_rollout(4)).list() == [1, 3]
-  expect bus.accept(sample_network(), receipt("r1", "b", 200, [3]), 0s, none)
+  expect bus.hear(receipt("r1", "b", 200, [3]))
   expect bus.outstanding(sample_rollout(4)).list() == [0, 1, 2]
 }
 
 test "a repeated or overtaken receipt changes nothing" {
   var bus = Bus.new()
-  expect bus.accept(sample_network(), receipt("r1", "b", 200, [0, 1], has_left: false), 0s, none)
-  expect bus.accept(sample_network(), receipt("r1", "b", 200, [0, 1]), 0s, none)
-  expect not bus.accept(sample_network(), receipt("r1", "b", 200, [0, 1]), 0s, none)
-  expect not bus.accept(sample_network(), receipt("r1", "b", 200, [0], has_left: false), 0s, none)
-  expect not bus.accept(sample_network(), receipt("r1", "a", 100, [0]), 0s, none)
+  expect bus.hear(receipt("r1", "b", 200, [0, 1], has_left: false))
+  expect bus.hear(receipt("r1", "b", 200, [0, 1]))
+  expect not bus.hear(receipt("r1", "b", 200, [0, 1]))
+  expect not bus.hear(receipt("r1", "b", 200, [0], has_left: false))
+  expect not bus.hear(receipt("r1", "a", 100, [0]))
   expect bus.outstanding(sample_rollout(4)).list() == [2, 3]
 }
 
 test "pieces of one version count toward the next only if they're listed and shared" {
   var bus = Bus.new()
-  expect bus.accept(sample_network(), receipt("r1", "a", 100, [0, 1]), 0s, none)
+  expect bus.hear(receipt("r1", "a", 100, [0, 1]))
   release = Release { ..sample_release(3), version: 2 }
   expect bus.outstanding(Rollout { release }).list() == [0, 1, 2]
 
@@ -32,22 +36,17 @@ test "pieces of one version count toward the next only if they're listed and sha
 
 test "a receipt that's sent again over a slower link is still a repeat" {
   var bus = Bus.new()
-  expect bus.accept(sample_network(), receipt("r1", "a", 100, [0], has_left: false), 0s, none)
-  expect bus.accept(sample_network(), receipt("r1", "a", 101, [0, 1]), 0s, none)
-  expect not bus.accept(sample_network(), receipt("r1", "a", 100, [0], has_left: false), 9s, none)
-  expect not bus.accept(sample_network(), receipt("r1", "a", 101, [0, 1]), 9s, none)
+  expect bus.hear(receipt("r1", "a", 100, [0], has_left: false))
+  expect bus.hear(receipt("r1", "a", 101, [0, 1]))
+  expect not bus.hear(receipt("r1", "a", 100, [0], has_left: false), lag: 9s)
+  expect not bus.hear(receipt("r1", "a", 101, [0, 1]), lag: 9s)
 }
 
 // A slow clock looks just like datagrams that were held up.
 test "a terminal whose clock is slow has that much less time to ask" {
   slow_by = each(0, 25, 30)
   var bus = Bus.new()
-  expect bus.accept(
-    sample_network(),
-    receipt("r1", "depot", 0, [0], has_left: false),
-    1s * slow_by,
-    none,
-  )
+  expect bus.hear(receipt("r1", "depot", 0, [0], has_left: false), lag: 1s * slow_by)
   expect bus.ask_at(30, slow_by) succeeds
   expect bus.ask_at(31, slow_by) fails Refusal.not_here
 }

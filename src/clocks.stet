@@ -1,6 +1,7 @@
 // Proves that wrong clocks and slow links can't get a bus switched after it has been heard leaving,
-// away from a terminal, or lacking a piece. Nothing here runs. It knows when each receipt was really made, which the
-// server never does. Each proof holds however often the bus is forgotten along the way.
+// away from a terminal, or lacking a piece. Nothing here runs. It knows when each receipt was
+// really made, which the server never does. Each proof holds however often the bus is forgotten
+// along the way.
 import ./bus { Bus, Contact, Receipt, SwitchRequest }
 import ./network { Network }
 import ./refusal { Refusal }
@@ -47,7 +48,7 @@ spec fn is_ready(network: Network, release: Release?, receipt: Receipt) -> Bool 
 spec fn keeps_wait(bus: Bus, network: Network, one: Sighting) -> Bool {
   contact = one.receipt.contact
   (bus.contact is some(newest)
-      and not is_in_range_of_terminal(network, newest)
+      and not (is_in_range_of_terminal(network, newest) and bus.was_whole)
       and newest.unit == contact.unit
       and newest.at >= contact.at)
     or (bus.latest_wait is some(wait)
@@ -77,7 +78,8 @@ pub fn switch_after(
         and is_ready(network, state.release, last.receipt)
         and every other in sightings {
           contact = other.receipt.contact
-          if other.receipt.bus == request.bus and not is_ready(network, state.release, other.receipt) {
+          if other.receipt.bus == request.bus
+              and not is_ready(network, state.release, other.receipt) {
             other.made <= last.made
               and (contact.unit == caller.unit or last.receipt.contact.at - other.made > 30s)
           }
@@ -113,8 +115,8 @@ pub fn switch_after(
   state.allow_switch(network, caller, request, now)
 }
 
-// **Terminals that only report a bus as `here` never make each other wait to switch it,** whatever
-// their clocks say.
+// **Terminals that only report a bus as `here`, with every piece, never make each other wait to
+// switch it,** whatever their clocks say.
 pub fn switch_while_parked(
   sightings: [Sighting],
   network: Network,
@@ -123,19 +125,21 @@ pub fn switch_while_parked(
   request: SwitchRequest,
   now: Moment,
 ) {
-  claim if every one in sightings { is_in_range_of_terminal(network, one.receipt.contact) } {
+  claim if every one in sightings { is_ready(network, release, one.receipt) } {
     never fails Refusal.heard_elsewhere
   }
 
   var bus = Bus.new()
   for sighting in sightings {
-    invariant if every one in sightings { is_in_range_of_terminal(network, one.receipt.contact) } {
+    invariant if every one in sightings { is_ready(network, release, one.receipt) } {
       bus.latest_wait is none
         and bus.heard_elsewhere is none
-        and if bus.contact is some(contact) { is_in_range_of_terminal(network, contact) }
+        and if bus.contact is some(contact) {
+          is_in_range_of_terminal(network, contact) and bus.was_whole
+        }
     }
 
-    _ = bus.accept(network, sighting.receipt, sighting.lag, sighting.stop)
+    _ = bus.accept(network, release, sighting.receipt, sighting.lag, sighting.stop)
     if sighting.is_then_forgotten { bus.forget(network) }
   }
 
@@ -157,24 +161,24 @@ pub fn switch_after_leaving(
   require left.receipt.contact.unit == caller.unit and left.receipt.contact.has_left
 
   claim if succeeds {
-    any Bus.accept(_, _, receipt, _, _) returned true {
+    any Bus.accept(_, _, _, receipt, _, _) returned true {
       receipt.contact.unit == caller.unit and not receipt.contact.has_left
     }
   }
 
-  _ = bus.accept(network, left.receipt, left.lag, left.stop)
+  _ = bus.accept(network, release, left.receipt, left.lag, left.stop)
   if left.is_then_forgotten { bus.forget(network) }
   for sighting in later {
     invariant if bus.contact is some(contact)
         and contact.unit == caller.unit
         and is_in_range_of_terminal(network, contact)
         and bus.doubted != contact {
-      any Bus.accept(_, _, receipt, _, _) returned true {
+      any Bus.accept(_, _, _, receipt, _, _) returned true {
         receipt.contact.unit == caller.unit and not receipt.contact.has_left
       }
     }
 
-    _ = bus.accept(network, sighting.receipt, sighting.lag, sighting.stop)
+    _ = bus.accept(network, release, sighting.receipt, sighting.lag, sighting.stop)
     if sighting.is_then_forgotten { bus.forget(network) }
   }
 

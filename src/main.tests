@@ -1002,6 +1002,26 @@ test "a terminal doesn't wait for its own `here` that lacked a piece" {
   })
 }
 
+test "whether a `here` starts a wait goes by the version that's current when it arrives" {
+  is_published_first = each(false, true)
+  with_bay_beside(now => {
+    if not is_published_first { hear_at_bay("bay2", now, "f") }
+    publish_file(2, lettered("abcd"))
+    if is_published_first { hear_at_bay("bay2", now, "f") }
+    expect report("bay1", ["here A {Clock.now().ms()} 5 0 2 f"]).ends_with("receipts accepted")
+    expect call("bay1", "switch A 2 {digest_of(lettered("abcd"))}")
+      == if is_published_first { "error heard_elsewhere" } else { "switch A 2" }
+  })
+}
+
+test "a late `left` puts a `here` in doubt even if that lacked a piece" {
+  with_bay_beside(now => {
+    hear_at_bay("bay1", now, "e")
+    expect report("bay1", ["left A {(now - 8s).ms()} 5 0 1 e"]).ends_with("receipts late")
+    expect switch_at_bay1() == "error not_here"
+  })
+}
+
 // ## Predictions
 
 test "a missed contact moves the predicted finish down the route" {
@@ -1227,7 +1247,7 @@ test "a held-up `here` can't switch a forgotten bus that had left or lost pieces
 
     _ = report("depot", [here("r1", "ff")])
     expect ask_to_switch("depot", "r1")
-      == if unit == "a" { "error heard_elsewhere" } else { "switch r1 1" }
+      == if unit == "depot" { "switch r1 1" } else { "error heard_elsewhere" }
   })
 }
 

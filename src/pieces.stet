@@ -16,6 +16,14 @@ pub fn Holding.pieces_of(self, release: Release) -> BitSet {
   if @version == release.version { @pieces } else { BitSet.new() }
 }
 
+pub fn Holding.is_whole(self, release: Release) -> Bool {
+  claim result
+    == (@version == release.version
+      and every piece in 0..release.piece_count() { @pieces.has(piece) })
+
+  @pieces_of(release).complement(release.piece_count()).first_from(0) is none
+}
+
 // Returns false if it names a version or a piece that hasn't been published.
 pub fn Holding.is_possible(self, release: Release?) -> Bool {
   current = release else return @version <= 0

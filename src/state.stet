@@ -248,7 +248,7 @@ pub fn State.accept_receipt(
   claim @buses.differs_only_at(old @buses, receipt.bus)
 
   var bus = @bus(receipt.bus)
-  is_newest = bus.accept(network, receipt, lag, stop)
+  is_newest = bus.accept(network, @release, receipt, lag, stop)
   @put_bus(network, receipt.bus, bus)
   is_newest
 }
