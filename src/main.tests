@@ -1296,8 +1296,6 @@ test "a `forget` that races a switch and a report leaves no permission, and spar
   })
 }
 
-// ## Copies of the operator's datagrams
-
 // Starts a server whose only bus is A, and on which version 1 has four pieces.
 fn with_portal(scenario: fn()) {
   with_server(() => {
@@ -1307,6 +1305,26 @@ fn with_portal(scenario: fn()) {
     scenario()
   })
 }
+
+test "a receipt from before a `forget` is late and confirms nothing, even after a restart" {
+  with_portal(() => {
+    now = Clock.now()
+    day_old = "left A {(now - 24h).ms()} 10 0 1 f"
+    expect report("calle", [day_old]).ends_with("receipts accepted")
+    forget("A")
+    start([])
+    for receipt in [day_old, "left A {(now - 10m).ms()} 10 0 1 f"] {
+      expect report("calle", [receipt]) == "stock 1 65536 f\nreceipts late"
+      expect status_of("A") is BusStatus { outstanding: 4, last_seen: none, .. }
+    }
+
+    wait(1s)
+    expect report("calle", ["left A {(now + 1s).ms()} 10 0 1 c"]).ends_with("receipts accepted")
+    expect status_of("A").outstanding == 2
+  })
+}
+
+// ## Copies of the operator's datagrams
 
 fn from_operator(body: Str, fast_by: Duration = 0s) -> Text {
   envelope.seal_request(key_of("operator"), "operator", Clock.now() + fast_by, body)
