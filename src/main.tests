@@ -1,6 +1,7 @@
 // These tests run the real main on a simulated network, disk and clock.
 import codec
 import json
+import random
 import sha256
 import server/scenarios {
   checkpoint, move_clock, power_loss, run_command, send_sigterm, set_disk_fault, start, wait,
@@ -1321,6 +1322,37 @@ test "a receipt from before a `forget` is late and confirms nothing, even after 
     wait(1s)
     expect report("calle", ["left A {(now + 1s).ms()} 10 0 1 c"]).ends_with("receipts accepted")
     expect status_of("A").outstanding == 2
+  })
+}
+
+test "a bus has the pieces of its newest receipt since it was forgotten, whatever the clocks say" {
+  var rng = random.new(each(0..4))
+  clocks = ["portal", "calle"].map(unit => (unit, 1s * rng.between(-25, 25)))
+  with_portal(() => {
+    var newest = Moment.epoch(), outstanding = 4
+    for _ in 0..60 {
+      wait(10s)
+      now = Clock.now()
+      if rng.chance(0.1) { start([]) }
+      if rng.chance(0.3) {
+        forget("A")
+        (newest, outstanding) = (now, 4)
+      } else {
+        // It's kept clear of a tie, which the time that a report takes to arrive would decide.
+        made = now - 1s * rng.below(25) - 500ms
+        if -200ms < made - newest < 200ms { continue }
+
+        (unit, fast_by) = clocks[rng.below(2)]
+        kind = if rng.chance(0.5) { "left" } else { "here" }
+        lacking = rng.below(4)
+        receipt = "{kind} A {(made + fast_by).ms()} 4 0 1 {["f", "e", "c", "8"][lacking]}"
+        reply = report_at(Clock.now() + fast_by, unit, receipt)
+        expect reply.ends_with(if made > newest { " accepted" } else { " late" })
+        if made > newest { (newest, outstanding) = (made, lacking) }
+      }
+
+      expect status_of("A").outstanding == outstanding
+    }
   })
 }
 
