@@ -1,8 +1,7 @@
 # Notes
 
 ## Open questions about the spec
-- **May a forgotten bus's old receipts still hold up its switch?** The ticket has it switch as a new bus does, but then a held-up `here` could switch a bus that had been heard leaving, or losing pieces. That breaks rule 3, so here they may, for the seconds in which that could happen. README.md says when.
-- **Should a receipt that was made before a `forget` count as the bus's first?** Here it does, since the ticket says that the next one does. So if the old computer's receipt arrives afterwards, its pieces count until the new computer is heard, or the bus is forgotten again.
+None.
 
 ## Rules that must always hold
 1. A unit is never assigned more than it can store.
@@ -26,7 +25,8 @@
 - Each shared piece in a bus's newest receipt counts as confirmed, whatever version it's running. But to switch, that receipt has to name the current version and list every piece, even if the bus is `complete`. `will_switch` allows no time for that.
 - The shared pieces in a unit's report count as pieces that it holds, and take up space like any other.
 - A plan doesn't count on a unit's shared pieces until that unit has reported since the publication. Until then, the units after it may be stocked with the same pieces.
-- If a `left` is sent again after its bus was forgotten, and is accepted, its stopping time counts a second time.
+- A forgotten bus's old receipts may hold up its switch, since a held-up `here` could otherwise switch a bus that had been heard leaving, or losing pieces.
+- A receipt that's dated at the very millisecond of a `forget` counts as after it. If a `left` is sent again in a report that's held up across a `forget`, and is accepted, its stopping time counts a second time.
 - `same` gets `0` for a FROM that's above the current version, and `malformed` for a TO of 0, as a fetch of version 0 does.
 - The fleet's `outstanding` is the sum over every bus in the network, including one that has `switched` and no longer lists its pieces.
 - Units vouch for receipts, and any unit is believed about any bus, since buses get diverted.

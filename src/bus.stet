@@ -113,6 +113,9 @@ pub type Bus {
 
   // Whether the contact's receipt listed every piece of the version that was current when it came.
   pub readonly was_whole: Bool = false,
+
+  // When it was last forgotten, by the server's clock. Any receipt from before then is late.
+  pub readonly forgotten_at: Moment? = none,
 }
 
 pub Bus is store.Row
@@ -155,6 +158,7 @@ pub spec fn Bus.has_confirmed(self, version: Int, piece: Int) -> Bool {
 }
 
 pub fn Bus.is_news(self, contact: Contact, lag: Duration) -> Bool {
+  if @forgotten_at is some(time) and contact.at + lag < time { return false }
   last = @contact else return true
   contact.is_after(lag, last, @lag)
 }
@@ -166,7 +170,7 @@ fn Bus.is_outdated(self) -> Bool {
     and not contact.is_after(@lag, last.contact, last.lag)
 }
 
-// Returns false if the receipt isn't newer than the last one.
+// Returns false if the receipt isn't newer than the last one, or is from before a `forget`.
 pub fn Bus.accept(
   edit self,
   network: Network,
@@ -185,7 +189,7 @@ pub fn Bus.accept(
       and @running == receipt.running
   }
 
-  claim @may_switch_to == old @may_switch_to
+  claim @may_switch_to == old @may_switch_to and @forgotten_at == old @forgotten_at
   claim if not result {
     identical(self, Bus {
       ..old self,
@@ -203,7 +207,10 @@ pub fn Bus.accept(
     and not here.has_left
   claim @doubted == if says_gone and not result { @contact } else { old @doubted }
 
+  // **A receipt from before the bus was forgotten confirms nothing.**
+  spec is_from_before = (old @forgotten_at) is some(time) and receipt.contact.at + lag < time
   claim match old @contact {
+    _ if is_from_before => not result
     none => result
     some(last) if last.unit == receipt.contact.unit => if result {
       receipt.contact.at >= last.at
@@ -217,27 +224,27 @@ pub fn Bus.accept(
     }
   }
 
-  is_newest = @is_news(receipt.contact, lag)
+  contact = receipt.contact
   is_whole = release is some(current) and receipt.holding.is_whole(current)
+  starts_wait = contact.starts_wait(network, is_whole)
 
   // A report that was held up can put two units' receipts in the wrong order, so the one that loses
   // keeps its wait, unless its own unit has started a later one.
-  if @contact is some(last) {
-    last_starts_wait = last.starts_wait(network, @was_whole)
-    starts_wait = receipt.contact.starts_wait(network, is_whole)
-    if not (last_starts_wait and starts_wait and last.unit == receipt.contact.unit) {
-      if is_newest and last_starts_wait { @keep_wait(last.wait(@lag)) }
-      if not is_newest and starts_wait { @keep_wait(receipt.contact.wait(lag)) }
-    }
-  }
-
-  if not is_newest {
-    if receipt.contact.has_left { @doubt_presence(network, receipt.contact.unit) }
+  if not @is_news(contact, lag) {
+    is_covered = @waiting_contact(network) is some(last)
+      and last.unit == contact.unit
+      and last.at >= contact.at
+    if starts_wait and not is_covered { @keep_wait(contact.wait(lag)) }
+    if contact.has_left { @doubt_presence(network, contact.unit) }
     return false
   }
 
+  if @waiting_contact(network) is some(last) and not (starts_wait and last.unit == contact.unit) {
+    @keep_wait(last.wait(@lag))
+  }
+
   @confirmed = receipt.holding
-  @contact = receipt.contact
+  @contact = contact
   @lag = lag
   @stop = stop
   @running = receipt.running
@@ -245,9 +252,9 @@ pub fn Bus.accept(
   true
 }
 
-// Makes it a bus that was never heard, except for what can stop a switch. Without that, a held-up
-// `here` could switch a bus that has since left its terminal, or lost pieces.
-pub fn Bus.forget(edit self, network: Network) {
+// Makes it a bus that was never heard, except for the time and for what can stop a switch. Without
+// that, a held-up `here` could switch a bus that has since left its terminal, or lost pieces.
+pub fn Bus.forget(edit self, network: Network, now: Moment) {
   // A repeat keeps all that can stop a switch, so the proofs in clocks.stet needn't repeat it.
   claim if (old @contact) is none {
     @latest_wait == old @latest_wait
@@ -267,7 +274,13 @@ pub fn Bus.forget(edit self, network: Network) {
     doubted: @doubted,
     forgotten: @forgotten,
     was_whole: false,
+    forgotten_at: now,
   }
+}
+
+// Returns its newest contact, if that started a wait.
+fn Bus.waiting_contact(self, network: Network) -> Contact? {
+  if @contact is some(last) and last.starts_wait(network, @was_whole) { last } else { none }
 }
 
 fn Bus.doubt_presence(edit self, network: Network, unit: Str) {
@@ -297,7 +310,7 @@ fn Bus.keep_wait(edit self, take wait: Wait) {
 pub fn Bus.wait_began(self, network: Network, terminal: Str) -> Moment? {
   var began = @heard_elsewhere
   if @latest_wait is some(wait) and wait.unit != terminal { began = later_of(wait.began, began) }
-  if @contact is some(last) and last.unit != terminal and last.starts_wait(network, @was_whole) {
+  if @waiting_contact(network) is some(last) and last.unit != terminal {
     began = later_of(last.at + @lag, began)
   }
 

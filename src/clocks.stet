@@ -15,7 +15,7 @@ pub data Sighting {
   lag: Duration,
   stop: Size?,
   made: Moment,
-  is_then_forgotten: Bool,  // whether the operator forgets the bus before its next receipt
+  then_forgotten: Moment?,  // when the operator forgets the bus, if that's before its next receipt
 }
 
 // No clock is over 30 seconds fast, no report arrives before it's sent, and no clock jumps.
@@ -109,7 +109,7 @@ pub fn switch_after(
       spec newest = done
     }
 
-    if sighting.is_then_forgotten { state.forget(network, sighting.receipt.bus) }
+    if sighting.then_forgotten is some(time) { state.forget(network, sighting.receipt.bus, time) }
   }
 
   state.allow_switch(network, caller, request, now)
@@ -140,7 +140,7 @@ pub fn switch_while_parked(
     }
 
     _ = bus.accept(network, release, sighting.receipt, sighting.lag, sighting.stop)
-    if sighting.is_then_forgotten { bus.forget(network) }
+    if sighting.then_forgotten is some(time) { bus.forget(network, time) }
   }
 
   bus.allow_switch(network, release, caller, request, now)
@@ -167,7 +167,7 @@ pub fn switch_after_leaving(
   }
 
   _ = bus.accept(network, release, left.receipt, left.lag, left.stop)
-  if left.is_then_forgotten { bus.forget(network) }
+  if left.then_forgotten is some(time) { bus.forget(network, time) }
   for sighting in later {
     invariant if bus.contact is some(contact)
         and contact.unit == caller.unit
@@ -179,7 +179,7 @@ pub fn switch_after_leaving(
     }
 
     _ = bus.accept(network, release, sighting.receipt, sighting.lag, sighting.stop)
-    if sighting.is_then_forgotten { bus.forget(network) }
+    if sighting.then_forgotten is some(time) { bus.forget(network, time) }
   }
 
   bus.allow_switch(network, release, caller, request, now)

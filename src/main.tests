@@ -1208,7 +1208,7 @@ test "forgetting spends the quota for publications" {
   })
 }
 
-test "a forgotten bus's next receipt is its first, however old, and a repeat forgets that too" {
+test "only a possible receipt from after a `forget` counts, and a repeat forgets that too" {
   with_rollout(() => {
     older = left("r1", "c")
     wait(1m)
@@ -1218,7 +1218,7 @@ test "a forgotten bus's next receipt is its first, however old, and a repeat for
     expect report("a", [left("r1", "ff8"), left("r2", "f")]).ends_with("impossible accepted")
     expect status_of("r1").outstanding == 8
 
-    expect report("a", [older]).ends_with("receipts accepted")
+    expect report("a", [older, left("r1", "c")]).ends_with("receipts late accepted")
     expect status_of("r1").outstanding == 6
     forget("r1")
     expect status_of("r1") == BusStatus {
@@ -1232,18 +1232,33 @@ test "a forgotten bus's next receipt is its first, however old, and a repeat for
   })
 }
 
+// A report that takes this long makes its receipt look that much newer.
+fn report_slowly(delay: Duration, unit: Str, receipt: Str) -> Text {
+  stamp = Clock.now()
+  wait(delay)
+  report_at(stamp, unit, receipt)
+}
+
 test "a held-up `here` can't switch a forgotten bus that had left or lost pieces" {
   (unit, kind, hex) =
     each(("depot", "left", "ff"), ("a", "here", "ff"), ("depot", "here", "0"), ("end", "here", "0"))
   with_rollout(() => {
+    made = Clock.now()
     held_up = here("r1", "ff")
     wait(5s)
     _ = report(unit, ["{kind} r1 {Clock.now().ms()} 4 0 1 {hex}"])
-    for _ in 0..2 {
+    for round in 0..2 {
       forget("r1")
       start([])
-      expect report("depot", [held_up]).ends_with("receipts accepted")
+      expect report("depot", [held_up]).ends_with("receipts late")
       expect ask_to_switch("depot", "r1") == "error not_here"
+
+      expect report_slowly(Clock.now() - made, "depot", held_up).ends_with("receipts accepted")
+
+      // The depot's own clock shows that it's no newer than a forgotten receipt from the depot.
+      is_outdated = unit == "depot" or round == 1
+      expect ask_to_switch("depot", "r1")
+        == if is_outdated { "error not_here" } else { "error heard_elsewhere" }
     }
 
     _ = report("depot", [here("r1", "ff")])
@@ -1257,8 +1272,22 @@ test "nor can a repeat of the old computer's last receipt" {
     expect hear("bay-a", "here", now) == "accepted"
     forget("r1")
     expect ask_to_switch("bay-a", "r1") == "error not_here"
-    expect hear("bay-a", "here", now) == "accepted"
+    expect hear("bay-a", "here", now) == "late"
     expect ask_to_switch("bay-a", "r1") == "error not_here"
+    expect report_slowly(1s, "bay-a", complete("here", now)).ends_with("receipts accepted")
+    expect ask_to_switch("bay-a", "r1") == "error not_here"
+  })
+}
+
+test "a receipt that's late only because of a `forget` still starts its wait" {
+  (unit, kind, hex) =
+    each(("bay-b", "left", "ff"), ("bay-b", "here", "0"), ("calle-170", "here", "ff"))
+  with_bays(now => {
+    forget("r1")
+    expect report(unit, ["{kind} r1 {(now - 10s).ms()} 4 0 1 {hex}"]).ends_with("receipts late")
+    expect hear("bay-a", "here", Clock.now()) == "accepted"
+    expect ask_to_switch("bay-a", "r1") == "error heard_elsewhere"
+    expect switch_predicted(now) == ("bay-a", 20)
   })
 }
 

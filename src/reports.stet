@@ -14,7 +14,7 @@ import ./unit { Caller, Unit }
 // What became of a receipt. Whichever it is, the unit needn't send that receipt again.
 pub type Verdict =
   | accepted
-  | late  // The server already has this receipt, or a newer one from the same bus.
+  | late  // The server already has this receipt or a newer one, or has forgotten the bus since.
   | unknown_bus
   | impossible  // It's from the future, or names a version or a piece that wasn't published.
 
@@ -97,7 +97,7 @@ fn take_receipt(edit state: State, network: Network, caller: Caller, receipt: Re
     identical(
       record_of(state, bus),
       if bus == receipt.bus and result is :accepted {
-        record_from(caller, receipt)
+        record_from(record_of(old state, bus), caller, receipt)
       } else {
         record_of(old state, bus)
       },
@@ -150,15 +150,28 @@ fn record_passages(
 // The claims use these. They state the rules apart from the code, so don't merge the two.
 
 // What the server believes about a bus.
-spec data Record { contact: Contact?, lag: Duration, confirmed: Holding, running: Int }
+spec data Record {
+  contact: Contact?,
+  lag: Duration,
+  confirmed: Holding,
+  running: Int,
+  forgotten_at: Moment?,
+}
 
 spec fn record_of(state: State, name: Text) -> Record {
   bus = state.saved_bus(name)
-  Record { contact: bus.contact, lag: bus.lag, confirmed: bus.confirmed, running: bus.running }
+  Record {
+    contact: bus.contact,
+    lag: bus.lag,
+    confirmed: bus.confirmed,
+    running: bus.running,
+    forgotten_at: bus.forgotten_at,
+  }
 }
 
-spec fn record_from(caller: Caller, receipt: Receipt) -> Record {
+spec fn record_from(before: Record, caller: Caller, receipt: Receipt) -> Record {
   Record {
+    ..before,
     contact: receipt.contact,
     lag: caller.received - caller.stamp,
     confirmed: receipt.holding,
@@ -167,11 +180,14 @@ spec fn record_from(caller: Caller, receipt: Receipt) -> Record {
 }
 
 spec fn is_newer(record: Record, caller: Caller, contact: Contact) -> Bool {
+  by_server = contact.at + (caller.received - caller.stamp)
+  if record.forgotten_at is some(time) and by_server < time { return false }
+
   last = record.contact else return true
   (at, last_at) = if contact.unit == last.unit {
     (contact.at, last.at)
   } else {
-    (contact.at + (caller.received - caller.stamp), last.at + record.lag)
+    (by_server, last.at + record.lag)
   }
 
   at > last_at or (at == last_at and contact.has_left and not last.has_left)
@@ -199,7 +215,7 @@ spec fn record_after(
   last = receipts.last() else return record_of(before, bus)
   record = record_after(before, network, caller, receipts[..receipts.size - 1], bus)
   is_accepted = verdict_on(record, network, before.release, caller, last) is :accepted
-  if last.bus == bus and is_accepted { record_from(caller, last) } else { record }
+  if last.bus == bus and is_accepted { record_from(record, caller, last) } else { record }
 }
 
 // Each receipt got its verdict in turn, and each bus is as its last accepted receipt says.

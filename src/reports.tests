@@ -125,7 +125,7 @@ test "less is expected of a junction that buses miss" {
 test "a forgotten bus's stopping times and misses stay, and its next receipt adds no miss" {
   var state = after_leaving_depot()
   _ = state.report("b", 213, 0, [receipt("r1", "b", 213, [], stopped: 3s)])
-  state.forget(sample_network(), "r1")
+  state.forget(sample_network(), "r1", second(214))
   _ = state.report("depot", 440, 0, [receipt("r1", "depot", 440, [])])
 
   expect state.history(("ring", 1, "a")).contact_chance() == 0.0

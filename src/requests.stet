@@ -122,12 +122,12 @@ fn read_file(inbox: Path, file: Str) -> List<u8> {
 
 fn forget(network: Network, bus: Str) -> Text {
   // It's acknowledged only once this bus has been forgotten, and that's saved.
-  claim before State.forget(_, _, name) { name == bus }
+  claim before State.forget(_, _, name, _) { name == bus }
   claim if succeeds {
     State.forget returned _ and Database.change returned _ and result == "forgotten {bus}"
   }
 
-  database.change(rules.no_caller(), (state, _) => state.forget(network, bus))
+  database.change(rules.no_caller(), (state, tx) => state.forget(network, bus, tx.now))
   "forgotten {bus}"
 }
 

@@ -110,7 +110,7 @@ fn World.hear(edit self) {
 
 fn World.forget(edit self) {
   bus = buses[@rng.below(buses.size)]
-  @state.forget(@network, bus)
+  @state.forget(@network, bus, second(@now))
   @listed[bus] = Holding {}
 }
 

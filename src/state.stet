@@ -223,7 +223,7 @@ pub spec fn State.has_confirmed(self, name: Text, version: Int, piece: Int) -> B
   @buses.row(name) is some(bus) and bus.has_confirmed(version, piece)
 }
 
-// Returns false if the receipt isn't the bus's newest.
+// Returns false if the receipt is late.
 pub fn State.accept_receipt(
   edit self,
   network: Network,
@@ -287,13 +287,14 @@ pub fn State.allow_switch(
   @put_bus(network, request.bus, bus)
 }
 
-pub fn State.forget(edit self, network: Network, name: Str) {
+pub fn State.forget(edit self, network: Network, name: Str, now: Moment) {
   claim succeeds == network.route_of_bus.has(name)
 
   // **A forgotten bus has every piece of any version outstanding,** and no place or permission.
   claim if succeeds {
     forgotten = @saved_bus(name)
     forgotten.contact is none
+      and forgotten.forgotten_at == now
       and forgotten.running == 0
       and forgotten.may_switch_to == 0
       and every version: Int, piece: Int { not @has_confirmed(name, version, piece) }
@@ -308,7 +309,7 @@ pub fn State.forget(edit self, network: Network, name: Str) {
 
   if not network.route_of_bus.has(name) { fail Refusal.unknown_bus }
   var bus = @bus(name)
-  bus.forget(network)
+  bus.forget(network, now)
   @put_bus(network, name, bus)
 }
 

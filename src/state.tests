@@ -68,7 +68,7 @@ test "a bus loses its permission only along with all that it has reported" {
 
   var after = copy before, tx = saved_state.fake_tx("", Moment.epoch())
   tx.skip_proof()
-  after.forget(sample_network(), "r1")
+  after.forget(sample_network(), "r1", second(-1))
   has_receipt = each(false, true)
   if has_receipt { after.hear(at_depot(-1, 2)) }
   saved_state.run_rules(before, after, edit tx)

@@ -129,7 +129,7 @@ fn World.draw_bus(edit self) -> Text { "{routes[@rng.below(routes.size)]}-{@rng.
 
 fn World.forget(edit self) {
   bus = @draw_bus()
-  @state.forget(@network, bus)
+  @state.forget(@network, bus, @now)
 }
 
 fn World.draw_holding(edit self) -> Holding {

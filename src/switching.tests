@@ -127,7 +127,7 @@ test "forgetting a bus never allows a switch that its receipts rule out" (
 ) {
   var world = new_world()
   for (step, is_forgotten_first) in steps {
-    if is_forgotten_first { world.state.forget(world.network, "r1") }
+    if is_forgotten_first { world.state.forget(world.network, "r1", world.now) }
     world.take_step(step)
     for terminal in terminals {
       if world.ask_to_switch(terminal) is none { expect world.expected_answer(terminal) is none }
@@ -141,7 +141,10 @@ test "nor does it change the answer for a fresh receipt, whatever the clocks say
 ) {
   var plain = new_world(fast_by), forgetful = new_world(fast_by)
   for (step, is_forgotten_first) in steps {
-    if is_forgotten_first { forgetful.state.forget(forgetful.network, "r1") }
+    if is_forgotten_first {
+      forgetful.state.forget(forgetful.network, "r1", forgetful.now)
+    }
+
     plain.take_step(Step { ..step, age: 0 })
     forgetful.take_step(Step { ..step, age: 0 })
     for terminal in terminals {
