@@ -1054,6 +1054,58 @@ test "a contact has its full minute, though one unit's clock is slow and another
   })
 }
 
+const four_stops_json = """
+  \{
+    "units": \{
+      "portal": \{ "bytes_per_second": 131072, "is_terminal": true },
+      "c1": \{ "bytes_per_second": 131072 },
+      "c2": \{ "bytes_per_second": 131072 },
+      "c3": \{ "bytes_per_second": 131072 }
+    },
+    "routes": \{
+      "line": \{
+        "stops": [
+          \{ "unit": "portal", "travel_seconds": 600 },
+          \{ "unit": "c1", "travel_seconds": 600 },
+          \{ "unit": "c2", "travel_seconds": 600 },
+          \{ "unit": "c3", "travel_seconds": 600 }
+        ],
+        "buses": ["A", "B"]
+      }
+    }
+  }
+  """
+
+// A leaves portal, and is next heard leaving c3 this much later, as B leaves portal. Gives the
+// scenario that time. A lap takes 2,440 seconds, and only c1 and c2 have any room.
+fn after_unheard_drive(took: Duration, scenario: fn(Moment)) {
+  with_portal(() => {
+    write_file("network.json", four_stops_json)
+    start([])
+    for unit in ["c1", "c2"] { _ = report(unit) }
+
+    now = Moment.from_ms(Clock.now().ms())
+    for (unit, bus, at) in [("portal", "A", now - took), ("c3", "A", now), ("portal", "B", now)] {
+      expect report_at(Clock.now(), unit, "left {bus} {at.ms()} 10 0 1 0").ends_with("accepted")
+    }
+
+    scenario(now)
+  })
+}
+
+test "a bus that was parked for over a lap doesn't write off the junctions that it then passed" {
+  after_unheard_drive(each(2_600s, 3_000s, 3_600s), now => {
+    expect status_of("B").will_finish == Place { unit: "c1", at: now + 600s }
+    expect status_of("B").will_switch == Place { unit: "portal", at: now + 2_430s }
+  })
+}
+
+test "one that passed them unheard in the usual time does" {
+  after_unheard_drive(1_830s, _ => {
+    expect status_of("B") is BusStatus { will_finish: none, will_switch: none, .. }
+  })
+}
+
 // Returns where r1 is predicted to switch, and how many seconds after that time, to the nearest
 // one.
 fn switch_predicted(since: Moment) -> (Text, Int) {
