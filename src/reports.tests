@@ -133,6 +133,25 @@ test "a forgotten bus's stopping times and misses stay, and its next receipt add
   expect state.history(("ring", 3, "c")).contact_chance() == 1.0
 }
 
+// Both routes' laps take 440 seconds.
+test "a bus that's unheard for a whole lap adds no miss, wherever it was and is next heard" {
+  (bus, route) = each(("r1", "ring"), ("s1", "shuttle"))
+  (from, to, has_left) = (units[each(0..5)], units[each(0..5)], each(false, true))
+  var before = after_leaving_depot()
+  _ = before.report(from, 10, 0, [receipt(bus, from, 10, [], has_left: has_left)])
+  for unheard in 440..1_000 by 40 {
+    // It's then in range for 10 seconds, and is heard as it arrives and as it leaves, or only once.
+    arrives = 10 + unheard
+    here = receipt(bus, to, arrives, [], stopped: 0s, has_left: false)
+    left = receipt(bus, to, arrives + 10, [])
+    for receipts in [[here, left][..], [left][..]] {
+      var state = copy before
+      _ = state.report(to, arrives + 10, 0, receipts)
+      expect state.legs_of(sample_network(), route).all(leg => leg.contact_chance == 1.0)
+    }
+  }
+}
+
 // Of the last 16 buses to pass a, this many missed it, and the others stopped for this long.
 fn State.observe_a(edit self, misses: Int, stopped: Duration) {
   for i in 0..16 {
