@@ -31,7 +31,7 @@ None.
 - The fleet's `outstanding` is the sum over every bus in the network, including one that has `switched` and no longer lists its pieces.
 - Units vouch for receipts, and any unit is believed about any bus, since buses get diverted.
 - The wait before a switch is 30 seconds. A bus that always leaves sooner, or parks in range of a unit that isn't a terminal, doesn't switch there, whatever its status predicts.
-- A bus that's unheard for a whole lap is taken to be parked, so it adds no miss to any stop.
+- A bus that's unheard for a whole lap is taken to be parked, so it adds no miss to any stop, wherever it's next heard. A lap is the route's drives and usual stopping times, and a bus is unheard from one receipt until it comes into range for the next.
 - Only a bus's newest receipt is kept. A held-up report may add a miss, or make pieces outstanding or confirmed until the next receipt.
 - A copy that overtakes a unit's report may block its fetches and `same` requests until its next report.
 - A unit's space goes first to what each bus will lack and has time to collect, nearest bus first. Spare space goes to the rest of what they will lack, and then to pieces that they're expected to collect on the way, in case they miss them. No space is set aside for a bus at a stop whose share of missed contacts is 100%.

@@ -80,7 +80,8 @@ pub fn locate(legs: [Leg], previous: Position?, contact: Contact) -> Size? {
 }
 
 // Returns the stops that a bus drove past without a contact, between two that it made. If it took
-// under half or over twice the usual time, it probably came another way, and none is counted.
+// under half or over twice the usual time, it probably came another way, and none is counted. Nor
+// is any if it was unheard for a whole lap, since it was probably parked.
 pub fn missed_stops(legs: [Leg], from: Position, to: Position) -> List<Size> {
   require to.stop < legs.size
 
@@ -91,5 +92,13 @@ pub fn missed_stops(legs: [Leg], from: Position, to: Position) -> List<Size> {
   }
 
   usual = visit.arrives - from.contact.at
-  if usual / 2 <= to.contact.began() - from.contact.at <= usual * 2 { missed } else { [] }
+  unheard = to.contact.began() - from.contact.at
+  if usual / 2 <= unheard <= usual * 2 and unheard < lap_time(legs) { missed } else { [] }
+}
+
+fn lap_time(legs: [Leg]) -> Duration {
+  var total = 0s
+  for leg in legs { total += leg.travel + leg.stopping }
+
+  total
 }
