@@ -1,7 +1,7 @@
 # Notes
 
 ## Open questions about the spec
-None.
+- **Should a bus add misses when the server had to guess which way it was going?** A parked bus adds none for its gap. But if it's then heard at a unit that its route passes twice, it may be placed on the wrong side, and its receipt after that can add misses. A bus's first receipt can do the same (bug 8 in REVIEWS.md). Here that's left as it was, since the ticket only covers the gap.
 
 ## Rules that must always hold
 1. A unit is never assigned more than it can store.
