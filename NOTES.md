@@ -1,23 +1,17 @@
 # Notes
 
-## Open questions about the spec
-- **Should a bus add misses when the server had to guess which way it was going?** A parked bus adds none for its gap. But if it's then heard at a unit that its route passes twice, it may be placed on the wrong side, and its receipt after that can add misses. A bus's first receipt can do the same (bug 8 in REVIEWS.md). Here that's left as it was, since the ticket only covers the gap.
-
 ## Rules that must always hold
 1. A unit is never assigned more than it can store.
-2. A piece that a bus was expected to collect stays outstanding until a receipt confirms it.
+2. A piece is outstanding unless the bus's newest receipt lists it, in a version where it has the very same bytes. What a bus was expected to collect confirms nothing, and nor does a receipt from before it was forgotten.
 3. A bus switches files only at a terminal, holding one complete version, whatever order the reports arrive in.
-4. A version's contents never change. A piece counts toward the current version only if the bus's newest receipt lists it, in a version where it has the very same bytes.
-5. What the server has acknowledged survives a crash or a power cut.
-6. Nobody can publish a file, or speak for a unit, without the key for it.
-7. Terminals that only report a bus as `here`, with every piece of the current version, never make each other wait to switch it.
-8. No switch is predicted for a time that's inside a wait that has already started.
-9. A preview changes nothing that's saved, and its total is what the status would show straight after publishing.
-10. Only the operator can forget a bus.
+4. A version's contents never change.
+5. Nothing is acknowledged before it's saved, so what the server has acknowledged survives a crash or a power cut.
+6. Only the operator's key can publish a file or forget a bus, and only a unit's own key can speak for it.
+7. While the server runs, a copy of the operator's datagram changes nothing.
+8. Terminals that only report a bus as `here`, with every piece of the current version, never make each other wait to switch it.
+9. No switch is predicted for a time that's inside a wait that has already started.
+10. A preview changes nothing that's saved, and its total is what the status would show straight after publishing.
 11. Forgetting a bus changes no other bus's pieces, stage or permission.
-12. A forgotten bus has every piece outstanding until another receipt of its own is accepted.
-13. Keeping up changes no stock, and nothing is acknowledged before it's saved.
-14. While the server runs, a copy of the operator's datagram changes nothing.
 
 ## Other rules
 - The fleet shares one file, and a replaced version can't be switched to.
@@ -49,7 +43,7 @@
 - A wait moves the time of `will_switch`, and never its unit.
 - A unit whose latest report is stamped over five minutes ago isn't expected to deliver pieces or to switch buses.
 - A stop's stopping time, and its share of missed contacts, come from the last 16 passages on that route. It's 10 seconds until a bus has been timed, and a stay of over 30 minutes isn't counted.
-- If a route passes a unit twice, a bus is taken to be at the stop that was due nearest the time that it came into range.
+- If a route passes a unit twice, a bus is taken to be at the stop that was due nearest the time that it came into range. With no recent place on the route to go by, its direction is a guess, and a wrong guess may add misses.
 - A stop is counted on for what it can send in a contact, less its share of missed contacts. A bus is predicted to finish once it has at least an even chance of a contact that brings its last pieces.
 - A prediction assumes that each unit is restocked for that bus in time, so it's early for buses that are close together and need different pieces.
 - A receipt is `impossible`, and changes nothing, if it's dated after its report, holds a piece or a version that's beyond what has been published, or is running such a version.
