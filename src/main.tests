@@ -105,6 +105,16 @@ test "a reply is good only for its own request, and isn't a request itself" {
   })
 }
 
+test "a datagram of 8,192 bytes is answered, and a larger one isn't" {
+  with_portal(() => {
+    for (size, answer) in [(8_192, "stock 1 65536 0\nreceipts"), (8_193, "")] {
+      now = Clock.now()
+      header = envelope.seal_request(key_of("calle"), "calle", now, "")
+      expect call_at(now, "calle", "report 0 0 0 0".pad_end(size - header.size)) == answer
+    }
+  })
+}
+
 test "a request that's stamped long ago or far ahead is refused" {
   with_server(() => {
     for offset in [-31s, 31s] {
@@ -265,6 +275,15 @@ test "a receipt with extreme times doesn't upset later plans" {
     expect report("a", [forever_ago, parked]).ends_with("receipts accepted accepted")
     expect report("b", [left("r1", "c")]).ends_with("receipts accepted")
     expect status_of("r1").will_finish is not none and status_of("r2").will_finish is not none
+  })
+}
+
+test "a report may have 32 receipts" {
+  with_portal(() => {
+    first = Clock.now() - 60s
+    receipts = List.filled_by(32, i => "left A {(first + 1s * i).ms()} 4 0 1 c")
+    expect report("calle", receipts).ends_with("\nreceipts{" accepted".repeat(32)}")
+    expect status_of("A").outstanding == 2
   })
 }
 
@@ -808,6 +827,24 @@ test "a bus may not switch to a file that's incomplete, corrupt or replaced" {
   })
 }
 
+test "a switch that's wrong in several ways gets the first reason" {
+  with_server(() => {
+    write_file("network.json", portal_json.replace(`, "B", "C"`, ""))
+    start([])
+    wrong = digest_of("other")
+    expect call("calle", "switch Z 1 {wrong}") == "error unknown_bus"
+    expect call("calle", "switch A 1 {wrong}") == "error no_release"
+
+    publish_file(1, lettered("abcd"))
+    expect call("calle", "switch A 2 {wrong}") == "error not_terminal"
+    expect call("portal", "switch A 2 {wrong}") == "error not_here"
+
+    hear_at_portal("A", 1, "e")
+    expect call("portal", "switch A 2 {wrong}") == "error wrong_version"
+    expect call("portal", "switch A 1 {wrong}") == "error incomplete"
+  })
+}
+
 test "a bus that runs the new version without permission isn't counted as switched" {
   with_rollout(() => {
     expect report("depot", ["here r1 {Clock.now().ms()} 4 1 1 f"]).ends_with("receipts accepted")
@@ -1023,6 +1060,37 @@ test "a late `left` puts a `here` in doubt even if that lacked a piece" {
   })
 }
 
+test "all that holds up a switch outlasts a kill" {
+  buses = ["A", "B", "C", "D"]
+  with_portal(() => {
+    write_file("network.json", portal_json.replace(`"C"`, `"C", "D"`))
+    start([])
+    now = Clock.now()
+    old_receipt = "left C {(now - 600s).ms()} 4 0 1 f"
+    expect report("portal", [here("A", "f"), "left A {(now - 8s).ms()} 4 0 1 f"])
+      .ends_with("receipts accepted late")
+    expect report("calle", ["left B {(now - 5s).ms()} 4 0 1 f", old_receipt])
+      .ends_with("receipts accepted accepted")
+    expect report("portal", [here("B", "f"), here("D", "f")])
+      .ends_with("receipts accepted accepted")
+    forget("C")
+    before = buses.map(bus => status_of(bus))
+
+    start([])
+    for i, bus in buses {
+      after = status_of(bus)
+      expect after.stage == before[i].stage and after.outstanding == before[i].outstanding
+      expect after.last_seen == before[i].last_seen
+    }
+
+    digest = digest_of(lettered("abcd"))
+    expect call("portal", "switch A 1 {digest}") == "error not_here"
+    expect call("portal", "switch B 1 {digest}") == "error heard_elsewhere"
+    expect call("portal", "switch D 1 {digest}") == "switch D 1"
+    expect report("calle", [old_receipt]).ends_with("receipts late")
+  })
+}
+
 // ## Predictions
 
 test "a missed contact moves the predicted finish down the route" {
@@ -1106,12 +1174,50 @@ test "one that passed them unheard in the usual time does" {
   })
 }
 
-// Returns where r1 is predicted to switch, and how many seconds after that time, to the nearest
-// one.
-fn switch_predicted(since: Moment) -> (Text, Int) {
-  place = status_of("r1").will_switch else panic("there's no prediction")
+test "a bus that took over twice the usual time adds no miss, even within a lap" {
+  (took, is_missed) = each((2_435s, false), (2_425s, true))
+  with_portal(() => {
+    write_file("network.json", four_stops_json)
+    start([])
+    _ = report("c1")
+    _ = call("c3", "report 0 0 0 0")
+
+    now = Moment.from_ms(Clock.now().ms())
+    for (unit, bus, at) in [("portal", "A", now - took), ("c2", "A", now), ("portal", "B", now)] {
+      expect report_at(Clock.now(), unit, "left {bus} {at.ms()} 10 0 1 0").ends_with("accepted")
+    }
+
+    status = status_of("B")
+    if is_missed {
+      expect status.will_finish is none and status.will_switch is none
+    } else {
+      expect status.will_finish == Place { unit: "c1", at: now + 600s }
+      expect status.will_switch == Place { unit: "portal", at: now + 2_430s }
+    }
+  })
+}
+
+test "`last_seen` goes by the unit's clock, and predictions by the server's" {
+  with_portal(() => {
+    _ = report("calle")
+    now = Moment.from_ms(Clock.now().ms())
+    slow = now - 20s
+    expect report_at(slow, "portal", "left A {slow.ms()} 10 0 1 0").ends_with("receipts accepted")
+
+    status = status_of("A")
+    expect status.last_seen == Place { unit: "portal", at: slow }
+    expect seconds_to(status.will_finish, now) == ("calle", 600)
+    expect seconds_to(status.will_switch, now) == ("portal", 1_210)
+  })
+}
+
+// Returns the predicted unit, and how many seconds after that time, to the nearest one.
+fn seconds_to(prediction: Place?, since: Moment) -> (Text, Int) {
+  place = prediction else panic("there's no prediction")
   (place.unit, (place.at - since + 500ms).seconds())
 }
+
+fn switch_predicted(since: Moment) -> (Text, Int) { seconds_to(status_of("r1").will_switch, since) }
 
 test "a switch is predicted for the end of the wait" {
   with_bays(now => {

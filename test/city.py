@@ -123,6 +123,15 @@ def publish(contents, digest):
     assert call("operator", "publish 1 timings").decode() == f"published 1 {len(contents)} {digest}"
 
 
+def refuse_link_out_of_inbox():
+    with open("outside", "w") as file:
+        file.write("green")
+    os.symlink("../outside", "inbox/out")
+    assert call("operator", "preview out") == b"error unavailable"
+    assert call("operator", "publish 2 out") == b"error unavailable"
+    assert json.loads(call("operator", "status"))["version"] == 1
+
+
 def random_half():
     return rng.getrandbits(PIECES)
 
@@ -234,6 +243,7 @@ def main():
     server = start_server()
     try:
         timed("publishing 32 MiB", lambda: publish(contents, digest))
+        refuse_link_out_of_inbox()
         held, ahead = timed("receipts from 10,000 buses", lambda: report_every_bus(network))
         timed("restocking 1,500 units, 500 at once", lambda: restock_together(network["units"]))
         timed("restocking the busiest unit", lambda: restock("u0"))
