@@ -62,3 +62,36 @@ fn Bus.ask_at(edit self, now: Int, slow_by: Int) {
   request = SwitchRequest { bus: "r1", version: 1, digest: sample_release(1).digest }
   @allow_switch(sample_network(), sample_release(1), caller, request, second(now))
 }
+
+// An earlier build's row, in which the depot heard r1 with the only piece at second 100, by a clock
+// that's 2 seconds slow.
+fn saved_row() -> BusV1 {
+  heard = receipt("r1", "depot", 100, [0], has_left: false)
+  BusV1 { confirmed: heard.holding, contact: heard.contact, lag: 2s, was_whole: true }
+}
+
+test "a row that an earlier build saved keeps its receipt, its permission and its `forget`" {
+  row = BusV1 { ..saved_row(), stop: 3, running: 4, may_switch_to: 5, forgotten_at: second(6) }
+  bus = Bus.upgrade(row)
+  expect bus.confirmed == row.confirmed and bus.newest?.contact == row.contact
+  expect bus.newest?.lag == 2s and bus.stop == 3 and bus.running == 4 and bus.may_switch_to == 5
+  expect bus.forgotten_at == second(6) and bus.holdups == Holdups { newest_was_whole: true }
+}
+
+test "a row that an earlier build saved keeps all that holds up a switch" {
+  row = saved_row()
+  wait = Wait { unit: "a", began: second(90), dated: second(90) }
+  later = Heard { contact: receipt("r1", "a", 103, []).contact, lag: 0s }
+  expect refusal_from(row) is none
+  expect refusal_from(BusV1 { ..row, latest_wait: wait }) == :heard_elsewhere
+  expect refusal_from(BusV1 { ..row, heard_elsewhere: second(90) }) == :heard_elsewhere
+  expect refusal_from(BusV1 { ..row, doubted: row.contact }) == :not_here
+  expect refusal_from(BusV1 { ..row, forgotten: later }) == :not_here
+}
+
+fn refusal_from(row: BusV1) -> Refusal? {
+  var bus = Bus.upgrade(row)
+  bus.ask_at(105, 2) catch Refusal(refusal) { return refusal }
+
+  none
+}

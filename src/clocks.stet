@@ -2,7 +2,8 @@
 // away from a terminal, or lacking a piece. Nothing here runs. It knows when each receipt was
 // really made, which the server never does. Each proof holds however often the bus is forgotten
 // along the way.
-import ./bus { Bus, Contact, Receipt, SwitchRequest }
+import ./bus { Bus, Receipt, SwitchRequest }
+import ./contact { Contact }
 import ./network { Network }
 import ./refusal { Refusal }
 import ./release { Release }
@@ -47,15 +48,15 @@ spec fn is_ready(network: Network, release: Release?, receipt: Receipt) -> Bool 
 // The bus's row still has the wait that this receipt started, or a later one.
 spec fn keeps_wait(bus: Bus, network: Network, one: Sighting) -> Bool {
   contact = one.receipt.contact
-  (bus.contact is some(newest)
-      and not (is_in_range_of_terminal(network, newest) and bus.was_whole)
+  (bus.newest?.contact is some(newest)
+      and not (is_in_range_of_terminal(network, newest) and bus.holdups.newest_was_whole)
       and newest.unit == contact.unit
       and newest.at >= contact.at)
-    or (bus.latest_wait is some(wait)
+    or (bus.holdups.latest_wait is some(wait)
       and wait.unit == contact.unit
       and wait.dated >= contact.at
       and wait.began >= one.made)
-    or (bus.heard_elsewhere is some(heard) and heard >= one.made)
+    or (bus.holdups.runner_up_began is some(began) and began >= one.made)
 }
 
 // **If a bus is allowed to switch, then of all the receipts that the server has taken for it, the
@@ -69,7 +70,7 @@ pub fn switch_after(
   request: SwitchRequest,
   now: Moment,
 ) {
-  require state.bus(request.bus).contact is none
+  require state.bus(request.bus).newest is none
 
   claim if succeeds and is_realistic(sightings) {
     any last in sightings {
@@ -89,11 +90,11 @@ pub fn switch_after(
 
   spec var newest = -1
   for done, sighting in sightings {
-    invariant if state.saved_bus(request.bus).contact is not none {
+    invariant if state.saved_bus(request.bus).newest is some(heard) {
       0 <= newest < done
         and sightings[newest].receipt.bus == request.bus
-        and state.saved_bus(request.bus).contact == sightings[newest].receipt.contact
-        and state.saved_bus(request.bus).lag == sightings[newest].lag
+        and heard.contact == sightings[newest].receipt.contact
+        and heard.lag == sightings[newest].lag
         and identical(state.saved_bus(request.bus).confirmed, sightings[newest].receipt.holding)
     }
 
@@ -132,10 +133,10 @@ pub fn switch_while_parked(
   var bus = Bus.new()
   for sighting in sightings {
     invariant if every one in sightings { is_ready(network, release, one.receipt) } {
-      bus.latest_wait is none
-        and bus.heard_elsewhere is none
-        and if bus.contact is some(contact) {
-          is_in_range_of_terminal(network, contact) and bus.was_whole
+      bus.holdups.latest_wait is none
+        and bus.holdups.runner_up_began is none
+        and if bus.newest?.contact is some(contact) {
+          is_in_range_of_terminal(network, contact) and bus.holdups.newest_was_whole
         }
     }
 
@@ -169,10 +170,10 @@ pub fn switch_after_leaving(
   _ = bus.accept(network, release, left.receipt, left.lag, left.stop)
   if left.then_forgotten is some(time) { bus.forget(network, time) }
   for sighting in later {
-    invariant if bus.contact is some(contact)
+    invariant if bus.newest?.contact is some(contact)
         and contact.unit == caller.unit
         and is_in_range_of_terminal(network, contact)
-        and bus.doubted != contact {
+        and bus.holdups.doubted != contact {
       any Bus.accept(_, _, _, receipt, _, _) returned true {
         receipt.contact.unit == caller.unit and not receipt.contact.has_left
       }

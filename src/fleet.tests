@@ -3,7 +3,8 @@
 // which is kept here in plain sets.
 import bitset { BitSet }
 import random
-import ./bus { Contact, Receipt, SwitchRequest }
+import ./bus { Receipt, SwitchRequest }
+import ./contact { Contact }
 import ./network { Network, NetworkFile, Radio, Route, Stop }
 import ./pieces { Holding }
 import ./protocol { Report }

@@ -1,6 +1,6 @@
 // Where a bus is on its route, and when it will reach each stop from there. Every time here is by
 // the server's clock.
-import ./bus { Contact }
+import ./contact { Contact }
 import ./release { piece_size }
 
 // A contact counts as missed once its receipt is this overdue.

@@ -14,7 +14,7 @@ const max_silence = 5m
 
 // Returns none if the bus wasn't last seen on this route, which may have been edited since then.
 pub fn position_of(bus: Bus, legs: [Leg]) -> Position? {
-  position = Position { stop: try bus.stop, contact: (try bus.contact).by_server_clock(bus.lag) }
+  position = Position { stop: try bus.stop, contact: (try bus.newest).by_server_clock() }
   if legs.get(position.stop)?.unit == position.contact.unit { position } else { none }
 }
 

@@ -1,5 +1,6 @@
 // Reads the text of a request. README.md describes each one.
-import ./bus { Contact, Receipt, SwitchRequest }
+import ./bus { Receipt, SwitchRequest }
+import ./contact { Contact }
 import ./envelope { parse_32_bytes, parse_time }
 import ./pieces { Holding }
 import ./release { ChunkOffset, Version }

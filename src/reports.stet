@@ -1,5 +1,6 @@
 // What a unit's report does to the saved state.
-import ./bus { Contact, Receipt }
+import ./bus { Receipt }
+import ./contact { Contact, Heard }
 import ./journey { Leg, Position }
 import ./network { Network }
 import ./pieces { Holding }
@@ -117,7 +118,7 @@ fn take_receipt(edit state: State, network: Network, caller: Caller, receipt: Re
 
   legs = state.legs_of(network, route)
   previous = planning.position_of(state.bus(receipt.bus), legs)
-  contact = receipt.contact.by_server_clock(caller.lag())
+  contact = Heard { contact: receipt.contact, lag: caller.lag() }.by_server_clock()
   stop = journey.locate(legs, previous, contact)
   if not state.accept_receipt(network, receipt, caller.lag(), stop) { return :late }
   if stop is some(number) {
@@ -150,19 +151,12 @@ fn record_passages(
 // The claims use these. They state the rules apart from the code, so don't merge the two.
 
 // What the server believes about a bus.
-spec data Record {
-  contact: Contact?,
-  lag: Duration,
-  confirmed: Holding,
-  running: Int,
-  forgotten_at: Moment?,
-}
+spec data Record { newest: Heard?, confirmed: Holding, running: Int, forgotten_at: Moment? }
 
 spec fn record_of(state: State, name: Text) -> Record {
   bus = state.saved_bus(name)
   Record {
-    contact: bus.contact,
-    lag: bus.lag,
+    newest: bus.newest,
     confirmed: bus.confirmed,
     running: bus.running,
     forgotten_at: bus.forgotten_at,
@@ -172,8 +166,7 @@ spec fn record_of(state: State, name: Text) -> Record {
 spec fn record_from(before: Record, caller: Caller, receipt: Receipt) -> Record {
   Record {
     ..before,
-    contact: receipt.contact,
-    lag: caller.received - caller.stamp,
+    newest: Heard { contact: receipt.contact, lag: caller.received - caller.stamp },
     confirmed: receipt.holding,
     running: receipt.running,
   }
@@ -183,11 +176,11 @@ spec fn is_newer(record: Record, caller: Caller, contact: Contact) -> Bool {
   by_server = contact.at + (caller.received - caller.stamp)
   if record.forgotten_at is some(time) and by_server < time { return false }
 
-  last = record.contact else return true
+  Heard { contact: last, lag: last_lag } = record.newest else return true
   (at, last_at) = if contact.unit == last.unit {
     (contact.at, last.at)
   } else {
-    (by_server, last.at + record.lag)
+    (by_server, last.at + last_lag)
   }
 
   at > last_at or (at == last_at and contact.has_left and not last.has_left)

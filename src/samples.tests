@@ -2,7 +2,8 @@
 // 100 seconds. The route `ring` goes depot, a, b, c, and `shuttle` goes depot, a, end, a.
 import bitset { BitSet }
 import json
-import ./bus { Contact, Receipt }
+import ./bus { Receipt }
+import ./contact { Contact }
 import ./network { Network, NetworkFile }
 import ./pieces { Holding }
 import ./release { piece_size, Release }

@@ -89,9 +89,9 @@ pub State is saved_state.Stored {
 fn has_earned_permission(bus: Bus, release: Release, now: Moment) -> Bool {
   bus.may_switch_to == release.version
     and bus.lists_every_piece(release)
-    and bus.contact is some(contact)
-    and not contact.has_left
-    and now - contact.at <= 30s
+    and bus.newest is some(heard)
+    and not heard.contact.has_left
+    and now - heard.contact.at <= 30s
 }
 
 // ## The file
@@ -265,7 +265,7 @@ pub fn State.allow_switch(
   spec named = (old self).saved_bus(request.bus)
   claim succeeds
     == (network.route_of_bus.has(request.bus)
-      and named.is_at_terminal(network, caller, now)
+      and named.is_surely_at_terminal(network, caller, now)
       and (old @release) is some(release)
       and named.holds_whole(release, request))
   claim every name: Text {
@@ -293,7 +293,7 @@ pub fn State.forget(edit self, network: Network, name: Str, now: Moment) {
   // **A forgotten bus has every piece of any version outstanding,** and no place or permission.
   claim if succeeds {
     forgotten = @saved_bus(name)
-    forgotten.contact is none
+    forgotten.newest is none
       and forgotten.forgotten_at == now
       and forgotten.running == 0
       and forgotten.may_switch_to == 0

@@ -9,7 +9,6 @@ import ./refusal { Refusal }
 import ./release { Release }
 import ./rollout { Rollout }
 import ./state { State }
-import ./unit { max_clock_error }
 
 pub type Stage = collecting | complete | switched
 
@@ -95,9 +94,10 @@ pub BusStatus is Json
 
 pub fn of_bus(state: State, network: Network, name: Str, now: Moment) -> BusStatus {
   // **No switch is predicted for a time that's inside a wait that has already started.**
+  spec saved = state.saved_bus(name)
   claim if succeeds
       and result.will_switch is some(place)
-      and state.saved_bus(name).wait_began(network, place.unit) is some(began) {
+      and saved.holdups.wait_began(network, saved.newest, place.unit) is some(began) {
     place.at >= began + 30s
   }
 
@@ -110,7 +110,7 @@ pub fn of_bus(state: State, network: Network, name: Str, now: Moment) -> BusStat
     running: bus.running,
     may_switch_to: bus.may_switch_to,
     outstanding: bus.outstanding(rollout).count(),
-    last_seen: bus.contact.map(contact => Place { unit: contact.unit, at: contact.at }),
+    last_seen: bus.newest.map(heard => Place { unit: heard.contact.unit, at: heard.contact.at }),
   }
 
   if status.stage is :switched { return status }
@@ -131,10 +131,10 @@ pub fn of_bus(state: State, network: Network, name: Str, now: Moment) -> BusStat
 // A terminal needs a receipt that's dated after the wait, in whole milliseconds. If its clock is
 // slow, that takes it longer.
 fn after_wait(state: State, network: Network, bus: Bus, place: Place) -> Place {
-  began = bus.wait_began(network, place.unit) else return place
+  ends = bus.holdups.wait_ends(network, bus.newest, place.unit) else return place
   terminal = state.unit(place.unit) else panic("a terminal that's counted on has reported")
-  ends = began + max_clock_error + max(terminal.lag, 0s)
-  Place { ..place, at: max(place.at, ends.round_down(1ms) + 1ms) }
+  ends_there = ends + max(terminal.lag, 0s)
+  Place { ..place, at: max(place.at, ends_there.round_down(1ms) + 1ms) }
 }
 
 fn service_at(state: State, network: Network, name: Str, now: Moment) -> Service {
