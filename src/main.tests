@@ -9,7 +9,7 @@ import server/scenarios {
 }
 import ./quota
 import ./release { piece_size }
-import ./samples { bays_json, lettered, network_json }
+import ./samples { lettered, one_line, ring_and_shuttle, two_bays }
 import ./status { BusStatus, FleetStatus, Place }
 
 with scenarios
@@ -20,14 +20,16 @@ const arguments = "serve --listen 127.0.0.1:8090 --network network.json --inbox 
 // The file has eight pieces, and the last one is short.
 fn timing_file() -> List<u8> { List.filled_by(7 * piece_size + 1_500, i => u8(i % 251)) }
 
+fn four_pieces() -> List<u8> { lettered("abcd") }
+
 fn digest_of(contents: [u8]) -> Text { codec.hex(sha256.sha256(contents)) }
 
-fn with_server(scenario: fn()) {
+fn with_server(network: NetworkFile = ring_and_shuttle(), scenario: fn()) {
   scenarios.run(
     main,
     settings: ["JUNCTIONS_SECRET={secret}"] + arguments.words().list(),
     files: [
-      ("network.json", network_json),
+      ("network.json", json.encode(network)),
       ("inbox/timings", timing_file()),
       ("inbox/small", "green"),
       ("outside", "x"),
@@ -60,13 +62,21 @@ fn call_at(stamp: Moment, caller: Str, body: Str) -> List<u8> {
 
 fn call(caller: Str, body: Str) -> Text { call_at(Clock.now(), caller, body).utf8_lossy() }
 
-// Starts a server on which version 1 is the eight-piece file.
-fn with_rollout(scenario: fn()) {
-  with_server(() => {
+// Starts a server on which this file has been published as version 1.
+fn with_rollout(
+  network: NetworkFile = ring_and_shuttle(),
+  file: List<u8> = timing_file(),
+  scenario: fn(),
+) {
+  with_server(network, () => {
+    write_file("inbox/timings", file)
     expect call("operator", "publish 1 timings").starts_with("published 1 ")
     scenario()
   })
 }
+
+// The server's time, in the whole milliseconds that a datagram gives.
+fn time_now() -> Moment { Clock.now().round_down(1ms) }
 
 // Sends a report from an empty unit that has room for four pieces.
 fn report(unit: Str, receipts: [Text] = []) -> Text {
@@ -106,7 +116,7 @@ test "a reply is good only for its own request, and isn't a request itself" {
 }
 
 test "a datagram of 8,192 bytes is answered, and a larger one isn't" {
-  with_portal(() => {
+  with_rollout(one_line(), four_pieces(), () => {
     for (size, answer) in [(8_192, "stock 1 65536 0\nreceipts"), (8_193, "")] {
       now = Clock.now()
       header = envelope.seal_request(key_of("calle"), "calle", now, "")
@@ -279,7 +289,7 @@ test "a receipt with extreme times doesn't upset later plans" {
 }
 
 test "a report may have 32 receipts" {
-  with_portal(() => {
+  with_rollout(one_line(), four_pieces(), () => {
     first = Clock.now() - 60s
     receipts = List.filled_by(32, i => "left A {(first + 1s * i).ms()} 4 0 1 c")
     expect report("calle", receipts).ends_with("\nreceipts{" accepted".repeat(32)}")
@@ -342,7 +352,7 @@ test "a unit drops the pieces that all of its buses have, until there's a new ve
 test "a unit is stocked for the buses that an edit of the network has put on its route" {
   with_rollout(() => {
     expect report("b", [left("r1", "ff"), left("r2", "fd")]).starts_with("stock 1 116188 02\n")
-    write_file("network.json", network_json.replace("r2", "r3"))
+    write_file("network.json", json.encode(ring_and_shuttle(["r1", "r3"])))
     start([])
     expect report("b") == "stock 1 116188 f\nreceipts"
   })
@@ -565,24 +575,6 @@ test "a preview that races a publication and a receipt sees each whole or not at
 
 // ## A run of small changes
 
-const portal_json = """
-  \{
-    "units": \{
-      "portal": \{ "bytes_per_second": 131072, "is_terminal": true },
-      "calle": \{ "bytes_per_second": 131072 }
-    },
-    "routes": \{
-      "line": \{
-        "stops": [
-          \{ "unit": "portal", "travel_seconds": 600 },
-          \{ "unit": "calle", "travel_seconds": 600 }
-        ],
-        "buses": ["A", "B", "C"]
-      }
-    }
-  }
-  """
-
 fn hear_at_portal(bus: Str, version: Int, hex: Str, running: Int = 0) {
   receipt = "here {bus} {Clock.now().ms()} 4 {running} {version} {hex}"
   expect call("portal", "report 0 0 0 0\n{receipt}").ends_with("receipts accepted")
@@ -677,9 +669,7 @@ fn change_byte_of_largest_file() {
 
 test "over thirteen versions, only the pieces that changed are sent" {
   set_time_limit(120s)
-  with_server(() => {
-    write_file("network.json", portal_json)
-    start([])
+  with_server(one_line(buses: ["A", "B", "C"]), () => {
     publish_file(1, lettered("abcd"))
     hear_at_portal("A", 1, "f")
     hear_at_portal("B", 1, "c")
@@ -828,9 +818,7 @@ test "a bus may not switch to a file that's incomplete, corrupt or replaced" {
 }
 
 test "a switch that's wrong in several ways gets the first reason" {
-  with_server(() => {
-    write_file("network.json", portal_json.replace(`, "B", "C"`, ""))
-    start([])
+  with_server(one_line(), () => {
     wrong = digest_of("other")
     expect call("calle", "switch Z 1 {wrong}") == "error unknown_bus"
     expect call("calle", "switch A 1 {wrong}") == "error no_release"
@@ -870,22 +858,14 @@ test "a switch that races a new version is either allowed first or refused" {
 
 // ## A terminal with two bays
 
-// Gives the scenario the time at which it begins.
-fn with_bays(scenario: fn(Moment)) {
-  with_rollout(() => {
-    write_file("network.json", bays_json)
-    start([])
-    scenario(Moment.from_ms(Clock.now().ms()))
-  })
-}
-
 // Reports that r1 has the whole file, and returns the verdict.
 fn hear(unit: Str, kind: Str, at: Moment) -> Text {
   report(unit, [complete(kind, at)]).cut_text("\nreceipts ").1 else panic("it was refused")
 }
 
 test "a bus that's parked between two bays may switch at the one that heard it last" {
-  with_bays(now => {
+  with_rollout(two_bays(), () => {
+    now = time_now()
     for turn in reverse 0..=12 {
       bay = if turn % 2 == 0 { "bay-a" } else { "bay-b" }
       expect hear(bay, "here", now - 10s * turn) == "accepted"
@@ -897,7 +877,8 @@ test "a bus that's parked between two bays may switch at the one that heard it l
 }
 
 test "when both bays report a bus at once, the one that heard it last may switch it" {
-  with_bays(now => {
+  with_rollout(two_bays(), () => {
+    now = time_now()
     simulate(only: [], () => {
       _ = tasks.all(
         () => report("bay-a", [complete("here", now)]),
@@ -911,7 +892,8 @@ test "when both bays report a bus at once, the one that heard it last may switch
 }
 
 test "a bus that has just left the other bay has to wait" {
-  with_bays(now => {
+  with_rollout(two_bays(), () => {
+    now = time_now()
     expect hear("bay-b", "left", now - 10s) == "accepted"
     expect hear("bay-a", "here", now) == "accepted"
     expect ask_to_switch("bay-a", "r1") == "error heard_elsewhere"
@@ -919,7 +901,8 @@ test "a bus that has just left the other bay has to wait" {
 }
 
 test "the other bay doesn't cut short the wait that a junction started" {
-  with_bays(now => {
+  with_rollout(two_bays(), () => {
+    now = time_now()
     expect hear("calle-170", "here", now - 20s) == "accepted"
     expect hear("bay-b", "here", now - 10s) == "accepted"
     expect hear("bay-a", "here", now) == "accepted"
@@ -928,7 +911,8 @@ test "the other bay doesn't cut short the wait that a junction started" {
 }
 
 test "held-up reports from both bays can't switch a bus that one has reported as gone" {
-  with_bays(now => {
+  with_rollout(two_bays(), () => {
+    now = time_now()
     expect report_at(now - 20s, "bay-a", complete("left", now - 20s)).ends_with("accepted")
     wait(2s)
     expect report_at(now - 21s, "bay-b", complete("here", now - 21s)).ends_with("accepted")
@@ -939,7 +923,8 @@ test "held-up reports from both bays can't switch a bus that one has reported as
 }
 
 test "a receipt that a junction sends again over a slower link doesn't lengthen the wait" {
-  with_bays(now => {
+  with_rollout(two_bays(), () => {
+    now = time_now()
     expect hear("calle-170", "left", now) == "accepted"
     wait(31s)
     expect report_at(now + 2s, "calle-170", complete("left", now)).ends_with("late")
@@ -949,7 +934,8 @@ test "a receipt that a junction sends again over a slower link doesn't lengthen 
 }
 
 test "a terminal whose `left` was late can't switch the bus until a new `here` is accepted" {
-  with_bays(now => {
+  with_rollout(two_bays(), () => {
+    now = time_now()
     expect hear("bay-a", "here", now) == "accepted"
     before = status_of("r1")
     expect report("bay-a", ["left r1 {(now - 8s).ms()} 4 0 1 f"]).ends_with("receipts late")
@@ -967,7 +953,8 @@ test "a terminal whose `left` was late can't switch the bus until a new `here` i
 }
 
 test "the `here` from before a late `left` isn't new, even if a repeat of it is accepted" {
-  with_bays(now => {
+  with_rollout(two_bays(), () => {
+    now = time_now()
     expect hear("bay-a", "here", now) == "accepted"
     expect hear("bay-a", "left", now - 8s) == "late"
     wait(2s)
@@ -980,17 +967,8 @@ test "the `here` from before a late `left` isn't new, even if a repeat of it is 
 
 // ## A bus that has lost its pieces
 
-// Starts a server on which A's route is bay1, calle, with the terminal bay2 beside bay1. Gives the
-// scenario the time at which it begins.
-fn with_bay_beside(scenario: fn(Moment)) {
-  with_portal(() => {
-    bay2 = `"bay2": { "bytes_per_second": 131072, "is_terminal": true }, "calle": {`
-    network = portal_json.replace(`, "B", "C"`, "").replace("portal", "bay1")
-    write_file("network.json", network.replace(`"calle": {`, bay2))
-    start([])
-    scenario(Moment.from_ms(Clock.now().ms()))
-  })
-}
+// A's route is bay1, calle, and the terminal bay2 is beside bay1.
+fn bay_beside() -> NetworkFile { one_line(terminals: ["bay1", "bay2"]) }
 
 fn wait_until(time: Moment) { wait(time - Clock.now()) }
 
@@ -1003,7 +981,8 @@ fn switch_at_bay1() -> Text { call("bay1", "switch A 1 {digest_of(lettered("abcd
 
 test "a held-up `here` can't switch a bus that another terminal has since heard with no pieces" {
   is_forgotten = each(false, true)
-  with_bay_beside(now => {
+  with_rollout(bay_beside(), four_pieces(), () => {
+    now = time_now()
     wait_until(now + 1s)
     hear_at_bay("bay2", now + 1s, "0")
     wait_until(now + 1500ms)
@@ -1022,7 +1001,8 @@ test "a held-up `here` can't switch a bus that another terminal has since heard 
 }
 
 test "it can if that terminal heard it with every piece" {
-  with_bay_beside(now => {
+  with_rollout(bay_beside(), four_pieces(), () => {
+    now = time_now()
     wait_until(now + 1s)
     hear_at_bay("bay2", now + 1s, "f")
     wait_until(now + 2s)
@@ -1032,7 +1012,8 @@ test "it can if that terminal heard it with every piece" {
 }
 
 test "a terminal doesn't wait for its own `here` that lacked a piece" {
-  with_bay_beside(now => {
+  with_rollout(bay_beside(), four_pieces(), () => {
+    now = time_now()
     hear_at_bay("bay1", now, "e")
     wait_until(now + 1s)
     hear_at_bay("bay1", now + 1s, "f")
@@ -1042,7 +1023,8 @@ test "a terminal doesn't wait for its own `here` that lacked a piece" {
 
 test "whether a `here` starts a wait goes by the version that's current when it arrives" {
   is_published_first = each(false, true)
-  with_bay_beside(now => {
+  with_rollout(bay_beside(), four_pieces(), () => {
+    now = time_now()
     if not is_published_first { hear_at_bay("bay2", now, "f") }
     publish_file(2, lettered("abcd"))
     if is_published_first { hear_at_bay("bay2", now, "f") }
@@ -1053,7 +1035,8 @@ test "whether a `here` starts a wait goes by the version that's current when it 
 }
 
 test "a late `left` puts a `here` in doubt even if that lacked a piece" {
-  with_bay_beside(now => {
+  with_rollout(bay_beside(), four_pieces(), () => {
+    now = time_now()
     hear_at_bay("bay1", now, "e")
     expect report("bay1", ["left A {(now - 8s).ms()} 5 0 1 e"]).ends_with("receipts late")
     expect switch_at_bay1() == "error not_here"
@@ -1062,9 +1045,7 @@ test "a late `left` puts a `here` in doubt even if that lacked a piece" {
 
 test "all that holds up a switch outlasts a kill" {
   buses = ["A", "B", "C", "D"]
-  with_portal(() => {
-    write_file("network.json", portal_json.replace(`"C"`, `"C", "D"`))
-    start([])
+  with_rollout(one_line(buses: buses), four_pieces(), () => {
     now = Clock.now()
     old_receipt = "left C {(now - 600s).ms()} 4 0 1 f"
     expect report("portal", [here("A", "f"), "left A {(now - 8s).ms()} 4 0 1 f"])
@@ -1098,7 +1079,7 @@ test "a missed contact moves the predicted finish down the route" {
     for unit in ["a", "b", "c"] { _ = report(unit) }
 
     expect status_of("r1").will_finish is none
-    set_off = Moment.from_ms(Clock.now().ms())
+    set_off = time_now()
     _ = report("depot", ["left r1 {set_off.ms()} 10 0 1 0"])
     expect status_of("r1").will_finish == Place { unit: "b", at: set_off + 210s }
     expect status_of("r1").will_switch == Place { unit: "depot", at: set_off + 430s }
@@ -1122,37 +1103,15 @@ test "a contact has its full minute, though one unit's clock is slow and another
   })
 }
 
-const four_stops_json = """
-  \{
-    "units": \{
-      "portal": \{ "bytes_per_second": 131072, "is_terminal": true },
-      "c1": \{ "bytes_per_second": 131072 },
-      "c2": \{ "bytes_per_second": 131072 },
-      "c3": \{ "bytes_per_second": 131072 }
-    },
-    "routes": \{
-      "line": \{
-        "stops": [
-          \{ "unit": "portal", "travel_seconds": 600 },
-          \{ "unit": "c1", "travel_seconds": 600 },
-          \{ "unit": "c2", "travel_seconds": 600 },
-          \{ "unit": "c3", "travel_seconds": 600 }
-        ],
-        "buses": ["A", "B"]
-      }
-    }
-  }
-  """
+fn four_stops() -> NetworkFile { one_line(junctions: ["c1", "c2", "c3"], buses: ["A", "B"]) }
 
 // A leaves portal, and is next heard leaving c3 this much later, as B leaves portal. Gives the
 // scenario that time. A lap takes 2,440 seconds, and only c1 and c2 have any room.
 fn after_unheard_drive(took: Duration, scenario: fn(Moment)) {
-  with_portal(() => {
-    write_file("network.json", four_stops_json)
-    start([])
+  with_rollout(four_stops(), four_pieces(), () => {
     for unit in ["c1", "c2"] { _ = report(unit) }
 
-    now = Moment.from_ms(Clock.now().ms())
+    now = time_now()
     for (unit, bus, at) in [("portal", "A", now - took), ("c3", "A", now), ("portal", "B", now)] {
       expect report_at(Clock.now(), unit, "left {bus} {at.ms()} 10 0 1 0").ends_with("accepted")
     }
@@ -1176,13 +1135,11 @@ test "one that passed them unheard in the usual time does" {
 
 test "a bus that took over twice the usual time adds no miss, even within a lap" {
   (took, is_missed) = each((2_435s, false), (2_425s, true))
-  with_portal(() => {
-    write_file("network.json", four_stops_json)
-    start([])
+  with_rollout(four_stops(), four_pieces(), () => {
     _ = report("c1")
     _ = call("c3", "report 0 0 0 0")
 
-    now = Moment.from_ms(Clock.now().ms())
+    now = time_now()
     for (unit, bus, at) in [("portal", "A", now - took), ("c2", "A", now), ("portal", "B", now)] {
       expect report_at(Clock.now(), unit, "left {bus} {at.ms()} 10 0 1 0").ends_with("accepted")
     }
@@ -1198,9 +1155,9 @@ test "a bus that took over twice the usual time adds no miss, even within a lap"
 }
 
 test "`last_seen` goes by the unit's clock, and predictions by the server's" {
-  with_portal(() => {
+  with_rollout(one_line(), four_pieces(), () => {
     _ = report("calle")
-    now = Moment.from_ms(Clock.now().ms())
+    now = time_now()
     slow = now - 20s
     expect report_at(slow, "portal", "left A {slow.ms()} 10 0 1 0").ends_with("receipts accepted")
 
@@ -1220,7 +1177,8 @@ fn seconds_to(prediction: Place?, since: Moment) -> (Text, Int) {
 fn switch_predicted(since: Moment) -> (Text, Int) { seconds_to(status_of("r1").will_switch, since) }
 
 test "a switch is predicted for the end of the wait" {
-  with_bays(now => {
+  with_rollout(two_bays(), () => {
+    now = time_now()
     expect hear("calle-170", "left", now - 12s) == "accepted"
     expect hear("bay-a", "here", now) == "accepted"
     expect ask_to_switch("bay-a", "r1") == "error heard_elsewhere"
@@ -1229,7 +1187,8 @@ test "a switch is predicted for the end of the wait" {
 }
 
 test "so is that of a bus that will reach its terminal before the wait ends" {
-  with_bays(now => {
+  with_rollout(two_bays(), () => {
+    now = time_now()
     _ = report("bay-a")
     expect hear("calle-170", "left", now) == "accepted"
     expect switch_predicted(now) == ("bay-a", 30)
@@ -1237,7 +1196,8 @@ test "so is that of a bus that will reach its terminal before the wait ends" {
 }
 
 test "a prediction doesn't wait for its own terminal's `left`, or for the other bay's `here`" {
-  with_bays(now => {
+  with_rollout(two_bays(), () => {
+    now = time_now()
     expect hear("bay-a", "left", now - 10s) == "accepted"
     expect hear("bay-b", "here", now - 5s) == "accepted"
     expect switch_predicted(now) == ("bay-b", 20)
@@ -1270,7 +1230,7 @@ test "the fleet's total covers every bus in the network, at any stage, and no ot
     _ = report("depot", ["left r1 {Clock.now().ms()} 4 1 1 fe"])
     expect fleet() is FleetStatus { switched: 1, outstanding: 13, .. }
 
-    write_file("network.json", network_json.replace("r2", "r3"))
+    write_file("network.json", json.encode(ring_and_shuttle(["r1", "r3"])))
     start([])
     expect fleet().outstanding == 17
   })
@@ -1345,10 +1305,7 @@ fn forget_shared_pieces() {
 }
 
 test "a bus whose computer was replaced is stocked for, and collects and switches again" {
-  with_server(() => {
-    write_file("network.json", portal_json.replace(`, "C"`, ""))
-    start([])
-
+  with_server(one_line(buses: ["A", "B"]), () => {
     forget_before_publishing()
     switch_both_buses()
     forget_and_restart()
@@ -1426,7 +1383,8 @@ test "a held-up `here` can't switch a forgotten bus that had left or lost pieces
 }
 
 test "nor can a repeat of the old computer's last receipt" {
-  with_bays(now => {
+  with_rollout(two_bays(), () => {
+    now = time_now()
     expect hear("bay-a", "here", now) == "accepted"
     forget("r1")
     expect ask_to_switch("bay-a", "r1") == "error not_here"
@@ -1440,7 +1398,8 @@ test "nor can a repeat of the old computer's last receipt" {
 test "a receipt that's late only because of a `forget` still starts its wait" {
   (unit, kind, hex) =
     each(("bay-b", "left", "ff"), ("bay-b", "here", "0"), ("calle-170", "here", "ff"))
-  with_bays(now => {
+  with_rollout(two_bays(), () => {
+    now = time_now()
     forget("r1")
     expect report(unit, ["{kind} r1 {(now - 10s).ms()} 4 0 1 {hex}"]).ends_with("receipts late")
     expect hear("bay-a", "here", Clock.now()) == "accepted"
@@ -1484,18 +1443,8 @@ test "a `forget` that races a switch and a report leaves no permission, and spar
   })
 }
 
-// Starts a server whose only bus is A, and on which version 1 has four pieces.
-fn with_portal(scenario: fn()) {
-  with_server(() => {
-    write_file("network.json", portal_json.replace(`, "B", "C"`, ""))
-    start([])
-    publish_file(1, lettered("abcd"))
-    scenario()
-  })
-}
-
 test "a receipt from before a `forget` is late and confirms nothing, even after a restart" {
-  with_portal(() => {
+  with_rollout(one_line(), four_pieces(), () => {
     now = Clock.now()
     day_old = "left A {(now - 24h).ms()} 10 0 1 f"
     expect report("calle", [day_old]).ends_with("receipts accepted")
@@ -1515,7 +1464,7 @@ test "a receipt from before a `forget` is late and confirms nothing, even after 
 test "a bus has the pieces of its newest receipt since it was forgotten, whatever the clocks say" {
   var rng = random.new(each(0..4))
   clocks = ["portal", "calle"].map(unit => (unit, 1s * rng.between(-25, 25)))
-  with_portal(() => {
+  with_rollout(one_line(), four_pieces(), () => {
     var newest = Moment.epoch(), outstanding = 4
     for _ in 0..60 {
       wait(10s)
@@ -1550,7 +1499,7 @@ fn from_operator(body: Str, fast_by: Duration = 0s) -> Text {
 }
 
 test "a copy of a refused `publish` doesn't publish a file that's half written" {
-  with_portal(() => {
+  with_rollout(one_line(), four_pieces(), () => {
     datagram = from_operator("publish 2 g")
     expect send("operator", datagram).ends_with(" error no_such_file")
     contents = lettered("wxyz")
@@ -1564,7 +1513,7 @@ test "a copy of a refused `publish` doesn't publish a file that's half written" 
 }
 
 test "a copy of a `forget` doesn't wipe what the bus has gained since" {
-  with_portal(() => {
+  with_rollout(one_line(), four_pieces(), () => {
     datagram = from_operator("forget A")
     expect send("operator", datagram).ends_with(" forgotten A")
     wait(1s)
@@ -1608,7 +1557,7 @@ test "a copy changes nothing, however the first was answered and however long ag
     with quota.SeenTags = Swamped {} {
   body = each("publish 2 g", "forget A", "preview g", "status")
   obstacle = each(Obstacle.all)
-  with_portal(() => {
+  with_rollout(one_line(), four_pieces(), () => {
     (datagram, first_reply) = send_first(body, obstacle)
 
     // The last of these sets the server's clock back, so that the first stamp is good again.
@@ -1779,7 +1728,10 @@ test "both copies of a switch that the network duplicated get the answer" {
 test "the server doesn't start on a network that couldn't work, and says why" {
   with_server(() => {
     send_sigterm()
-    write_file("network.json", network_json.replace("true", "false"))
+    var network = ring_and_shuttle()
+    for terminal in ["depot", "end"] { network.units[terminal].is_terminal = false }
+
+    write_file("network.json", json.encode(network))
     result = run_command(arguments)
     expect result.exit_code == 2 and result.stderr.contains("has no terminal")
   })

@@ -1,4 +1,38 @@
-import ./samples { network_json, sample_network }
+import ./samples { ring_and_shuttle, sample_network }
+
+const network_json = """
+  \{
+    "units": \{
+      "depot": \{ "bytes_per_second": 16384, "is_terminal": true },
+      "end": \{ "bytes_per_second": 16384, "is_terminal": true },
+      "a": \{ "bytes_per_second": 16384 },
+      "b": \{ "bytes_per_second": 16384 },
+      "c": \{ "bytes_per_second": 16384 }
+    },
+    "routes": \{
+      "ring": \{
+        "stops": [
+          \{ "unit": "depot", "travel_seconds": 100 },
+          \{ "unit": "a", "travel_seconds": 100 },
+          \{ "unit": "b", "travel_seconds": 100 },
+          \{ "unit": "c", "travel_seconds": 100 }
+        ],
+        "buses": ["r1", "r2"]
+      },
+      "shuttle": \{
+        "stops": [
+          \{ "unit": "depot", "travel_seconds": 100 },
+          \{ "unit": "a", "travel_seconds": 100 },
+          \{ "unit": "end", "travel_seconds": 100 },
+          \{ "unit": "a", "travel_seconds": 100 }
+        ],
+        "buses": ["s1"]
+      }
+    }
+  }
+  """
+
+expect json.decode<NetworkFile>(network_json) == ring_and_shuttle()
 
 fn with_edit(before: Str, after: Str) -> Network {
   Network(json.decode<NetworkFile>(network_json.replace(before, after)))

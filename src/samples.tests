@@ -1,70 +1,66 @@
-// The network that most tests share. Every radio passes one piece a second, and every drive takes
-// 100 seconds. The route `ring` goes depot, a, b, c, and `shuttle` goes depot, a, end, a.
+// The networks, files and receipts that tests share.
 import bitset { BitSet }
-import json
 import ./bus { Receipt }
 import ./contact { Contact }
-import ./network { Network, NetworkFile }
+import ./network { Network, NetworkFile, Radio, Route, Stop }
 import ./pieces { Holding }
 import ./release { piece_size, Release }
 import ./rollout { Rollout }
 
-pub const network_json = """
-  \{
-    "units": \{
-      "depot": \{ "bytes_per_second": 16384, "is_terminal": true },
-      "end": \{ "bytes_per_second": 16384, "is_terminal": true },
-      "a": \{ "bytes_per_second": 16384 },
-      "b": \{ "bytes_per_second": 16384 },
-      "c": \{ "bytes_per_second": 16384 }
-    },
-    "routes": \{
-      "ring": \{
-        "stops": [
-          \{ "unit": "depot", "travel_seconds": 100 },
-          \{ "unit": "a", "travel_seconds": 100 },
-          \{ "unit": "b", "travel_seconds": 100 },
-          \{ "unit": "c", "travel_seconds": 100 }
-        ],
-        "buses": ["r1", "r2"]
-      },
-      "shuttle": \{
-        "stops": [
-          \{ "unit": "depot", "travel_seconds": 100 },
-          \{ "unit": "a", "travel_seconds": 100 },
-          \{ "unit": "end", "travel_seconds": 100 },
-          \{ "unit": "a", "travel_seconds": 100 }
-        ],
-        "buses": ["s1"]
-      }
-    }
+// ## Networks
+
+fn radios(terminals: [Str], junctions: [Str], bytes_per_second: Int) -> Map<Text, Radio> {
+  var units = Map<Text, Radio>()
+  for unit in terminals { units[unit] = Radio { bytes_per_second, is_terminal: true } }
+
+  for unit in junctions { units[unit] = Radio { bytes_per_second } }
+
+  units
+}
+
+fn route(units: [Str], travel_seconds: Int, buses: [Str]) -> Route {
+  Route {
+    stops: units.map(unit => Stop { unit, travel_seconds }),
+    buses: buses.map(bus => "{bus}"),
   }
-  """
+}
 
-pub fn sample_network() -> Network { Network(json.decode<NetworkFile>(network_json)) }
+// The network that most tests use. Every radio passes one piece a second.
+pub fn ring_and_shuttle(ring_buses: [Str] = ["r1", "r2"]) -> NetworkFile {
+  var routes = Map<Text, Route>()
+  routes["ring"] = route(["depot", "a", "b", "c"], 100, ring_buses)
+  routes["shuttle"] = route(["depot", "a", "end", "a"], 100, ["s1"])
+  NetworkFile { units: radios(["depot", "end"], ["a", "b", "c"], piece_size), routes }
+}
 
-// A terminal that has a radio at each of two bays, and then a junction.
-pub const bays_json = """
-  \{
-    "units": \{
-      "bay-a": \{ "bytes_per_second": 16384, "is_terminal": true },
-      "bay-b": \{ "bytes_per_second": 16384, "is_terminal": true },
-      "calle-170": \{ "bytes_per_second": 16384 }
-    },
-    "routes": \{
-      "portal": \{
-        "stops": [
-          \{ "unit": "bay-a", "travel_seconds": 10 },
-          \{ "unit": "bay-b", "travel_seconds": 10 },
-          \{ "unit": "calle-170", "travel_seconds": 600 }
-        ],
-        "buses": ["r1"]
-      }
-    }
-  }
-  """
+pub fn sample_network() -> Network { Network(ring_and_shuttle()) }
 
-pub fn bays_network() -> Network { Network(json.decode<NetworkFile>(bays_json)) }
+// A terminal that has a radio at each of two bays, and then a junction. Its one bus is r1.
+pub fn two_bays() -> NetworkFile {
+  stops: List<Stop> = [
+    Stop { unit: "bay-a", travel_seconds: 10 },
+    Stop { unit: "bay-b", travel_seconds: 10 },
+    Stop { unit: "calle-170", travel_seconds: 600 },
+  ]
+
+  var routes = Map<Text, Route>()
+  routes["portal"] = Route { stops, buses: ["r1"] }
+  NetworkFile { units: radios(["bay-a", "bay-b"], ["calle-170"], piece_size), routes }
+}
+
+// One route, from the first of the terminals through the junctions. Every drive takes 600 seconds,
+// and every radio passes eight pieces a second.
+pub fn one_line(
+  terminals: [Str] = ["portal"],
+  junctions: [Str] = ["calle"],
+  buses: [Str] = ["A"],
+) -> NetworkFile {
+  var routes = Map<Text, Route>()
+  routes["line"] = route([terminals[0]] + junctions, 600, buses)
+  NetworkFile { units: radios(terminals, junctions, 8 * piece_size), routes }
+}
+
+// ## Files
 
 pub fn sample_release(piece_count: Int) -> Release {
   Release { version: 1, size: piece_count * piece_size, digest: [7; 32] }
@@ -78,6 +74,8 @@ pub fn sample_rollout(piece_count: Int) -> Rollout {
 pub fn lettered(letters: Str) -> List<u8> {
   letters.bytes.flat_map(letter => List.filled(piece_size, letter))
 }
+
+// ## Receipts
 
 pub fn second(number: Int) -> Moment { Moment.from_seconds(number) }
 

@@ -7,7 +7,7 @@ import ./protocol { Report }
 import ./refusal { Refusal }
 import ./release { piece_size }
 import ./reports
-import ./samples { bays_network, receipt, sample_release, second }
+import ./samples { receipt, sample_release, second, two_bays }
 import ./state { State }
 import ./status
 import ./unit { Caller, Space }
@@ -37,7 +37,7 @@ data World {
 fn new_world(fast_by: [ClockError; 3] = [0; 3]) -> World {
   var state = State.new()
   state.publish(sample_release(1), List.filled(piece_size, u8(0)))
-  World { network: bays_network(), state, fast_by }
+  World { network: Network(two_bays()), state, fast_by }
 }
 
 fn World.caller(self, unit: Str) -> Caller {
