@@ -60,8 +60,6 @@ fn call_at(stamp: Moment, caller: Str, body: Str) -> List<u8> {
   envelope.open_reply(key_of(caller), request, reply) else panic("the reply isn't signed")
 }
 
-fn call(caller: Str, body: Str) -> Text { call_at(Clock.now(), caller, body).utf8_lossy() }
-
 // Starts a server on which this file has been published as version 1.
 fn with_rollout(
   network: NetworkFile = ring_and_shuttle(),
@@ -78,16 +76,113 @@ fn with_rollout(
 // The server's time, in the whole milliseconds that a datagram gives.
 fn time_now() -> Moment { Clock.now().round_down(1ms) }
 
-// Sends a report from an empty unit that has room for four pieces.
-fn report(unit: Str, receipts: [Text] = []) -> Text {
-  call(unit, "report {4 * piece_size} 0 0 0\n{receipts.join("\n")}")
+fn call(caller: Str, body: Str, stamp: Moment? = none) -> Text {
+  call_at(stamp else Clock.now(), caller, body).utf8_lossy()
 }
 
-// A receipt from a bus that has just left, after four seconds, with these pieces of version 1.
-fn left(bus: Str, hex: Str) -> Text { "left {bus} {Clock.now().ms()} 4 0 1 {hex}" }
+// Sends one datagram many times at once, and returns the replies.
+fn send_copies(count: Size, caller: Str, body: Str) -> List<Text> {
+  datagram = envelope.seal_request(key_of(caller), caller, Clock.now(), body)
+  tasks.map_index(count, i => send("copier-{i}", datagram).utf8_lossy())
+}
+
+// ## The operator's requests
+
+fn publish_file(version: Int, contents: [u8]) {
+  wait(1s)  // for the operator's quota
+  write_file("inbox/next", contents)
+  expect call("operator", "publish {version} next").starts_with("published {version} ")
+}
+
+fn preview_file(contents: [u8]) -> Text {
+  wait(1s)  // for the operator's quota
+  write_file("inbox/next", contents)
+  call("operator", "preview next")
+}
+
+fn forget(bus: Str) { expect call("operator", "forget {bus}") == "forgotten {bus}" }
+
+fn fleet() -> FleetStatus {
+  json.try_decode<FleetStatus>(call("operator", "status")) else panic("that isn't a status")
+}
 
 fn status_of(bus: Str) -> BusStatus {
   json.try_decode<BusStatus>(call("operator", "status {bus}")) else panic("that isn't a status")
+}
+
+// Returns the predicted unit, and how many seconds after that time, to the nearest one.
+fn seconds_to(prediction: Place?, since: Moment) -> (Text, Int) {
+  place = prediction else panic("there's no prediction")
+  (place.unit, (place.at - since + 500ms).seconds())
+}
+
+// ## A unit's requests
+// A `stamp` that isn't the server's time stands for a clock that's wrong, or a datagram that was
+// held up.
+
+// Writes a line of a report. Its kind is `here` or `left`, and it's dated now unless `at` is given.
+fn receipt(
+  kind: Str,
+  bus: Str,
+  hex: Str,
+  at: Moment? = none,
+  seconds: Int = 4,
+  running: Int = 0,
+  version: Int = 1,
+) -> Text {
+  "{kind} {bus} {(at else Clock.now()).ms()} {seconds} {running} {version} {hex}"
+}
+
+fn here(
+  bus: Str,
+  hex: Str,
+  at: Moment? = none,
+  seconds: Int = 4,
+  running: Int = 0,
+  version: Int = 1,
+) -> Text {
+  receipt("here", bus, hex, at, seconds, running, version)
+}
+
+fn left(
+  bus: Str,
+  hex: Str,
+  at: Moment? = none,
+  seconds: Int = 4,
+  running: Int = 0,
+  version: Int = 1,
+) -> Text {
+  receipt("left", bus, hex, at, seconds, running, version)
+}
+
+// Sends a report from an empty unit that has room for this many pieces.
+fn report(unit: Str, receipts: [Text] = [], slots: Int = 4, stamp: Moment? = none) -> Text {
+  call(unit, "report {slots * piece_size} 0 0 0\n{receipts.join("\n")}", stamp)
+}
+
+// Returns the verdict on a report's one receipt. The unit has no room, so plans don't count on it.
+fn hear(unit: Str, heard: Str, stamp: Moment? = none) -> Text {
+  report(unit, [heard], slots: 0, stamp).cut_text("\nreceipts ").1 else panic("it was refused")
+}
+
+// `file` is what the bus has put together.
+fn ask_to_switch(
+  unit: Str,
+  bus: Str,
+  file: [u8] = timing_file(),
+  version: Int = 1,
+  stamp: Moment? = none,
+) -> Text {
+  call(unit, "switch {bus} {version} {digest_of(file)}", stamp)
+}
+
+fn fetch(unit: Str, version: Int, offset: Int) -> List<u8> {
+  call_at(Clock.now(), unit, "fetch {version} {offset}")
+}
+
+// Returns the pieces that a unit is told the two versions share.
+fn same(from: Int, to: Int, unit: Str = "a") -> Text {
+  call(unit, "same {from} {to}").trim_prefix("same {from} {to} ")
 }
 
 // ## Callers
@@ -243,25 +338,24 @@ test "a version that can't be saved isn't published" {
 test "a receipt confirms pieces, and survives a power cut" {
   with_rollout(() => {
     expect status_of("r1").outstanding == 8
-    receipt = left("r1", "e")
-    expect report("a", [receipt]).ends_with("receipts accepted")
+    heard = left("r1", "e")
+    expect report("a", [heard]).ends_with("receipts accepted")
 
     power_loss()
     start([])
     expect status_of("r1").outstanding == 5 and status_of("r1").last_seen?.unit == "a"
     expect status_of("r2").outstanding == 8
-    expect report("a", [receipt]).ends_with("receipts late")
+    expect report("a", [heard]).ends_with("receipts late")
   })
 }
 
 test "a bad receipt confirms nothing, and doesn't hold up the others" {
   with_rollout(() => {
-    now = Clock.now().ms()
     reply = report("a", [
       left("stranger", "f"),
       left("r1", "ff8"),
-      "left r1 {now} 4 0 2 f",
-      "left r1 {now + 60_000} 4 0 1 f",
+      left("r1", "f", version: 2),
+      left("r1", "f", at: Clock.now() + 1m),
       left("r2", "f"),
     ])
     expect reply.ends_with("receipts unknown_bus impossible impossible impossible accepted")
@@ -271,17 +365,17 @@ test "a bad receipt confirms nothing, and doesn't hold up the others" {
 
 test "a receipt can't be running a version that hasn't been published" {
   with_server(() => {
-    expect report("a", ["left r1 {Clock.now().ms()} 4 1 0 0"]).ends_with("receipts impossible")
+    expect report("a", [left("r1", "0", running: 1, version: 0)]).ends_with("receipts impossible")
     _ = call("operator", "publish 1 timings")
     expect status_of("r1").stage is :collecting and status_of("r1").running == 0
-    expect report("a", ["left r1 {Clock.now().ms()} 4 2 1 ff"]).ends_with("receipts impossible")
+    expect report("a", [left("r1", "ff", running: 2)]).ends_with("receipts impossible")
   })
 }
 
 test "a receipt with extreme times doesn't upset later plans" {
   with_rollout(() => {
-    forever_ago = "left r1 0 {1 << 56} 0 1 8"
-    parked = "here r2 {Clock.now().ms()} {1 << 56} 0 1 8"
+    forever_ago = left("r1", "8", at: Moment.epoch(), seconds: 1 << 56)
+    parked = here("r2", "8", seconds: 1 << 56)
     expect report("a", [forever_ago, parked]).ends_with("receipts accepted accepted")
     expect report("b", [left("r1", "c")]).ends_with("receipts accepted")
     expect status_of("r1").will_finish is not none and status_of("r2").will_finish is not none
@@ -291,7 +385,7 @@ test "a receipt with extreme times doesn't upset later plans" {
 test "a report may have 32 receipts" {
   with_rollout(one_line(), four_pieces(), () => {
     first = Clock.now() - 60s
-    receipts = List.filled_by(32, i => "left A {(first + 1s * i).ms()} 4 0 1 c")
+    receipts = List.filled_by(32, i => left("A", "c", at: first + 1s * i))
     expect report("calle", receipts).ends_with("\nreceipts{" accepted".repeat(32)}")
     expect status_of("A").outstanding == 2
   })
@@ -315,11 +409,11 @@ test "a status needs a known bus and a published file" {
 
 test "when two units report the same bus at once, the newer receipt wins" {
   with_rollout(() => {
-    now = Clock.now().ms()
+    now = Clock.now()
     simulate(only: [], () => {
       _ = tasks.all(
-        () => report("a", ["left r1 {now - 100_000} 4 0 1 c"]),
-        () => report("b", ["left r1 {now} 4 0 1 f"]),
+        () => report("a", [left("r1", "c", at: now - 100s)]),
+        () => report("b", [left("r1", "f", at: now)]),
       )
     })
 
@@ -370,10 +464,6 @@ test "a report that was repeated or overtaken is refused, even after a restart" 
 
 // ## Fetching
 
-fn fetch(unit: Str, version: Int, offset: Int) -> List<u8> {
-  call_at(Clock.now(), unit, "fetch {version} {offset}")
-}
-
 test "a unit fetches what was published, even if the inbox's file has changed since" {
   with_rollout(() => {
     _ = report("a")
@@ -402,17 +492,6 @@ test "a unit can fetch only chunks of the current version, once it has reported"
 
 // ## Shared pieces
 
-fn publish_file(version: Int, contents: [u8]) {
-  wait(1s)  // for the operator's quota
-  write_file("inbox/next", contents)
-  expect call("operator", "publish {version} next").starts_with("published {version} ")
-}
-
-// Returns the pieces that a unit is told the two versions share.
-fn same(from: Int, to: Int, unit: Str = "a") -> Text {
-  call(unit, "same {from} {to}").trim_prefix("same {from} {to} ")
-}
-
 test "`same` is refused as a fetch is" {
   with_server(() => {
     expect call("a", "same 0 1") == "error report_first"
@@ -430,7 +509,7 @@ test "`same` is refused as a fetch is" {
 test "a piece is shared if it has the same number, length and bytes, whatever came in between" {
   with_server(() => {
     _ = report("a")
-    publish_file(1, lettered("abcd"))
+    publish_file(1, four_pieces())
     publish_file(2, lettered("bbcd").first_items(4 * piece_size - 1))
     expect same(1, 2) == "6"
     publish_file(4, lettered("a"))
@@ -461,13 +540,13 @@ test "a version is forgotten after nine more, not counting repeated or refused p
 
 test "a bus keeps the shared pieces that it lists, until a newer receipt drops them" {
   with_server(() => {
-    publish_file(1, lettered("abcd"))
+    publish_file(1, four_pieces())
     _ = report("a", [left("r1", "e")])
     publish_file(2, lettered("axcd"))
     expect status_of("r1").outstanding == 2
 
     // This receipt lists pieces that version 1 never had, and is running a version it doesn't list.
-    expect report("a", [left("r2", "ff"), "left s1 {Clock.now().ms()} 4 2 1 0"])
+    expect report("a", [left("r2", "ff"), left("s1", "0", running: 2)])
       .ends_with("receipts accepted accepted")
     expect status_of("r2").outstanding == 1 and status_of("s1").outstanding == 4
     expect report("b") == "stock 2 65536 5\nreceipts"
@@ -485,16 +564,15 @@ test "a bus that's complete by shared pieces has to take them over before it can
     expect status.stage is :complete and status.will_finish is none
     expect status.will_switch?.unit == "depot"
 
-    request = "switch r1 2 {digest_of(timing_file())}"
-    expect call("depot", request) == "error incomplete"
-    _ = report("depot", ["here r1 {Clock.now().ms()} 4 0 2 ff"])
-    expect call("depot", request) == "switch r1 2"
+    expect ask_to_switch("depot", "r1", version: 2) == "error incomplete"
+    _ = report("depot", [here("r1", "ff", version: 2)])
+    expect ask_to_switch("depot", "r1", version: 2) == "switch r1 2"
   })
 }
 
 test "a unit keeps the shared pieces that it holds, as far as they fit" {
   with_server(() => {
-    publish_file(1, lettered("abcd"))
+    publish_file(1, four_pieces())
     publish_file(3, lettered("abcz"))
     expect call("b", "report 0 {piece_size} 1 2") == "stock 3 65536 2\nreceipts"
     expect call("b", "report 0 {2 * piece_size} 1 3") == "stock 3 65536 a\nreceipts"
@@ -507,15 +585,9 @@ test "a unit keeps the shared pieces that it holds, as far as they fit" {
 
 // ## Previews
 
-fn preview_file(contents: [u8]) -> Text {
-  wait(1s)  // for the operator's quota
-  write_file("inbox/next", contents)
-  call("operator", "preview next")
-}
-
 test "before the first publication, every piece has changed and every bus lacks it" {
   with_server(() => {
-    _ = report("a", ["left r1 {Clock.now().ms()} 4 0 0 ff"])
+    _ = report("a", [left("r1", "ff", version: 0)])
     expect call("operator", "preview timings") == "preview 8 8 24"
     expect call("operator", "status") == "error no_release"
   })
@@ -523,7 +595,7 @@ test "before the first publication, every piece has changed and every bus lacks 
 
 test "a preview counts the pieces of its own file, and needs no room on the disk" {
   with_server(() => {
-    publish_file(1, lettered("abcd"))
+    publish_file(1, four_pieces())
     _ = report("a", [left("r1", "f")])
     write_file("inbox/shorter", lettered("ab"))
     write_file("inbox/longer", lettered("xbcdef"))
@@ -575,11 +647,6 @@ test "a preview that races a publication and a receipt sees each whole or not at
 
 // ## A run of small changes
 
-fn hear_at_portal(bus: Str, version: Int, hex: Str, running: Int = 0) {
-  receipt = "here {bus} {Clock.now().ms()} 4 {running} {version} {hex}"
-  expect call("portal", "report 0 0 0 0\n{receipt}").ends_with("receipts accepted")
-}
-
 fn change_one_piece() {
   expect preview_file(lettered("axcd")) == "preview 4 1 8"
   expect fleet() is FleetStatus { version: 1, outstanding: 6, .. }
@@ -599,30 +666,31 @@ fn ask_after_restart() {
 }
 
 fn hear_later_receipts() {
-  hear_at_portal("C", 1, "f")
+  expect hear("portal", here("C", "f")) == "accepted"
   expect status_of("C").outstanding == 1
-  hear_at_portal("B", 2, "0")
+  expect hear("portal", here("B", "0", version: 2)) == "accepted"
   expect status_of("B").outstanding == 4
-  hear_at_portal("B", 2, "f")
+  expect hear("portal", here("B", "f", version: 2)) == "accepted"
   expect status_of("B").outstanding == 0
-  expect call("calle", "report 131072 0 0 0") == "stock 2 65536 4\nreceipts"
+  expect report("calle", slots: 8) == "stock 2 65536 4\nreceipts"
 }
 
 fn go_back_and_switch() {
-  expect preview_file(lettered("abcd")) == "preview 4 1 1"
-  publish_file(4, lettered("abcd"))
+  expect preview_file(four_pieces()) == "preview 4 1 1"
+  publish_file(4, four_pieces())
   expect [1, 2, 3].map(from => same(from, 4, "calle")) == ["f", "b", "0"]
   expect status_of("A").stage is :complete and status_of("B").outstanding == 1
 
-  request = "switch A 4 {digest_of(lettered("abcd"))}"
-  hear_at_portal("A", 1, "f")
-  expect call("portal", request) == "error incomplete"
-  hear_at_portal("A", 4, "f")
-  expect call("portal", request) == "switch A 4"
+  expect hear("portal", here("A", "f")) == "accepted"
+  expect ask_to_switch("portal", "A", four_pieces(), version: 4) == "error incomplete"
+  expect hear("portal", here("A", "f", version: 4)) == "accepted"
+  expect ask_to_switch("portal", "A", four_pieces(), version: 4) == "switch A 4"
 }
 
 fn keep_piece_at_unit() {
-  for bus in ["A", "B", "C"] { hear_at_portal(bus, 4, "0") }
+  for bus in ["A", "B", "C"] {
+    expect hear("portal", here(bus, "0", version: 4)) == "accepted"
+  }
 
   publish_file(5, lettered("abcz"))
   expect call("calle", "report 0 16384 4 2") == "stock 5 65536 2\nreceipts"
@@ -641,14 +709,16 @@ fn change_lengths() {
 }
 
 fn forget_first_version() {
-  for _ in 0..2 { publish_file(10, lettered("abcd")) }
+  for _ in 0..2 { publish_file(10, four_pieces()) }
 
   expect same(1, 10, "calle") == "f"
-  for (bus, version) in [("A", 1), ("B", 2), ("C", 10)] { hear_at_portal(bus, version, "f") }
+  for (bus, version) in [("A", 1), ("B", 2), ("C", 10)] {
+    expect hear("portal", here(bus, "f", version: version)) == "accepted"
+  }
 
   expect fleet().outstanding == 1
-  expect preview_file(lettered("abcd")) == "preview 4 0 5"
-  publish_file(11, lettered("abcd"))
+  expect preview_file(four_pieces()) == "preview 4 0 5"
+  publish_file(11, four_pieces())
   expect same(1, 11, "calle") == "0" and same(2, 11, "calle") == "b"
   expect fleet().outstanding == 5
 }
@@ -659,20 +729,22 @@ fn change_byte_of_largest_file() {
 
   var contents = List.filled(32 << 20, u8(0))
   publish_file(12, contents)
-  for bus in ["A", "B", "C"] { hear_at_portal(bus, 12, "f".repeat(512)) }
+  for bus in ["A", "B", "C"] {
+    expect hear("portal", here(bus, "f".repeat(512), version: 12)) == "accepted"
+  }
 
   contents[0] = 1
   expect preview_file(contents) == "preview 2048 1 3"
   publish_file(13, contents)
-  expect call("calle", "report 131072 0 0 0") == "stock 13 33554432 8\nreceipts"
+  expect report("calle", slots: 8) == "stock 13 33554432 8\nreceipts"
 }
 
 test "over thirteen versions, only the pieces that changed are sent" {
   set_time_limit(120s)
   with_server(one_line(buses: ["A", "B", "C"]), () => {
-    publish_file(1, lettered("abcd"))
-    hear_at_portal("A", 1, "f")
-    hear_at_portal("B", 1, "c")
+    publish_file(1, four_pieces())
+    expect hear("portal", here("A", "f")) == "accepted"
+    expect hear("portal", here("B", "c")) == "accepted"
 
     change_one_piece()
     ask_after_restart()
@@ -686,13 +758,6 @@ test "over thirteen versions, only the pieces that changed are sent" {
 }
 
 // ## Switching
-
-// A receipt from a bus that's still in range.
-fn here(bus: Str, hex: Str) -> Text { "here {bus} {Clock.now().ms()} 4 0 1 {hex}" }
-
-fn ask_to_switch(unit: Str, bus: Str) -> Text {
-  call(unit, "switch {bus} 1 {digest_of(timing_file())}")
-}
 
 test "a bus with the whole file may switch at a terminal, and nowhere else" {
   with_rollout(() => {
@@ -708,7 +773,7 @@ test "a bus with the whole file may switch at a terminal, and nowhere else" {
     expect ask_to_switch("depot", "r1") == "switch r1 1"
     expect status_of("r1").may_switch_to == 1 and status_of("r1").running == 0
 
-    _ = report("depot", ["left r1 {Clock.now().ms()} 9 1 1 ff"])
+    _ = report("depot", [left("r1", "ff", seconds: 9, running: 1)])
     expect status_of("r1").running == 1
     expect ask_to_switch("depot", "r1") == "error not_here"
   })
@@ -722,34 +787,21 @@ test "a bus that hasn't been heard for a while isn't taken to be at the terminal
   })
 }
 
-// Sends a report that has one receipt. A stamp that isn't the server's time stands for a clock
-// that's wrong, or a datagram that was held up.
-fn report_at(stamp: Moment, unit: Str, receipt: Str) -> Text {
-  call_at(stamp, unit, "report 0 0 0 0\n{receipt}").utf8_lossy()
-}
-
-// A receipt in which r1 has the whole file.
-fn complete(kind: Str, at: Moment) -> Text { "{kind} r1 {at.ms()} 4 0 1 ff" }
-
-fn switch_at(stamp: Moment) -> Text {
-  call_at(stamp, "depot", "switch r1 1 {digest_of(timing_file())}").utf8_lossy()
-}
-
 test "a switch that was held up can't use a receipt that has expired since" {
   fast_by = each(0s, 29s)
   with_rollout(() => {
     heard = Clock.now() + fast_by
-    expect report_at(heard, "depot", complete("here", heard)).ends_with("accepted")
+    expect hear("depot", here("r1", "ff", at: heard), stamp: heard) == "accepted"
     wait(58s)
-    expect switch_at(heard + 29s) == "error not_here"
+    expect ask_to_switch("depot", "r1", stamp: heard + 29s) == "error not_here"
   })
 }
 
 test "a receipt is no fresher because its report was held up too" {
   with_rollout(() => {
     sent = Clock.now() - 29s
-    expect report_at(sent, "depot", complete("here", sent - 29s)).ends_with("accepted")
-    expect switch_at(sent) == "error not_here"
+    expect hear("depot", here("r1", "ff", at: sent - 29s), stamp: sent) == "accepted"
+    expect ask_to_switch("depot", "r1", stamp: sent) == "error not_here"
   })
 }
 
@@ -757,8 +809,8 @@ test "a terminal whose clock is fast or slow can still switch a bus" {
   fast_by = each(-29s, 29s)
   with_rollout(() => {
     heard = Clock.now() + fast_by
-    _ = report_at(heard, "depot", complete("here", heard))
-    expect switch_at(Clock.now() + fast_by) == "switch r1 1"
+    _ = hear("depot", here("r1", "ff", at: heard), stamp: heard)
+    expect ask_to_switch("depot", "r1", stamp: Clock.now() + fast_by) == "switch r1 1"
   })
 }
 
@@ -766,11 +818,11 @@ test "the next junction's receipt is the newer one, whichever clock is wrong" {
   (depot_fast_by, junction_fast_by) = each((25s, 0s), (0s, -25s), (29s, -29s))
   with_rollout(() => {
     arrived = Clock.now() + depot_fast_by
-    _ = report_at(arrived, "depot", complete("here", arrived))
+    _ = hear("depot", here("r1", "ff", at: arrived), stamp: arrived)
     wait(20s)
     passed = Clock.now() + junction_fast_by
-    expect report_at(passed, "a", complete("left", passed)).ends_with("receipts accepted")
-    expect switch_at(Clock.now() + depot_fast_by) == "error not_here"
+    expect hear("a", left("r1", "ff", at: passed), stamp: passed) == "accepted"
+    expect ask_to_switch("depot", "r1", stamp: Clock.now() + depot_fast_by) == "error not_here"
     expect status_of("r1").last_seen?.unit == "a" and status_of("r1").may_switch_to == 0
   })
 }
@@ -782,14 +834,14 @@ test "a fast clock and a slow link together can't switch a bus that has driven o
     arrived = Clock.now() + 25s
     wait(20s)
     passed = Clock.now()
-    if is_junction_first { _ = report("a", [complete("left", passed)]) }
+    if is_junction_first { _ = report("a", [left("r1", "ff", at: passed)]) }
     wait(5s)
-    _ = report_at(arrived, "depot", complete("here", arrived))
-    if not is_junction_first { _ = report("a", [complete("left", passed)]) }
+    _ = hear("depot", here("r1", "ff", at: arrived), stamp: arrived)
+    if not is_junction_first { _ = report("a", [left("r1", "ff", at: passed)]) }
 
     power_loss()
     start([])
-    expect switch_at(arrived + 1s) == "error heard_elsewhere"
+    expect ask_to_switch("depot", "r1", stamp: arrived + 1s) == "error heard_elsewhere"
   })
 }
 
@@ -809,35 +861,34 @@ test "a bus may not switch to a file that's incomplete, corrupt or replaced" {
   with_rollout(() => {
     _ = report("depot", [here("r1", "fe"), here("r2", "ff")])
     expect ask_to_switch("depot", "r1") == "error incomplete"
-    expect call("depot", "switch r2 1 {digest_of("other")}") == "error corrupt"
+    expect ask_to_switch("depot", "r2", "other") == "error corrupt"
 
     _ = call("operator", "publish 2 timings")
     expect ask_to_switch("depot", "r2") == "error wrong_version"
-    expect call("depot", "switch r2 2 {digest_of(timing_file())}") == "error incomplete"
+    expect ask_to_switch("depot", "r2", version: 2) == "error incomplete"
   })
 }
 
 test "a switch that's wrong in several ways gets the first reason" {
   with_server(one_line(), () => {
-    wrong = digest_of("other")
-    expect call("calle", "switch Z 1 {wrong}") == "error unknown_bus"
-    expect call("calle", "switch A 1 {wrong}") == "error no_release"
+    expect ask_to_switch("calle", "Z", "other") == "error unknown_bus"
+    expect ask_to_switch("calle", "A", "other") == "error no_release"
 
-    publish_file(1, lettered("abcd"))
-    expect call("calle", "switch A 2 {wrong}") == "error not_terminal"
-    expect call("portal", "switch A 2 {wrong}") == "error not_here"
+    publish_file(1, four_pieces())
+    expect ask_to_switch("calle", "A", "other", version: 2) == "error not_terminal"
+    expect ask_to_switch("portal", "A", "other", version: 2) == "error not_here"
 
-    hear_at_portal("A", 1, "e")
-    expect call("portal", "switch A 2 {wrong}") == "error wrong_version"
-    expect call("portal", "switch A 1 {wrong}") == "error incomplete"
+    expect hear("portal", here("A", "e")) == "accepted"
+    expect ask_to_switch("portal", "A", "other", version: 2) == "error wrong_version"
+    expect ask_to_switch("portal", "A", "other") == "error incomplete"
   })
 }
 
 test "a bus that runs the new version without permission isn't counted as switched" {
   with_rollout(() => {
-    expect report("depot", ["here r1 {Clock.now().ms()} 4 1 1 f"]).ends_with("receipts accepted")
+    expect report("depot", [here("r1", "f", running: 1)]).ends_with("receipts accepted")
     expect status_of("r1") is BusStatus { stage: :collecting, running: 1, may_switch_to: 0, .. }
-    _ = report("depot", ["here r1 {Clock.now().ms()} 8 1 1 ff"])
+    _ = report("depot", [here("r1", "ff", seconds: 8, running: 1)])
     expect status_of("r1").stage is :complete
     expect ask_to_switch("depot", "r1") == "switch r1 1"
     expect status_of("r1").stage is :switched
@@ -858,17 +909,12 @@ test "a switch that races a new version is either allowed first or refused" {
 
 // ## A terminal with two bays
 
-// Reports that r1 has the whole file, and returns the verdict.
-fn hear(unit: Str, kind: Str, at: Moment) -> Text {
-  report(unit, [complete(kind, at)]).cut_text("\nreceipts ").1 else panic("it was refused")
-}
-
 test "a bus that's parked between two bays may switch at the one that heard it last" {
   with_rollout(two_bays(), () => {
     now = time_now()
     for turn in reverse 0..=12 {
       bay = if turn % 2 == 0 { "bay-a" } else { "bay-b" }
-      expect hear(bay, "here", now - 10s * turn) == "accepted"
+      expect hear(bay, here("r1", "ff", at: now - 10s * turn)) == "accepted"
     }
 
     expect ask_to_switch("bay-b", "r1") == "error not_here"
@@ -881,8 +927,8 @@ test "when both bays report a bus at once, the one that heard it last may switch
     now = time_now()
     simulate(only: [], () => {
       _ = tasks.all(
-        () => report("bay-a", [complete("here", now)]),
-        () => report("bay-b", [complete("here", now - 20s)]),
+        () => report("bay-a", [here("r1", "ff", at: now)]),
+        () => report("bay-b", [here("r1", "ff", at: now - 20s)]),
       )
     })
 
@@ -894,8 +940,8 @@ test "when both bays report a bus at once, the one that heard it last may switch
 test "a bus that has just left the other bay has to wait" {
   with_rollout(two_bays(), () => {
     now = time_now()
-    expect hear("bay-b", "left", now - 10s) == "accepted"
-    expect hear("bay-a", "here", now) == "accepted"
+    expect hear("bay-b", left("r1", "ff", at: now - 10s)) == "accepted"
+    expect hear("bay-a", here("r1", "ff", at: now)) == "accepted"
     expect ask_to_switch("bay-a", "r1") == "error heard_elsewhere"
   })
 }
@@ -903,9 +949,9 @@ test "a bus that has just left the other bay has to wait" {
 test "the other bay doesn't cut short the wait that a junction started" {
   with_rollout(two_bays(), () => {
     now = time_now()
-    expect hear("calle-170", "here", now - 20s) == "accepted"
-    expect hear("bay-b", "here", now - 10s) == "accepted"
-    expect hear("bay-a", "here", now) == "accepted"
+    expect hear("calle-170", here("r1", "ff", at: now - 20s)) == "accepted"
+    expect hear("bay-b", here("r1", "ff", at: now - 10s)) == "accepted"
+    expect hear("bay-a", here("r1", "ff", at: now)) == "accepted"
     expect ask_to_switch("bay-a", "r1") == "error heard_elsewhere"
   })
 }
@@ -913,11 +959,11 @@ test "the other bay doesn't cut short the wait that a junction started" {
 test "held-up reports from both bays can't switch a bus that one has reported as gone" {
   with_rollout(two_bays(), () => {
     now = time_now()
-    expect report_at(now - 20s, "bay-a", complete("left", now - 20s)).ends_with("accepted")
+    expect hear("bay-a", left("r1", "ff", at: now - 20s), stamp: now - 20s) == "accepted"
     wait(2s)
-    expect report_at(now - 21s, "bay-b", complete("here", now - 21s)).ends_with("accepted")
+    expect hear("bay-b", here("r1", "ff", at: now - 21s), stamp: now - 21s) == "accepted"
     wait(4s)
-    expect report_at(now - 19s, "bay-a", complete("here", now - 22s)).ends_with("accepted")
+    expect hear("bay-a", here("r1", "ff", at: now - 22s), stamp: now - 19s) == "accepted"
     expect ask_to_switch("bay-a", "r1") == "error heard_elsewhere"
   })
 }
@@ -925,10 +971,10 @@ test "held-up reports from both bays can't switch a bus that one has reported as
 test "a receipt that a junction sends again over a slower link doesn't lengthen the wait" {
   with_rollout(two_bays(), () => {
     now = time_now()
-    expect hear("calle-170", "left", now) == "accepted"
+    expect hear("calle-170", left("r1", "ff", at: now)) == "accepted"
     wait(31s)
-    expect report_at(now + 2s, "calle-170", complete("left", now)).ends_with("late")
-    expect hear("bay-a", "here", Clock.now()) == "accepted"
+    expect hear("calle-170", left("r1", "ff", at: now), stamp: now + 2s) == "late"
+    expect hear("bay-a", here("r1", "ff")) == "accepted"
     expect ask_to_switch("bay-a", "r1") == "switch r1 1"
   })
 }
@@ -936,18 +982,18 @@ test "a receipt that a junction sends again over a slower link doesn't lengthen 
 test "a terminal whose `left` was late can't switch the bus until a new `here` is accepted" {
   with_rollout(two_bays(), () => {
     now = time_now()
-    expect hear("bay-a", "here", now) == "accepted"
+    expect hear("bay-a", here("r1", "ff", at: now)) == "accepted"
     before = status_of("r1")
-    expect report("bay-a", ["left r1 {(now - 8s).ms()} 4 0 1 f"]).ends_with("receipts late")
+    expect report("bay-a", [left("r1", "f", at: now - 8s)]).ends_with("receipts late")
     expect ask_to_switch("bay-a", "r1") == "error not_here"
     expect status_of("r1").outstanding == 0 and status_of("r1").last_seen == before.last_seen
 
     power_loss()
     start([])
     expect ask_to_switch("bay-a", "r1") == "error not_here"
-    expect hear("bay-a", "here", now) == "late"
+    expect hear("bay-a", here("r1", "ff", at: now)) == "late"
     expect ask_to_switch("bay-a", "r1") == "error not_here"
-    expect hear("bay-a", "here", Clock.now()) == "accepted"
+    expect hear("bay-a", here("r1", "ff")) == "accepted"
     expect ask_to_switch("bay-a", "r1") == "switch r1 1"
   })
 }
@@ -955,12 +1001,12 @@ test "a terminal whose `left` was late can't switch the bus until a new `here` i
 test "the `here` from before a late `left` isn't new, even if a repeat of it is accepted" {
   with_rollout(two_bays(), () => {
     now = time_now()
-    expect hear("bay-a", "here", now) == "accepted"
-    expect hear("bay-a", "left", now - 8s) == "late"
+    expect hear("bay-a", here("r1", "ff", at: now)) == "accepted"
+    expect hear("bay-a", left("r1", "ff", at: now - 8s)) == "late"
     wait(2s)
-    expect hear("bay-b", "here", now + 2s) == "accepted"
+    expect hear("bay-b", here("r1", "ff", at: now + 2s)) == "accepted"
     wait(5s)
-    expect report_at(now + 1s, "bay-a", complete("here", now)).ends_with("accepted")
+    expect hear("bay-a", here("r1", "ff", at: now), stamp: now + 1s) == "accepted"
     expect ask_to_switch("bay-a", "r1") == "error not_here"
   })
 }
@@ -972,31 +1018,24 @@ fn bay_beside() -> NetworkFile { one_line(terminals: ["bay1", "bay2"]) }
 
 fn wait_until(time: Moment) { wait(time - Clock.now()) }
 
-// The report is stamped with its receipt's time, so it was held up if that has passed.
-fn hear_at_bay(bay: Str, at: Moment, hex: Str) {
-  expect report_at(at, bay, "here A {at.ms()} 5 0 1 {hex}").ends_with("receipts accepted")
-}
-
-fn switch_at_bay1() -> Text { call("bay1", "switch A 1 {digest_of(lettered("abcd"))}") }
-
 test "a held-up `here` can't switch a bus that another terminal has since heard with no pieces" {
   is_forgotten = each(false, true)
   with_rollout(bay_beside(), four_pieces(), () => {
     now = time_now()
     wait_until(now + 1s)
-    hear_at_bay("bay2", now + 1s, "0")
+    expect hear("bay2", here("A", "0", at: now + 1s), stamp: now + 1s) == "accepted"
     wait_until(now + 1500ms)
     if is_forgotten { forget("A") }
     wait_until(now + 2s)
-    hear_at_bay("bay1", now, "f")
-    expect switch_at_bay1() == "error heard_elsewhere"
+    expect hear("bay1", here("A", "f", at: now), stamp: now) == "accepted"
+    expect ask_to_switch("bay1", "A", four_pieces()) == "error heard_elsewhere"
     expect status_of("A").will_switch is some(place) and place.at >= now + 31s
 
     start([])
-    expect switch_at_bay1() == "error heard_elsewhere"
+    expect ask_to_switch("bay1", "A", four_pieces()) == "error heard_elsewhere"
     wait_until(now + 33s)
-    hear_at_bay("bay1", now + 33s, "f")
-    expect switch_at_bay1() == "switch A 1"
+    expect hear("bay1", here("A", "f", at: now + 33s), stamp: now + 33s) == "accepted"
+    expect ask_to_switch("bay1", "A", four_pieces()) == "switch A 1"
   })
 }
 
@@ -1004,20 +1043,20 @@ test "it can if that terminal heard it with every piece" {
   with_rollout(bay_beside(), four_pieces(), () => {
     now = time_now()
     wait_until(now + 1s)
-    hear_at_bay("bay2", now + 1s, "f")
+    expect hear("bay2", here("A", "f", at: now + 1s), stamp: now + 1s) == "accepted"
     wait_until(now + 2s)
-    hear_at_bay("bay1", now, "f")
-    expect switch_at_bay1() == "switch A 1"
+    expect hear("bay1", here("A", "f", at: now), stamp: now) == "accepted"
+    expect ask_to_switch("bay1", "A", four_pieces()) == "switch A 1"
   })
 }
 
 test "a terminal doesn't wait for its own `here` that lacked a piece" {
   with_rollout(bay_beside(), four_pieces(), () => {
     now = time_now()
-    hear_at_bay("bay1", now, "e")
+    expect hear("bay1", here("A", "e", at: now), stamp: now) == "accepted"
     wait_until(now + 1s)
-    hear_at_bay("bay1", now + 1s, "f")
-    expect switch_at_bay1() == "switch A 1"
+    expect hear("bay1", here("A", "f", at: now + 1s), stamp: now + 1s) == "accepted"
+    expect ask_to_switch("bay1", "A", four_pieces()) == "switch A 1"
   })
 }
 
@@ -1025,11 +1064,17 @@ test "whether a `here` starts a wait goes by the version that's current when it 
   is_published_first = each(false, true)
   with_rollout(bay_beside(), four_pieces(), () => {
     now = time_now()
-    if not is_published_first { hear_at_bay("bay2", now, "f") }
-    publish_file(2, lettered("abcd"))
-    if is_published_first { hear_at_bay("bay2", now, "f") }
-    expect report("bay1", ["here A {Clock.now().ms()} 5 0 2 f"]).ends_with("receipts accepted")
-    expect call("bay1", "switch A 2 {digest_of(lettered("abcd"))}")
+    if not is_published_first {
+      expect hear("bay2", here("A", "f", at: now), stamp: now) == "accepted"
+    }
+
+    publish_file(2, four_pieces())
+    if is_published_first {
+      expect hear("bay2", here("A", "f", at: now), stamp: now) == "accepted"
+    }
+
+    expect report("bay1", [here("A", "f", seconds: 5, version: 2)]).ends_with("receipts accepted")
+    expect ask_to_switch("bay1", "A", four_pieces(), version: 2)
       == if is_published_first { "error heard_elsewhere" } else { "switch A 2" }
   })
 }
@@ -1037,9 +1082,9 @@ test "whether a `here` starts a wait goes by the version that's current when it 
 test "a late `left` puts a `here` in doubt even if that lacked a piece" {
   with_rollout(bay_beside(), four_pieces(), () => {
     now = time_now()
-    hear_at_bay("bay1", now, "e")
-    expect report("bay1", ["left A {(now - 8s).ms()} 5 0 1 e"]).ends_with("receipts late")
-    expect switch_at_bay1() == "error not_here"
+    expect hear("bay1", here("A", "e", at: now), stamp: now) == "accepted"
+    expect report("bay1", [left("A", "e", at: now - 8s, seconds: 5)]).ends_with("receipts late")
+    expect ask_to_switch("bay1", "A", four_pieces()) == "error not_here"
   })
 }
 
@@ -1047,10 +1092,10 @@ test "all that holds up a switch outlasts a kill" {
   buses = ["A", "B", "C", "D"]
   with_rollout(one_line(buses: buses), four_pieces(), () => {
     now = Clock.now()
-    old_receipt = "left C {(now - 600s).ms()} 4 0 1 f"
-    expect report("portal", [here("A", "f"), "left A {(now - 8s).ms()} 4 0 1 f"])
+    old_receipt = left("C", "f", at: now - 600s)
+    expect report("portal", [here("A", "f"), left("A", "f", at: now - 8s)])
       .ends_with("receipts accepted late")
-    expect report("calle", ["left B {(now - 5s).ms()} 4 0 1 f", old_receipt])
+    expect report("calle", [left("B", "f", at: now - 5s), old_receipt])
       .ends_with("receipts accepted accepted")
     expect report("portal", [here("B", "f"), here("D", "f")])
       .ends_with("receipts accepted accepted")
@@ -1064,10 +1109,9 @@ test "all that holds up a switch outlasts a kill" {
       expect after.last_seen == before[i].last_seen
     }
 
-    digest = digest_of(lettered("abcd"))
-    expect call("portal", "switch A 1 {digest}") == "error not_here"
-    expect call("portal", "switch B 1 {digest}") == "error heard_elsewhere"
-    expect call("portal", "switch D 1 {digest}") == "switch D 1"
+    expect ask_to_switch("portal", "A", four_pieces()) == "error not_here"
+    expect ask_to_switch("portal", "B", four_pieces()) == "error heard_elsewhere"
+    expect ask_to_switch("portal", "D", four_pieces()) == "switch D 1"
     expect report("calle", [old_receipt]).ends_with("receipts late")
   })
 }
@@ -1080,7 +1124,7 @@ test "a missed contact moves the predicted finish down the route" {
 
     expect status_of("r1").will_finish is none
     set_off = time_now()
-    _ = report("depot", ["left r1 {set_off.ms()} 10 0 1 0"])
+    _ = report("depot", [left("r1", "0", at: set_off, seconds: 10)])
     expect status_of("r1").will_finish == Place { unit: "b", at: set_off + 210s }
     expect status_of("r1").will_switch == Place { unit: "depot", at: set_off + 430s }
 
@@ -1093,13 +1137,12 @@ test "a missed contact moves the predicted finish down the route" {
 test "a contact has its full minute, though one unit's clock is slow and another's is fast" {
   with_rollout(() => {
     set_off = Clock.now() - 29s
-    _ = report_at(set_off, "depot", "left r1 {set_off.ms()} 10 0 1 0")
+    _ = hear("depot", left("r1", "0", at: set_off, seconds: 10), stamp: set_off)
     expect report("a").starts_with("stock 1 116188 f\n")
 
     // The bus was due to leave a five seconds ago.
     wait(115s)
-    reply = call_at(Clock.now() + 29s, "b", "report {4 * piece_size} 0 0 0")
-    expect reply.utf8_lossy() == "stock 1 116188 0f\nreceipts"
+    expect report("b", stamp: Clock.now() + 29s) == "stock 1 116188 0f\nreceipts"
   })
 }
 
@@ -1113,7 +1156,7 @@ fn after_unheard_drive(took: Duration, scenario: fn(Moment)) {
 
     now = time_now()
     for (unit, bus, at) in [("portal", "A", now - took), ("c3", "A", now), ("portal", "B", now)] {
-      expect report_at(Clock.now(), unit, "left {bus} {at.ms()} 10 0 1 0").ends_with("accepted")
+      expect hear(unit, left(bus, "0", at: at, seconds: 10)) == "accepted"
     }
 
     scenario(now)
@@ -1137,11 +1180,11 @@ test "a bus that took over twice the usual time adds no miss, even within a lap"
   (took, is_missed) = each((2_435s, false), (2_425s, true))
   with_rollout(four_stops(), four_pieces(), () => {
     _ = report("c1")
-    _ = call("c3", "report 0 0 0 0")
+    _ = report("c3", slots: 0)
 
     now = time_now()
     for (unit, bus, at) in [("portal", "A", now - took), ("c2", "A", now), ("portal", "B", now)] {
-      expect report_at(Clock.now(), unit, "left {bus} {at.ms()} 10 0 1 0").ends_with("accepted")
+      expect hear(unit, left(bus, "0", at: at, seconds: 10)) == "accepted"
     }
 
     status = status_of("B")
@@ -1159,7 +1202,7 @@ test "`last_seen` goes by the unit's clock, and predictions by the server's" {
     _ = report("calle")
     now = time_now()
     slow = now - 20s
-    expect report_at(slow, "portal", "left A {slow.ms()} 10 0 1 0").ends_with("receipts accepted")
+    expect hear("portal", left("A", "0", at: slow, seconds: 10), stamp: slow) == "accepted"
 
     status = status_of("A")
     expect status.last_seen == Place { unit: "portal", at: slow }
@@ -1168,21 +1211,13 @@ test "`last_seen` goes by the unit's clock, and predictions by the server's" {
   })
 }
 
-// Returns the predicted unit, and how many seconds after that time, to the nearest one.
-fn seconds_to(prediction: Place?, since: Moment) -> (Text, Int) {
-  place = prediction else panic("there's no prediction")
-  (place.unit, (place.at - since + 500ms).seconds())
-}
-
-fn switch_predicted(since: Moment) -> (Text, Int) { seconds_to(status_of("r1").will_switch, since) }
-
 test "a switch is predicted for the end of the wait" {
   with_rollout(two_bays(), () => {
     now = time_now()
-    expect hear("calle-170", "left", now - 12s) == "accepted"
-    expect hear("bay-a", "here", now) == "accepted"
+    expect hear("calle-170", left("r1", "ff", at: now - 12s)) == "accepted"
+    expect hear("bay-a", here("r1", "ff", at: now)) == "accepted"
     expect ask_to_switch("bay-a", "r1") == "error heard_elsewhere"
-    expect switch_predicted(now) == ("bay-a", 18)
+    expect seconds_to(status_of("r1").will_switch, now) == ("bay-a", 18)
   })
 }
 
@@ -1190,19 +1225,19 @@ test "so is that of a bus that will reach its terminal before the wait ends" {
   with_rollout(two_bays(), () => {
     now = time_now()
     _ = report("bay-a")
-    expect hear("calle-170", "left", now) == "accepted"
-    expect switch_predicted(now) == ("bay-a", 30)
+    expect hear("calle-170", left("r1", "ff", at: now)) == "accepted"
+    expect seconds_to(status_of("r1").will_switch, now) == ("bay-a", 30)
   })
 }
 
 test "a prediction doesn't wait for its own terminal's `left`, or for the other bay's `here`" {
   with_rollout(two_bays(), () => {
     now = time_now()
-    expect hear("bay-a", "left", now - 10s) == "accepted"
-    expect hear("bay-b", "here", now - 5s) == "accepted"
-    expect switch_predicted(now) == ("bay-b", 20)
-    expect hear("bay-a", "here", now) == "accepted"
-    expect switch_predicted(now) == ("bay-a", 0)
+    expect hear("bay-a", left("r1", "ff", at: now - 10s)) == "accepted"
+    expect hear("bay-b", here("r1", "ff", at: now - 5s)) == "accepted"
+    expect seconds_to(status_of("r1").will_switch, now) == ("bay-b", 20)
+    expect hear("bay-a", here("r1", "ff", at: now)) == "accepted"
+    expect seconds_to(status_of("r1").will_switch, now) == ("bay-a", 0)
     expect ask_to_switch("bay-a", "r1") == "switch r1 1"
   })
 }
@@ -1211,7 +1246,7 @@ test "the fleet's status counts the buses at each stage" {
   with_rollout(() => {
     _ = report("depot", [here("r1", "ff"), here("r2", "ff")])
     _ = ask_to_switch("depot", "r2")
-    _ = report("depot", ["left r2 {Clock.now().ms()} 4 1 1 ff"])
+    _ = report("depot", [left("r2", "ff", running: 1)])
     expect call("operator", "status")
       == `{"version":1,"collecting":1,"complete":1,"switched":1,"outstanding":8}`
     expect status_of("r1").will_finish is none and status_of("r1").will_switch?.unit == "depot"
@@ -1219,15 +1254,11 @@ test "the fleet's status counts the buses at each stage" {
   })
 }
 
-fn fleet() -> FleetStatus {
-  json.try_decode<FleetStatus>(call("operator", "status")) else panic("that isn't a status")
-}
-
 test "the fleet's total covers every bus in the network, at any stage, and no other" {
   with_rollout(() => {
     _ = report("depot", [here("r1", "ff"), here("r2", "f")])
     _ = ask_to_switch("depot", "r1")
-    _ = report("depot", ["left r1 {Clock.now().ms()} 4 1 1 fe"])
+    _ = report("depot", [left("r1", "fe", running: 1)])
     expect fleet() is FleetStatus { switched: 1, outstanding: 13, .. }
 
     write_file("network.json", json.encode(ring_and_shuttle(["r1", "r3"])))
@@ -1238,8 +1269,6 @@ test "the fleet's total covers every bus in the network, at any stage, and no ot
 
 // ## Forgetting a bus
 
-fn forget(bus: Str) { expect call("operator", "forget {bus}") == "forgotten {bus}" }
-
 fn forget_before_publishing() {
   forget("A")
   expect call("operator", "forget Z") == "error unknown_bus"
@@ -1248,20 +1277,16 @@ fn forget_before_publishing() {
   expect call("portal", "forget A") == "error malformed"
 }
 
-fn switch_at_portal(bus: Str) {
-  expect call("portal", "switch {bus} 1 {digest_of(lettered("abcd"))}") == "switch {bus} 1"
-}
-
 fn expect_stock_at_calle(hex: Str) {
-  expect call("calle", "report 131072 0 0 0") == "stock 1 65536 {hex}\nreceipts"
+  expect report("calle", slots: 8) == "stock 1 65536 {hex}\nreceipts"
 }
 
 fn switch_both_buses() {
-  publish_file(1, lettered("abcd"))
+  publish_file(1, four_pieces())
   for bus in ["A", "B"] {
-    hear_at_portal(bus, 1, "f")
-    switch_at_portal(bus)
-    hear_at_portal(bus, 1, "f", running: 1)
+    expect hear("portal", here(bus, "f")) == "accepted"
+    expect ask_to_switch("portal", bus, four_pieces()) == "switch {bus} 1"
+    expect hear("portal", here(bus, "f", running: 1)) == "accepted"
   }
 
   expect fleet() == FleetStatus { version: 1, switched: 2, outstanding: 0 }
@@ -1284,18 +1309,18 @@ fn forget_and_restart() {
 
 fn collect_and_switch_again() {
   wait(1m)
-  hear_at_portal("A", 1, "c")
+  expect hear("portal", here("A", "c")) == "accepted"
   expect status_of("A").outstanding == 2 and status_of("A").last_seen?.unit == "portal"
   expect_stock_at_calle("3")
 
-  hear_at_portal("A", 1, "f", running: 1)
+  expect hear("portal", here("A", "f", running: 1)) == "accepted"
   expect status_of("A") is BusStatus { stage: :complete, may_switch_to: 0, .. }
-  switch_at_portal("A")
+  expect ask_to_switch("portal", "A", four_pieces()) == "switch A 1"
   expect status_of("A").stage is :switched
 }
 
 fn forget_shared_pieces() {
-  var contents = lettered("abcd")
+  var contents = four_pieces()
   contents[0] = 'x'
   publish_file(2, contents)
   expect fleet().outstanding == 2
@@ -1347,11 +1372,11 @@ test "only a possible receipt from after a `forget` counts, and a repeat forgets
   })
 }
 
-// A report that takes this long makes its receipt look that much newer.
-fn report_slowly(delay: Duration, unit: Str, receipt: Str) -> Text {
+// A report that takes this long to arrive makes its receipt look that much newer.
+fn hear_slowly(unit: Str, heard: Str, delay: Duration) -> Text {
   stamp = Clock.now()
   wait(delay)
-  report_at(stamp, unit, receipt)
+  hear(unit, heard, stamp)
 }
 
 test "a held-up `here` can't switch a forgotten bus that had left or lost pieces" {
@@ -1361,14 +1386,14 @@ test "a held-up `here` can't switch a forgotten bus that had left or lost pieces
     made = Clock.now()
     held_up = here("r1", "ff")
     wait(5s)
-    _ = report(unit, ["{kind} r1 {Clock.now().ms()} 4 0 1 {hex}"])
+    _ = report(unit, [receipt(kind, "r1", hex)])
     for round in 0..2 {
       forget("r1")
       start([])
       expect report("depot", [held_up]).ends_with("receipts late")
       expect ask_to_switch("depot", "r1") == "error not_here"
 
-      expect report_slowly(Clock.now() - made, "depot", held_up).ends_with("receipts accepted")
+      expect hear_slowly("depot", held_up, Clock.now() - made) == "accepted"
 
       // The depot's own clock shows that it's no newer than a forgotten receipt from the depot.
       is_outdated = unit == "depot" or round == 1
@@ -1385,12 +1410,12 @@ test "a held-up `here` can't switch a forgotten bus that had left or lost pieces
 test "nor can a repeat of the old computer's last receipt" {
   with_rollout(two_bays(), () => {
     now = time_now()
-    expect hear("bay-a", "here", now) == "accepted"
+    expect hear("bay-a", here("r1", "ff", at: now)) == "accepted"
     forget("r1")
     expect ask_to_switch("bay-a", "r1") == "error not_here"
-    expect hear("bay-a", "here", now) == "late"
+    expect hear("bay-a", here("r1", "ff", at: now)) == "late"
     expect ask_to_switch("bay-a", "r1") == "error not_here"
-    expect report_slowly(1s, "bay-a", complete("here", now)).ends_with("receipts accepted")
+    expect hear_slowly("bay-a", here("r1", "ff", at: now), 1s) == "accepted"
     expect ask_to_switch("bay-a", "r1") == "error not_here"
   })
 }
@@ -1401,10 +1426,10 @@ test "a receipt that's late only because of a `forget` still starts its wait" {
   with_rollout(two_bays(), () => {
     now = time_now()
     forget("r1")
-    expect report(unit, ["{kind} r1 {(now - 10s).ms()} 4 0 1 {hex}"]).ends_with("receipts late")
-    expect hear("bay-a", "here", Clock.now()) == "accepted"
+    expect report(unit, [receipt(kind, "r1", hex, at: now - 10s)]).ends_with("receipts late")
+    expect hear("bay-a", here("r1", "ff")) == "accepted"
     expect ask_to_switch("bay-a", "r1") == "error heard_elsewhere"
-    expect switch_predicted(now) == ("bay-a", 20)
+    expect seconds_to(status_of("r1").will_switch, now) == ("bay-a", 20)
   })
 }
 
@@ -1413,12 +1438,12 @@ test "a wait outlasts a `forget`, since a fast clock and a slow link can make a 
     arrived = Clock.now() + 25s
     wait(20s)
     passed = Clock.now()
-    _ = report("a", [complete("left", passed)])
+    _ = report("a", [left("r1", "ff", at: passed)])
     forget("r1")
     wait(5s)
-    expect report_at(arrived, "depot", complete("here", arrived)).ends_with("accepted")
-    expect switch_at(arrived + 1s) == "error heard_elsewhere"
-    expect switch_predicted(passed) == ("depot", 30)
+    expect hear("depot", here("r1", "ff", at: arrived), stamp: arrived) == "accepted"
+    expect ask_to_switch("depot", "r1", stamp: arrived + 1s) == "error heard_elsewhere"
+    expect seconds_to(status_of("r1").will_switch, passed) == ("depot", 30)
 
     wait(26s)
     _ = report("depot", [here("r1", "ff")])
@@ -1446,17 +1471,18 @@ test "a `forget` that races a switch and a report leaves no permission, and spar
 test "a receipt from before a `forget` is late and confirms nothing, even after a restart" {
   with_rollout(one_line(), four_pieces(), () => {
     now = Clock.now()
-    day_old = "left A {(now - 24h).ms()} 10 0 1 f"
+    day_old = left("A", "f", at: now - 24h, seconds: 10)
     expect report("calle", [day_old]).ends_with("receipts accepted")
     forget("A")
     start([])
-    for receipt in [day_old, "left A {(now - 10m).ms()} 10 0 1 f"] {
-      expect report("calle", [receipt]) == "stock 1 65536 f\nreceipts late"
+    for heard in [day_old, left("A", "f", at: now - 10m, seconds: 10)] {
+      expect report("calle", [heard]) == "stock 1 65536 f\nreceipts late"
       expect status_of("A") is BusStatus { outstanding: 4, last_seen: none, .. }
     }
 
     wait(1s)
-    expect report("calle", ["left A {(now + 1s).ms()} 10 0 1 c"]).ends_with("receipts accepted")
+    expect report("calle", [left("A", "c", at: now + 1s, seconds: 10)])
+      .ends_with("receipts accepted")
     expect status_of("A").outstanding == 2
   })
 }
@@ -1481,9 +1507,9 @@ test "a bus has the pieces of its newest receipt since it was forgotten, whateve
         (unit, fast_by) = clocks[rng.below(2)]
         kind = if rng.chance(0.5) { "left" } else { "here" }
         lacking = rng.below(4)
-        receipt = "{kind} A {(made + fast_by).ms()} 4 0 1 {["f", "e", "c", "8"][lacking]}"
-        reply = report_at(Clock.now() + fast_by, unit, receipt)
-        expect reply.ends_with(if made > newest { " accepted" } else { " late" })
+        heard = receipt(kind, "A", ["f", "e", "c", "8"][lacking], at: made + fast_by)
+        verdict = hear(unit, heard, stamp: Clock.now() + fast_by)
+        expect verdict == if made > newest { "accepted" } else { "late" }
         if made > newest { (newest, outstanding) = (made, lacking) }
       }
 
@@ -1517,9 +1543,9 @@ test "a copy of a `forget` doesn't wipe what the bus has gained since" {
     datagram = from_operator("forget A")
     expect send("operator", datagram).ends_with(" forgotten A")
     wait(1s)
-    hear_at_portal("A", 1, "f")
-    switch_at_portal("A")
-    hear_at_portal("A", 1, "f", running: 1)
+    expect hear("portal", here("A", "f")) == "accepted"
+    expect ask_to_switch("portal", "A", four_pieces()) == "switch A 1"
+    expect hear("portal", here("A", "f", running: 1)) == "accepted"
     _ = send("stranger", datagram)
     expect status_of("A").stage is :switched
 
@@ -1563,8 +1589,7 @@ test "a copy changes nothing, however the first was answered and however long ag
     // The last of these sets the server's clock back, so that the first stamp is good again.
     for pause in [2s, 40s, 1h - 1m, -1h] {
       if pause > 0s { wait(pause) } else { move_clock(pause) }
-      receipt = "here A {Clock.now().ms()} 4 0 {fleet().version} c"
-      _ = call("calle", "report 0 0 0 0\n{receipt}")
+      _ = report("calle", [here("A", "c", version: fleet().version)], slots: 0)
       before = fleet()
       reply = send("stranger", datagram)
       expect fleet() == before
@@ -1606,7 +1631,7 @@ test "whatever fails, a unit is stocked by the receipts that were saved, and no 
 test "whatever fails, a bus is forgotten whole or not at all, and stays so once that's acknowledged" {
   with_rollout(() => {
     blank = status_of("r1")
-    _ = report("depot", ["here r1 {Clock.now().ms()} 4 1 1 ff", here("r2", "f")])
+    _ = report("depot", [here("r1", "ff", running: 1), here("r2", "f")])
     expect ask_to_switch("depot", "r1") == "switch r1 1"
     before = status_of("r1")
 
@@ -1657,12 +1682,6 @@ test "a unit that floods the server is slowed down, and the others aren't" {
     wait(1s)
     expect report("a").starts_with("stock ")
   })
-}
-
-// Sends one datagram many times at once, and returns the replies.
-fn send_copies(count: Size, caller: Str, body: Str) -> List<Text> {
-  datagram = envelope.seal_request(key_of(caller), caller, Clock.now(), body)
-  tasks.map_index(count, i => send("copier-{i}", datagram).utf8_lossy())
 }
 
 test "copies of a switch or a report can't use up the unit's quota" {
