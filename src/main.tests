@@ -509,7 +509,7 @@ test "`same` is refused as a fetch is" {
 test "a piece is shared if it has the same number, length and bytes, whatever came in between" {
   with_server(() => {
     _ = report("a")
-    publish_file(1, four_pieces())
+    publish_file(1, lettered("abcd"))
     publish_file(2, lettered("bbcd").first_items(4 * piece_size - 1))
     expect same(1, 2) == "6"
     publish_file(4, lettered("a"))
@@ -540,7 +540,7 @@ test "a version is forgotten after nine more, not counting repeated or refused p
 
 test "a bus keeps the shared pieces that it lists, until a newer receipt drops them" {
   with_server(() => {
-    publish_file(1, four_pieces())
+    publish_file(1, lettered("abcd"))
     _ = report("a", [left("r1", "e")])
     publish_file(2, lettered("axcd"))
     expect status_of("r1").outstanding == 2
@@ -572,7 +572,7 @@ test "a bus that's complete by shared pieces has to take them over before it can
 
 test "a unit keeps the shared pieces that it holds, as far as they fit" {
   with_server(() => {
-    publish_file(1, four_pieces())
+    publish_file(1, lettered("abcd"))
     publish_file(3, lettered("abcz"))
     expect call("b", "report 0 {piece_size} 1 2") == "stock 3 65536 2\nreceipts"
     expect call("b", "report 0 {2 * piece_size} 1 3") == "stock 3 65536 a\nreceipts"
@@ -595,7 +595,7 @@ test "before the first publication, every piece has changed and every bus lacks 
 
 test "a preview counts the pieces of its own file, and needs no room on the disk" {
   with_server(() => {
-    publish_file(1, four_pieces())
+    publish_file(1, lettered("abcd"))
     _ = report("a", [left("r1", "f")])
     write_file("inbox/shorter", lettered("ab"))
     write_file("inbox/longer", lettered("xbcdef"))
@@ -645,115 +645,136 @@ test "a preview that races a publication and a receipt sees each whole or not at
   })
 }
 
-// ## A run of small changes
+// ## Small changes
 
-fn change_one_piece() {
-  expect preview_file(lettered("axcd")) == "preview 4 1 8"
-  expect fleet() is FleetStatus { version: 1, outstanding: 6, .. }
-  publish_file(2, lettered("axcd"))
-  expect fleet().outstanding == 8
-  expect ["A", "B", "C"].map(bus => status_of(bus).outstanding) == [1, 3, 4]
-}
+fn three_buses() -> NetworkFile { one_line(buses: ["A", "B", "C"]) }
 
-fn ask_after_restart() {
-  expect call("calle", "same 1 2") == "error report_first"
-  _ = report("calle")
-  start([])
-  expect call("calle", "same 1 2") == "same 1 2 b"
-  expect call("calle", "same 2 2") == "same 2 2 f"
-  expect call("calle", "same 0 2") == "same 0 2 0"
-  expect call("calle", "same 1 1") == "error wrong_version"
-}
-
-fn hear_later_receipts() {
-  expect hear("portal", here("C", "f")) == "accepted"
-  expect status_of("C").outstanding == 1
-  expect hear("portal", here("B", "0", version: 2)) == "accepted"
-  expect status_of("B").outstanding == 4
-  expect hear("portal", here("B", "f", version: 2)) == "accepted"
-  expect status_of("B").outstanding == 0
-  expect report("calle", slots: 8) == "stock 2 65536 4\nreceipts"
-}
-
-fn go_back_and_switch() {
-  expect preview_file(four_pieces()) == "preview 4 1 1"
-  publish_file(4, four_pieces())
-  expect [1, 2, 3].map(from => same(from, 4, "calle")) == ["f", "b", "0"]
-  expect status_of("A").stage is :complete and status_of("B").outstanding == 1
-
-  expect hear("portal", here("A", "f")) == "accepted"
-  expect ask_to_switch("portal", "A", four_pieces(), version: 4) == "error incomplete"
-  expect hear("portal", here("A", "f", version: 4)) == "accepted"
-  expect ask_to_switch("portal", "A", four_pieces(), version: 4) == "switch A 4"
-}
-
-fn keep_piece_at_unit() {
-  for bus in ["A", "B", "C"] {
-    expect hear("portal", here(bus, "0", version: 4)) == "accepted"
-  }
-
-  publish_file(5, lettered("abcz"))
-  expect call("calle", "report 0 16384 4 2") == "stock 5 65536 2\nreceipts"
-}
-
-fn change_lengths() {
-  for (version, contents, shared) in [
-    (6, lettered("abc") + "z".repeat(100).bytes, "e"),
-    (7, lettered("abc") + "z".repeat(200).bytes, "e"),
-    (8, lettered("abc") + "z".repeat(200).bytes, "f"),
-    (9, lettered("zabc"), "0"),
-  ] {
-    publish_file(version, contents)
-    expect same(version - 1, version, "calle") == shared
-  }
-}
-
-fn forget_first_version() {
-  for _ in 0..2 { publish_file(10, four_pieces()) }
-
-  expect same(1, 10, "calle") == "f"
-  for (bus, version) in [("A", 1), ("B", 2), ("C", 10)] {
-    expect hear("portal", here(bus, "f", version: version)) == "accepted"
-  }
-
-  expect fleet().outstanding == 1
-  expect preview_file(four_pieces()) == "preview 4 0 5"
-  publish_file(11, four_pieces())
-  expect same(1, 11, "calle") == "0" and same(2, 11, "calle") == "b"
-  expect fleet().outstanding == 5
-}
-
-fn change_byte_of_largest_file() {
-  expect call("operator", "preview absent") == "error no_such_file"
-  expect preview_file([]) == "error bad_file_size"
-
-  var contents = List.filled(32 << 20, u8(0))
-  publish_file(12, contents)
-  for bus in ["A", "B", "C"] {
-    expect hear("portal", here(bus, "f".repeat(512), version: 12)) == "accepted"
-  }
-
-  contents[0] = 1
-  expect preview_file(contents) == "preview 2048 1 3"
-  publish_file(13, contents)
-  expect report("calle", slots: 8) == "stock 13 33554432 8\nreceipts"
-}
-
-test "over thirteen versions, only the pieces that changed are sent" {
-  set_time_limit(120s)
-  with_server(one_line(buses: ["A", "B", "C"]), () => {
-    publish_file(1, four_pieces())
+// Starts a server on which A has all four pieces of version 1, B has the first two, and C has never
+// been heard.
+fn with_first_version(scenario: fn()) {
+  with_rollout(three_buses(), lettered("abcd"), () => {
     expect hear("portal", here("A", "f")) == "accepted"
     expect hear("portal", here("B", "c")) == "accepted"
+    scenario()
+  })
+}
 
-    change_one_piece()
-    ask_after_restart()
-    hear_later_receipts()
-    go_back_and_switch()
-    keep_piece_at_unit()
-    change_lengths()
-    forget_first_version()
-    change_byte_of_largest_file()
+test "a change to one piece costs each bus only that piece, as its preview says" {
+  with_first_version(() => {
+    expect preview_file(lettered("axcd")) == "preview 4 1 8"
+    expect fleet() is FleetStatus { version: 1, outstanding: 6, .. }
+    publish_file(2, lettered("axcd"))
+    expect fleet().outstanding == 8
+    expect ["A", "B", "C"].map(bus => status_of(bus).outstanding) == [1, 3, 4]
+  })
+}
+
+test "a unit that has reported is told which pieces are shared, even after a restart" {
+  with_first_version(() => {
+    publish_file(2, lettered("axcd"))
+    expect call("calle", "same 1 2") == "error report_first"
+    _ = report("calle")
+    start([])
+    expect call("calle", "same 1 2") == "same 1 2 b"
+    expect call("calle", "same 2 2") == "same 2 2 f"
+    expect call("calle", "same 0 2") == "same 0 2 0"
+    expect call("calle", "same 1 1") == "error wrong_version"
+  })
+}
+
+test "after a change, a unit is stocked by the buses' newest receipts, of either version" {
+  with_first_version(() => {
+    publish_file(2, lettered("axcd"))
+    expect hear("portal", here("C", "f")) == "accepted"
+    expect status_of("C").outstanding == 1
+    expect hear("portal", here("B", "0", version: 2)) == "accepted"
+    expect status_of("B").outstanding == 4
+    expect hear("portal", here("B", "f", version: 2)) == "accepted"
+    expect status_of("B").outstanding == 0
+    expect report("calle", slots: 8) == "stock 2 65536 4\nreceipts"
+  })
+}
+
+test "a bus that still has a file that's published again switches once it lists the new version" {
+  with_first_version(() => {
+    _ = report("calle")
+    publish_file(2, lettered("axcd"))
+    expect hear("portal", here("B", "f", version: 2)) == "accepted"
+    expect hear("portal", here("C", "f")) == "accepted"
+
+    expect preview_file(lettered("abcd")) == "preview 4 1 1"
+    publish_file(4, lettered("abcd"))
+    expect [1, 2, 3].map(from => same(from, 4, "calle")) == ["f", "b", "0"]
+    expect status_of("A").stage is :complete and status_of("B").outstanding == 1
+
+    expect hear("portal", here("A", "f")) == "accepted"
+    expect ask_to_switch("portal", "A", lettered("abcd"), version: 4) == "error incomplete"
+    expect hear("portal", here("A", "f", version: 4)) == "accepted"
+    expect ask_to_switch("portal", "A", lettered("abcd"), version: 4) == "switch A 4"
+  })
+}
+
+test "a unit with room for one piece keeps the shared one that it holds, if the buses lack it" {
+  with_first_version(() => {
+    for bus in ["A", "B", "C"] { expect hear("portal", here(bus, "0")) == "accepted" }
+
+    publish_file(2, lettered("abcz"))
+    expect call("calle", "report 0 16384 1 2") == "stock 2 65536 2\nreceipts"
+  })
+}
+
+test "a piece isn't shared once its length has changed, or it has moved" {
+  with_rollout(one_line(), lettered("abcz"), () => {
+    _ = report("calle")
+    for (version, contents, shared) in [
+      (2, lettered("abc") + "z".repeat(100).bytes, "e"),
+      (3, lettered("abc") + "z".repeat(200).bytes, "e"),
+      (4, lettered("abc") + "z".repeat(200).bytes, "f"),
+      (5, lettered("zabc"), "0"),
+    ] {
+      publish_file(version, contents)
+      expect same(version - 1, version, "calle") == shared
+    }
+  })
+}
+
+test "a bus starts from nothing once its version is no longer remembered, as a preview warns" {
+  with_first_version(() => {
+    _ = report("calle")
+    publish_file(2, lettered("axcd"))
+    for version in 4..=9 { publish_file(version, lettered("zabc")) }
+
+    for _ in 0..2 { publish_file(10, lettered("abcd")) }
+
+    expect same(1, 10, "calle") == "f"
+    for (bus, version) in [("A", 1), ("B", 2), ("C", 10)] {
+      expect hear("portal", here(bus, "f", version: version)) == "accepted"
+    }
+
+    expect fleet().outstanding == 1
+    expect preview_file(lettered("abcd")) == "preview 4 0 5"
+    publish_file(11, lettered("abcd"))
+    expect same(1, 11, "calle") == "0" and same(2, 11, "calle") == "b"
+    expect fleet().outstanding == 5
+  })
+}
+
+test "a change to one byte of the largest file sends only that piece" {
+  set_time_limit(120s)
+  with_first_version(() => {
+    expect call("operator", "preview absent") == "error no_such_file"
+    expect preview_file([]) == "error bad_file_size"
+
+    var contents = List.filled(32 << 20, u8(0))
+    publish_file(2, contents)
+    for bus in ["A", "B", "C"] {
+      expect hear("portal", here(bus, "f".repeat(512), version: 2)) == "accepted"
+    }
+
+    contents[0] = 1
+    expect preview_file(contents) == "preview 2048 1 3"
+    publish_file(3, contents)
+    expect report("calle", slots: 8) == "stock 3 33554432 8\nreceipts"
   })
 }
 
@@ -1269,73 +1290,76 @@ test "the fleet's total covers every bus in the network, at any stage, and no ot
 
 // ## Forgetting a bus
 
-fn forget_before_publishing() {
-  forget("A")
-  expect call("operator", "forget Z") == "error unknown_bus"
-  expect call("operator", "forget") == "error malformed"
-  expect call("operator", "forget A B") == "error malformed"
-  expect call("portal", "forget A") == "error malformed"
+test "the operator can forget any bus that's on a route, even before the first publication" {
+  with_server(one_line(), () => {
+    forget("A")
+    expect call("operator", "forget Z") == "error unknown_bus"
+    expect call("operator", "forget") == "error malformed"
+    expect call("operator", "forget A B") == "error malformed"
+    expect call("portal", "forget A") == "error malformed"
+
+    publish_file(1, four_pieces())
+    expect hear("portal", here("A", "f")) == "accepted"
+    expect ask_to_switch("portal", "A", four_pieces()) == "switch A 1"
+  })
 }
 
-fn expect_stock_at_calle(hex: Str) {
-  expect report("calle", slots: 8) == "stock 1 65536 {hex}\nreceipts"
+// Starts a server whose two buses, A and B, have both switched to the four pieces of version 1.
+fn with_switched_buses(scenario: fn()) {
+  with_rollout(one_line(buses: ["A", "B"]), four_pieces(), () => {
+    for bus in ["A", "B"] {
+      expect hear("portal", here(bus, "f")) == "accepted"
+      expect ask_to_switch("portal", bus, four_pieces()) == "switch {bus} 1"
+      expect hear("portal", here(bus, "f", running: 1)) == "accepted"
+    }
+
+    expect fleet() == FleetStatus { version: 1, switched: 2, outstanding: 0 }
+    expect report("calle", slots: 8) == "stock 1 65536 0\nreceipts"
+    scenario()
+  })
 }
 
-fn switch_both_buses() {
-  publish_file(1, four_pieces())
-  for bus in ["A", "B"] {
-    expect hear("portal", here(bus, "f")) == "accepted"
-    expect ask_to_switch("portal", bus, four_pieces()) == "switch {bus} 1"
-    expect hear("portal", here(bus, "f", running: 1)) == "accepted"
-  }
-
-  expect fleet() == FleetStatus { version: 1, switched: 2, outstanding: 0 }
-  expect_stock_at_calle("0")
-}
-
-fn forget_and_restart() {
+test "a forgotten bus is blank and is stocked for, and stays blank after a power cut" {
   blank = `{"route":"line","stage":"collecting","running":0,"may_switch_to":0,"outstanding":4}`
-  other = call("operator", "status B")
-  forget("A")
-  expect call("operator", "status A") == blank and call("operator", "status B") == other
-  expect fleet() == FleetStatus { version: 1, collecting: 1, switched: 1, outstanding: 4 }
-  expect_stock_at_calle("f")
+  with_switched_buses(() => {
+    other = call("operator", "status B")
+    forget("A")
+    expect call("operator", "status A") == blank and call("operator", "status B") == other
+    expect fleet() == FleetStatus { version: 1, collecting: 1, switched: 1, outstanding: 4 }
+    expect report("calle", slots: 8) == "stock 1 65536 f\nreceipts"
 
-  power_loss()
-  start([])
-  expect call("operator", "status A") == blank
-  forget("A")
+    power_loss()
+    start([])
+    expect call("operator", "status A") == blank
+    forget("A")
+  })
 }
 
-fn collect_and_switch_again() {
-  wait(1m)
-  expect hear("portal", here("A", "c")) == "accepted"
-  expect status_of("A").outstanding == 2 and status_of("A").last_seen?.unit == "portal"
-  expect_stock_at_calle("3")
+test "a forgotten bus collects the file again, and needs a new permission to count as switched" {
+  with_switched_buses(() => {
+    for _ in 0..each(1, 2) { forget("A") }
 
-  expect hear("portal", here("A", "f", running: 1)) == "accepted"
-  expect status_of("A") is BusStatus { stage: :complete, may_switch_to: 0, .. }
-  expect ask_to_switch("portal", "A", four_pieces()) == "switch A 1"
-  expect status_of("A").stage is :switched
+    wait(1m)
+    expect hear("portal", here("A", "c")) == "accepted"
+    expect status_of("A").outstanding == 2 and status_of("A").last_seen?.unit == "portal"
+    expect report("calle", slots: 8) == "stock 1 65536 3\nreceipts"
+
+    expect hear("portal", here("A", "f", running: 1)) == "accepted"
+    expect status_of("A") is BusStatus { stage: :complete, may_switch_to: 0, .. }
+    expect ask_to_switch("portal", "A", four_pieces()) == "switch A 1"
+    expect status_of("A").stage is :switched
+  })
 }
 
-fn forget_shared_pieces() {
-  var contents = four_pieces()
-  contents[0] = 'x'
-  publish_file(2, contents)
-  expect fleet().outstanding == 2
-  forget("B")
-  expect fleet().outstanding == 5
-  expect preview_file(contents) == "preview 4 0 5"
-}
-
-test "a bus whose computer was replaced is stocked for, and collects and switches again" {
-  with_server(one_line(buses: ["A", "B"]), () => {
-    forget_before_publishing()
-    switch_both_buses()
-    forget_and_restart()
-    collect_and_switch_again()
-    forget_shared_pieces()
+test "a forgotten bus loses its shared pieces too, in the fleet's total and in a preview" {
+  with_switched_buses(() => {
+    var contents = four_pieces()
+    contents[0] = 'x'
+    publish_file(2, contents)
+    expect fleet().outstanding == 2
+    forget("B")
+    expect fleet().outstanding == 5
+    expect preview_file(contents) == "preview 4 0 5"
   })
 }
 
