@@ -522,7 +522,7 @@ test "a piece is shared if it has the same number, length and bytes, whatever ca
   })
 }
 
-test "a version is forgotten after nine more, not counting repeated or refused publications" {
+test "a version is remembered until there are nine more, not counting repeats or refusals" {
   with_server(() => {
     _ = report("a")
     for number in 1..=9 { publish_file(10 * number, "green") }
@@ -1060,7 +1060,7 @@ test "a held-up `here` can't switch a bus that another terminal has since heard 
   })
 }
 
-test "it can if that terminal heard it with every piece" {
+test "a held-up `here` can switch a bus that another terminal has since heard with every piece" {
   with_rollout(bay_beside(), four_pieces(), () => {
     now = time_now()
     wait_until(now + 1s)
@@ -1191,7 +1191,7 @@ test "a bus that was parked for over a lap doesn't write off the junctions that 
   })
 }
 
-test "one that passed them unheard in the usual time does" {
+test "a bus that passed junctions unheard in the usual time writes them off" {
   after_unheard_drive(1_830s, _ => {
     expect status_of("B") is BusStatus { will_finish: none, will_switch: none, .. }
   })
@@ -1242,7 +1242,7 @@ test "a switch is predicted for the end of the wait" {
   })
 }
 
-test "so is that of a bus that will reach its terminal before the wait ends" {
+test "a bus that will reach its terminal during a wait is predicted to switch when that ends" {
   with_rollout(two_bays(), () => {
     now = time_now()
     _ = report("bay-a")
@@ -1431,7 +1431,7 @@ test "a held-up `here` can't switch a forgotten bus that had left or lost pieces
   })
 }
 
-test "nor can a repeat of the old computer's last receipt" {
+test "a repeat of the old computer's last receipt can't switch a forgotten bus" {
   with_rollout(two_bays(), () => {
     now = time_now()
     expect hear("bay-a", here("r1", "ff", at: now)) == "accepted"
@@ -1603,7 +1603,7 @@ fn send_first(body: Str, obstacle: Obstacle) -> (Text, List<u8>) {
   (datagram, reply)
 }
 
-test "a copy changes nothing, however the first was answered and however long ago"
+test "a copy of an operator's datagram changes nothing, however and whenever it was first answered"
     with quota.SeenTags = Swamped {} {
   body = each("publish 2 g", "forget A", "preview g", "status")
   obstacle = each(Obstacle.all)
@@ -1737,7 +1737,7 @@ test "copies of a publication can't hold up the next one" {
   })
 }
 
-test "nor can copies of a preview" {
+test "copies of a preview can't hold up a publication" {
   with_server(() => {
     replies = send_copies(30, "operator", "preview small")
     expect replies.any(reply => reply.ends_with("error too_fast"))

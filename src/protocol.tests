@@ -25,7 +25,7 @@ expect parse_operator_request("publish 3 timings") == :publish(3, "timings")
 expect parse_operator_request("preview timings") == :preview("timings")
 expect parse_operator_request("forget r1") == :forget("r1")
 
-test "anything else is refused" {
+test "a unit's request that's incomplete, out of range or has an extra line isn't read" {
   body = each(
     "",
     "report 1 1 1",

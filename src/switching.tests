@@ -115,7 +115,7 @@ test "a terminal is refused exactly when the receipts so far call for it" (steps
   expect_answers_to_match(steps)
 }
 
-test "the same goes for any four receipts that are 12 seconds apart" {
+test "a terminal is refused exactly when any four receipts that are 12 seconds apart call for it" {
   expect_answers_to_match(List.filled_by(4, _ => {
     (has_left, is_empty) = each((false, false), (false, true), (true, false))
     Step { pause: 12, unit: each(0..3), has_left, age: 0, is_empty }
@@ -135,7 +135,7 @@ test "forgetting a bus never allows a switch that its receipts rule out" (
   }
 }
 
-test "nor does it change the answer for a fresh receipt, whatever the clocks say" (
+test "forgetting a bus doesn't change the answer for a fresh receipt, whatever the clocks say" (
   steps: List<(Step, Bool)>,
   fast_by: [ClockError; 3],
 ) {
