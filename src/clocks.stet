@@ -70,7 +70,7 @@ pub fn switch_after(
   request: SwitchRequest,
   now: Moment,
 ) {
-  require state.bus(request.bus).newest is none
+  require state.traffic.bus(request.bus).newest is none
 
   claim if succeeds and is_realistic(sightings) {
     any last in sightings {

@@ -195,7 +195,7 @@ fn World.tick(edit self) {
   }
 
   for bus in @buses {
-    outstanding = @state.bus(bus.name).outstanding(sample_rollout(piece_count))
+    outstanding = @state.traffic.bus(bus.name).outstanding(sample_rollout(piece_count))
     expect outstanding.count() == piece_count - bus.receipted
     expect outstanding.complement(piece_count).list().all(piece => bus.held.has(piece))
   }

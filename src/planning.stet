@@ -3,10 +3,10 @@
 import bitset { BitSet }
 import ./bus { Bus }
 import ./journey { Leg, Position, Visit }
-import ./network { Network }
 import ./ranking { Demand }
 import ./rollout { Rollout }
 import ./state { State }
+import ./traffic { RouteCopy }
 import ./unit { Unit }
 
 // A unit that hasn't reported for this long isn't counted on.
@@ -27,20 +27,19 @@ fn stock_at(state: State, rollout: Rollout, name: Str, now: Moment) -> BitSet {
   }) else BitSet.new()
 }
 
-// Returns a demand for each bus that passes the unit and has pieces outstanding.
+// Returns a demand for each bus that has pieces outstanding, on these routes through the unit.
 pub fn demands_at(
   state: State,
-  network: Network,
+  routes: [Frozen<RouteCopy>],
   rollout: Rollout,
   unit: Str,
   now: Moment,
 ) -> List<Demand> {
   var demands = List<Demand>()
-  for route in network.routes_through(unit) {
-    line = state.line(network, route)
-    legs = line.legs
+  for route in routes {
+    legs = route.legs
     stocks = legs.map(leg => stock_at(state, rollout, leg.unit, now))
-    for bus in line.buses {
+    for bus in route.buses {
       outstanding = bus.outstanding(rollout)
       if outstanding.is_empty() { continue }
       demands.push(match next_visit_of(bus, legs, now) {

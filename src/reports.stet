@@ -75,17 +75,22 @@ pub fn take_report(edit state: State, network: Network, caller: Caller, report: 
     verdicts.push(take_receipt(edit state, network, caller, receipt))
   }
 
-  state.keep_lines_through(network, caller.unit)
-  wanted = wanted_pieces(state, network, caller, report)
+  wanted = wanted_pieces(edit state, network, caller, report)
   unit = Unit(caller, report.space, state.release?.version else 0, wanted)
   state.put_unit(caller.unit, unit)
   Outcome { stock: unit.stock, file_size: state.release?.size else 0, verdicts }
 }
 
-fn wanted_pieces(state: State, network: Network, caller: Caller, report: Report) -> List<Size> {
+fn wanted_pieces(
+  edit state: State,
+  network: Network,
+  caller: Caller,
+  report: Report,
+) -> List<Size> {
   rollout = state.rollout() else return []
+  routes = state.routes_through(network, caller.unit)
   ranking.rank(
-    planning.demands_at(state, network, rollout, caller.unit, caller.received),
+    planning.demands_at(state, routes, rollout, caller.unit, caller.received),
     rollout.pieces_in(report.holding),
     report.space.slots(),
   )
@@ -116,13 +121,13 @@ fn take_receipt(edit state: State, network: Network, caller: Caller, receipt: Re
   route = network.route_of_bus.get(receipt.bus) else return :unknown_bus
   if not receipt.is_possible(state.release, caller.stamp) { return :impossible }
 
-  legs = state.legs_of(network, route)
-  previous = planning.position_of(state.bus(receipt.bus), legs)
+  legs = state.traffic.legs_of(network, route)
+  previous = planning.position_of(state.traffic.bus(receipt.bus), legs)
   contact = Heard { contact: receipt.contact, lag: caller.lag() }.by_server_clock()
   stop = journey.locate(legs, previous, contact)
   if not state.accept_receipt(network, receipt, caller.lag(), stop) { return :late }
   if stop is some(number) {
-    record_passages(edit state, route, legs, previous, Position { stop: number, contact })
+    record_passages(edit state, network, route, legs, previous, Position { stop: number, contact })
   }
 
   :accepted
@@ -130,6 +135,7 @@ fn take_receipt(edit state: State, network: Network, caller: Caller, receipt: Re
 
 fn record_passages(
   edit state: State,
+  network: Network,
   route: Str,
   legs: [Leg],
   previous: Position?,
@@ -137,13 +143,14 @@ fn record_passages(
 ) {
   if previous is some(from) {
     for stop in journey.missed_stops(legs, from, latest) {
-      state.add_passage((route, stop, legs[stop].unit), :missed)
+      state.add_passage(network, (route, stop, legs[stop].unit), :missed)
     }
   }
 
   // How long a bus stops isn't known until it leaves.
   if latest.contact.has_left {
-    state.add_passage((route, latest.stop, latest.contact.unit), :stopped(latest.contact.stopped))
+    stop = (route, latest.stop, latest.contact.unit)
+    state.add_passage(network, stop, :stopped(latest.contact.stopped))
   }
 }
 

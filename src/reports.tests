@@ -36,7 +36,7 @@ fn State.report(
 }
 
 fn State.outstanding(self, bus: Str) -> List<Size> {
-  @bus(bus).outstanding(sample_rollout(40)).list()
+  @traffic.bus(bus).outstanding(sample_rollout(40)).list()
 }
 
 // The bus leaves the depot at second 0, with nothing. It's due at a from 100 to 110, and at b
@@ -128,9 +128,9 @@ test "a forgotten bus's stopping times and misses stay, and its next receipt add
   state.forget(sample_network(), "r1", second(214))
   _ = state.report("depot", 440, 0, [receipt("r1", "depot", 440, [])])
 
-  expect state.history(("ring", 1, "a")).contact_chance() == 0.0
-  expect state.history(("ring", 2, "b")).usual_stop() == 3s
-  expect state.history(("ring", 3, "c")).contact_chance() == 1.0
+  expect state.traffic.history(("ring", 1, "a")).contact_chance() == 0.0
+  expect state.traffic.history(("ring", 2, "b")).usual_stop() == 3s
+  expect state.traffic.history(("ring", 3, "c")).contact_chance() == 1.0
 }
 
 // Both routes' laps take 440 seconds.
@@ -147,7 +147,7 @@ test "a bus that's unheard for a whole lap adds no miss, wherever it was and is 
     for receipts in [[here, left][..], [left][..]] {
       var state = copy before
       _ = state.report(to, arrives + 10, 0, receipts)
-      expect state.legs_of(sample_network(), route).all(leg => leg.contact_chance == 1.0)
+      expect state.traffic.legs_of(sample_network(), route).all(leg => leg.contact_chance == 1.0)
     }
   }
 }
@@ -155,7 +155,11 @@ test "a bus that's unheard for a whole lap adds no miss, wherever it was and is 
 // Of the last 16 buses to pass a, this many missed it, and the others stopped for this long.
 fn State.observe_a(edit self, misses: Int, stopped: Duration) {
   for i in 0..16 {
-    @add_passage(("ring", 1, "a"), if i < misses { :missed } else { :stopped(stopped) })
+    @add_passage(
+      sample_network(),
+      ("ring", 1, "a"),
+      if i < misses { :missed } else { :stopped(stopped) },
+    )
   }
 }
 

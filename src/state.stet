@@ -3,12 +3,12 @@ import sha256
 import server/saved_state
 import server/store
 import ./bus { Bus, Receipt, SwitchRequest }
-import ./history { History, Passage }
-import ./journey { Leg }
+import ./history { Passage }
 import ./network { Network }
 import ./refusal { Refusal }
 import ./release { chunk_size, ChunkOffset, piece_size, Release, Version }
 import ./rollout { are_digests_of, Earlier, Rollout }
+import ./traffic { RouteCopy, StopKey, Traffic }
 import ./unit { Caller, Unit }
 
 data Piece { bytes: List<u8> }
@@ -17,27 +17,15 @@ data Piece { bytes: List<u8> }
 // every change.
 const earlier_key = 0
 
-// A stop's route, its number on the route, and its unit. With the unit in it, a stop that an edit
-// of the route has moved starts afresh.
-pub type StopKey = (Text, Int, Text)
-
-// A route's stops and buses, in the network's order, as the saved rows have them.
-pub data Line { legs: List<Leg>, buses: List<Bus> }
-
 pub type State {
   pub readonly release: Release? = none,  // the version that's being rolled out
   pieces: store.Table<Int, Piece> = store.Table(),
   earlier: store.Table<Int, List<Earlier>> = store.Table(),
-  buses: store.Table<Text, Bus> = store.Table(),
+  pub readonly traffic: Traffic = Traffic.new(),
   units: store.Table<Text, Unit> = store.Table(),
-  histories: store.Table<StopKey, History> = store.Table(),
-
-  // A report plans with over a thousand stops and buses, and changes only a few. So each route's
-  // are kept until one of them changes. The network changes only at a restart, which empties this.
-  lines: store.Table<Text, Frozen<Line>, store.Unsaved> = store.Table(),
 }
 
-pub State is store.Tables
+pub State is store.Tables { traffic as store.flat }
 
 pub const database = saved_state.Database<State>.new()
 
@@ -57,13 +45,13 @@ pub State is saved_state.Stored {
 
     // So a new version starts with no bus listing its pieces, or running it.
     published = after.release?.version else 0
-    is_published = after.buses.all_new_values(
-      before.buses,
+    is_published = after.traffic.buses.all_new_values(
+      before.traffic.buses,
       bus => bus.confirmed.version,
       version => version <= published,
     )
-      and after.buses.all_new_values(
-        before.buses,
+      and after.traffic.buses.all_new_values(
+        before.traffic.buses,
         bus => bus.running,
         version => version <= published,
       )
@@ -71,7 +59,7 @@ pub State is saved_state.Stored {
     proved require kept_versions
 
     now = tx.now
-    is_earned = after.buses.all_changes(before.buses, (_, old_bus, new_bus) => {
+    is_earned = after.traffic.buses.all_changes(before.traffic.buses, (_, old_bus, new_bus) => {
       (new_bus?.may_switch_to else 0) == (old_bus?.may_switch_to else 0)
         or (new_bus is some(forgotten) and forgotten.is_blank())
         or (new_bus is some(bus)
@@ -164,12 +152,7 @@ pub fn State.publish(edit self, release: Release, contents: [u8]) {
 
   claim if is_higher { (old self).is_followed_by(@earlier_versions(), contents) }
 
-  // Publishing changes no bus's list of pieces.
-  claim every name: Text, version: Int, piece: Int {
-    @has_confirmed(name, version, piece) == old @has_confirmed(name, version, piece)
-  }
-
-  // Nor does it give a permission, or change a bus in any other way.
+  // Publishing changes no bus's list of pieces, its permission or anything else about it.
   claim every name: Text { identical(@saved_bus(name), old @saved_bus(name)) }
 
   if @release is some(current) {
@@ -209,18 +192,10 @@ pub fn State.chunk(self, version: Version, offset: ChunkOffset) -> List<u8> {
 
 // ## Buses
 
-// A bus has no row until it's first heard or forgotten.
-pub fn State.bus(self, name: Str) -> Bus { @buses.get(name) else Bus.new() }
-
-fn State.put_bus(edit self, network: Network, name: Str, take bus: Bus) {
-  @buses.put(name, bus)
-  if network.route_of_bus.get(name) is some(route) { @lines.remove(route) }
-}
-
-pub spec fn State.saved_bus(self, name: Text) -> Bus { @buses.row(name) else Bus.new() }
+pub spec fn State.saved_bus(self, name: Text) -> Bus { @traffic.buses.row(name) else Bus.new() }
 
 pub spec fn State.has_confirmed(self, name: Text, version: Int, piece: Int) -> Bool {
-  @buses.row(name) is some(bus) and bus.has_confirmed(version, piece)
+  @traffic.buses.row(name) is some(bus) and bus.has_confirmed(version, piece)
 }
 
 // Returns false if the receipt is late.
@@ -245,11 +220,11 @@ pub fn State.accept_receipt(
     @saved_bus(name).may_switch_to == (old self).saved_bus(name).may_switch_to
   }
 
-  claim @buses.differs_only_at(old @buses, receipt.bus)
+  claim @traffic.buses.differs_only_at(old @traffic.buses, receipt.bus)
 
-  var bus = @bus(receipt.bus)
+  var bus = @traffic.bus(receipt.bus)
   is_newest = bus.accept(network, @release, receipt, lag, stop)
-  @put_bus(network, receipt.bus, bus)
+  @traffic.put(network, :bus(receipt.bus, bus))
   is_newest
 }
 
@@ -282,9 +257,9 @@ pub fn State.allow_switch(
   }
 
   if not network.route_of_bus.has(request.bus) { fail Refusal.unknown_bus }
-  var bus = @bus(request.bus)
+  var bus = @traffic.bus(request.bus)
   bus.allow_switch(network, @current_release(), caller, request, now)
-  @put_bus(network, request.bus, bus)
+  @traffic.put(network, :bus(request.bus, bus))
 }
 
 pub fn State.forget(edit self, network: Network, name: Str, now: Moment) {
@@ -305,12 +280,13 @@ pub fn State.forget(edit self, network: Network, name: Str, now: Moment) {
     if fails or other != name { identical(@saved_bus(other), old @saved_bus(other)) }
   }
 
-  claim identical(self, State { ..old self, buses: @buses, lines: @lines })
+  claim identical(self, State { ..old self, traffic: @traffic })
+  claim identical(@traffic.histories, old @traffic.histories)
 
   if not network.route_of_bus.has(name) { fail Refusal.unknown_bus }
-  var bus = @bus(name)
+  var bus = @traffic.bus(name)
   bus.forget(network, now)
-  @put_bus(network, name, bus)
+  @traffic.put(network, :bus(name, bus))
 }
 
 // ## Units
@@ -325,44 +301,17 @@ pub fn State.read_unit<R: Owned>(self, name: Str, look: fn(Unit) -> R) -> R? {
 
 pub fn State.put_unit(edit self, name: Str, take unit: Unit) { @units.put(name, unit) }
 
-// ## Stops
-
-pub fn State.history(self, stop: StopKey) -> History { @histories.get(stop) else History.new() }
-
-pub fn State.add_passage(edit self, stop: StopKey, passage: Passage) {
-  var history = @history(stop)
-  history.add(passage)
-  @histories.put(stop, history)
-  @lines.remove(stop.0)
-}
-
 // ## Routes
 
-pub fn State.legs_of(self, network: Network, route: Str) -> List<Leg> {
-  var legs = List<Leg>()
-  for number, stop in network.route(route).stops {
-    history = @history((route, number, stop.unit))
-    legs.push(Leg {
-      unit: stop.unit,
-      travel: Duration.from_seconds(stop.travel_seconds),
-      stopping: history.usual_stop(),
-      bytes_per_second: network.radio(stop.unit).bytes_per_second,
-      contact_chance: history.contact_chance(),
-    })
-  }
-
-  legs
+pub fn State.add_passage(edit self, network: Network, stop: StopKey, passage: Passage) {
+  var history = @traffic.history(stop)
+  history.add(passage)
+  @traffic.put(network, :history(stop, history))
 }
 
-pub fn State.line(self, network: Network, route: Str) -> Frozen<Line> {
-  @lines.get(route) else Frozen.of(Line {
-    legs: @legs_of(network, route),
-    buses: network.route(route).buses.map(name => @bus(name)),
-  })
-}
+pub fn State.routes_through(edit self, network: Network, unit: Str) -> List<Frozen<RouteCopy>> {
+  var routes = List<Frozen<RouteCopy>>()
+  for route in network.routes_through(unit) { routes.push(@traffic.copy_of(network, route)) }
 
-pub fn State.keep_lines_through(edit self, network: Network, unit: Str) {
-  for route in network.routes_through(unit) {
-    if not @lines.has(route) { @lines.put(route, @line(network, route)) }
-  }
+  routes
 }

@@ -44,9 +44,9 @@ fn State.permit(edit self, at: Int, version: Version) {
   caller = Caller { unit: "depot", address: "", stamp: second(at), received: second(at) }
   request = SwitchRequest { bus: "r1", version, digest: release.digest }
   @hear(at_depot(at, version))
-  var bus = @bus("r1")
+  var bus = @traffic.bus("r1")
   bus.allow_switch(sample_network(), release, caller, request, second(at))
-  @buses.put("r1", bus)
+  @traffic.put(sample_network(), :bus("r1", bus))
 }
 
 test "only a complete bus that's in range gets a permission" {

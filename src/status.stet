@@ -44,7 +44,7 @@ pub fn of_fleet(state: State, network: Network) -> FleetStatus {
   }
 
   for name, _ in network.route_of_bus {
-    match stage_of(state.bus(name), rollout) {
+    match stage_of(state.traffic.bus(name), rollout) {
       :collecting => status.collecting += 1
       :complete => status.complete += 1
       :switched => status.switched += 1
@@ -55,7 +55,7 @@ pub fn of_fleet(state: State, network: Network) -> FleetStatus {
 }
 
 fn total_outstanding(state: State, network: Network, rollout: Rollout) -> Int {
-  network.route_of_bus.keys().sum(name => state.bus(name).outstanding(rollout).count())
+  network.route_of_bus.keys().sum(name => state.traffic.bus(name).outstanding(rollout).count())
 }
 
 // What a publication would cost, in pieces.
@@ -103,7 +103,7 @@ pub fn of_bus(state: State, network: Network, name: Str, now: Moment) -> BusStat
 
   route = network.route_of_bus.get(name) else fail Refusal.unknown_bus
   rollout = state.current_rollout()
-  bus = state.bus(name)
+  bus = state.traffic.bus(name)
   var status = BusStatus {
     route,
     stage: stage_of(bus, rollout),
@@ -115,7 +115,7 @@ pub fn of_bus(state: State, network: Network, name: Str, now: Moment) -> BusStat
 
   if status.stage is :switched { return status }
 
-  legs = state.legs_of(network, route)
+  legs = state.traffic.legs_of(network, route)
   services = legs.map(leg => service_at(state, network, leg.unit, now))
   var visit = planning.next_visit_of(bus, legs, now) else return status
   if status.stage is :collecting {

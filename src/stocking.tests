@@ -29,7 +29,7 @@ fn World.legs(self, route: Str) -> List<Leg> {
   stops = @network.route(route).stops
   List.filled_by(stops.size, number => {
     stop = stops[number]
-    history = @state.history((route, number, stop.unit))
+    history = @state.traffic.history((route, number, stop.unit))
     Leg {
       unit: stop.unit,
       travel: 1s * stop.travel_seconds,
@@ -47,7 +47,7 @@ fn World.counted_on(self, name: Str) -> BitSet {
 }
 
 fn World.want(self, name: Str, legs: [Leg], unit: Str) -> Want {
-  bus = @state.bus(name)
+  bus = @state.traffic.bus(name)
   outstanding = bus.outstanding(@state.current_rollout()).list()
   var visit = planning.next_visit_of(bus, legs, @now) else {
     leg = legs.first_where(leg => leg.unit == unit) else panic("the unit is on the route")
