@@ -10,41 +10,47 @@ import tasks
 import server/saved_state
 import ./bus { Bus }
 import ./client
+import ./copies
 import ./envelope { Key }
 import ./network { Network, NetworkFile, Problem }
-import ./orders
-import ./protocol { UnitRequest }
+import ./protocol { OperatorRequest, UnitRequest }
 import ./reports
 import ./requests { Context }
 import ./server
 import ./state { database, State }
 import ./unit { Caller }
 
-// **Nobody can publish a file, or speak for a unit, without the key for it.** What's carried out
-// is the request that was signed.
+// **Nobody can publish a file, forget a bus or speak for a unit without the key for it.** What's
+// carried out is the request that was signed.
 claim before requests.publish(_, version, file) inside server.handle_datagram {
+  operator_signed(:publish(version, file))
+}
+
+claim before requests.forget(_, bus) inside server.handle_datagram { operator_signed(:forget(bus)) }
+
+claim before requests.answer_report(_, caller, report) inside server.handle_datagram {
+  unit_signed(caller, :report(report))
+}
+
+claim before requests.answer_switch(_, caller, request) inside server.handle_datagram {
+  unit_signed(caller, :switch(request))
+}
+
+spec fn operator_signed(request: OperatorRequest) -> Bool {
   any envelope.open_request returned some(signed) {
     signed.caller == "operator"
-      and any protocol.parse_operator_request(body) returned some(:publish(number, name)) {
-        body == signed.body and number == version and name == file
+      and any protocol.parse_operator_request(body) returned some(parsed) {
+        body == signed.body and parsed == request
       }
   }
 }
 
-claim before requests.answer_report(_, caller, report) inside server.handle_datagram {
-  was_signed(caller, :report(report))
-}
-
-claim before requests.answer_switch(_, caller, request) inside server.handle_datagram {
-  was_signed(caller, :switch(request))
-}
-
-// **Only the operator can forget a bus,** and it's the bus that was named.
-claim before requests.forget(_, bus) inside server.handle_datagram {
+spec fn unit_signed(caller: Caller, request: UnitRequest) -> Bool {
   any envelope.open_request returned some(signed) {
-    signed.caller == "operator"
-      and any protocol.parse_operator_request(body) returned some(:forget(name)) {
-        body == signed.body and name == bus
+    signed.caller == caller.unit
+      and signed.stamp == caller.stamp
+      and any protocol.parse_unit_request(unit, body) returned some(parsed) {
+        unit == signed.caller and body == signed.body and identical(parsed, request)
       }
   }
 }
@@ -54,24 +60,9 @@ claim before requests.forget(_, bus) inside server.handle_datagram {
 claim before requests.publish(_, _, _) inside server.handle_datagram { was_first() }
 claim before requests.forget(_, _) inside server.handle_datagram { was_first() }
 
-// A tag is noted before anything can refuse its request.
-claim before requests.answer(_, _, request) inside server.handle_datagram {
-  any orders.is_copy(noted) returned false { noted.tag == request.tag }
-}
-
 spec fn was_first() -> Bool {
   any envelope.open_request returned some(signed) {
-    any orders.SeenOrders.add(tag) returned true { tag == signed.tag }
-  }
-}
-
-spec fn was_signed(caller: Caller, request: UnitRequest) -> Bool {
-  any envelope.open_request returned some(signed) {
-    signed.caller == caller.unit
-      and signed.stamp == caller.stamp
-      and any protocol.parse_unit_request(unit, body) returned some(parsed) {
-        unit == signed.caller and body == signed.body and identical(parsed, request)
-      }
+    any copies.Seen.add_order(tag) returned true { tag == signed.tag }
   }
 }
 

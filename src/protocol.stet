@@ -16,6 +16,9 @@ pub type OperatorRequest =
   | fleet_status
   | bus_status(bus: Text)
 
+// An order changes what's saved, so each of its datagrams may be carried out only once.
+pub fn OperatorRequest.is_order(self) -> Bool { self is :publish(_, _) | :forget(_) }
+
 pub type UnitRequest =
   | report(Report)
   | fetch(version: Version, offset: ChunkOffset)

@@ -7,6 +7,7 @@ import sha256
 import server/rules
 import server/saved_state { Database }
 import ./bus { SwitchRequest }
+import ./copies { Seen }
 import ./envelope { Envelope }
 import ./network { Network, operator }
 import ./pieces
@@ -21,9 +22,21 @@ import ./unit { Caller, max_clock_error }
 
 pub data Context { network: Network, inbox: Path }
 
-pub fn answer(context: Context, address: Str, envelope: Envelope) -> List<u8> {
+// An order's datagram has come before.
+type RepeatedOrder {}
+
+// Returns none if there's to be no reply.
+pub fn answer(context: Context, address: Str, envelope: Envelope) -> List<u8>? {
+  // **An order's tag is noted however it's answered,** since even a refused one's copy might be
+  // carried out later.
+  claim if envelope.caller == "operator"
+      and protocol.parse_operator_request(envelope.body) is some(:publish(_, _) | :forget(_)) {
+    Seen.add_order(envelope.tag) called
+  }
+
   carry_out(context, address, envelope) catch e {
     match e {
+      RepeatedOrder(_) => return none
       Refusal(refusal) => refuse(refusal)
       error.Error(failure) => {
         Log.line("a request failed: {failure}")
@@ -45,12 +58,10 @@ fn carry_out(context: Context, address: Str, envelope: Envelope) -> List<u8> {
       and any Clock.now returned time { time - 30s <= envelope.stamp <= time + 30s }
   }
 
-  now = Clock.now()
-  if not (now - max_clock_error <= envelope.stamp <= now + max_clock_error) {
-    fail Refusal.bad_clock
-  }
-
   if envelope.caller == operator { return answer_operator(context, envelope).into_bytes() }
+
+  now = Clock.now()
+  check_stamp(envelope, now)
   if not context.network.units.has(envelope.caller) { fail Refusal.forbidden }
   answer_unit(
     context.network,
@@ -59,20 +70,30 @@ fn carry_out(context: Context, address: Str, envelope: Envelope) -> List<u8> {
   )
 }
 
+fn check_stamp(envelope: Envelope, now: Moment) {
+  if not (now - max_clock_error <= envelope.stamp <= now + max_clock_error) {
+    fail Refusal.bad_clock
+  }
+}
+
 // ## The operator
 
 fn answer_operator(context: Context, envelope: Envelope) -> Text {
-  match protocol.parse_operator_request(envelope.body) else fail Refusal.malformed {
+  request = protocol.parse_operator_request(envelope.body)
+  if request?.is_order() == true and not Seen.add_order(envelope.tag) { fail RepeatedOrder {} }
+
+  check_stamp(envelope, Clock.now())
+  match request else fail Refusal.malformed {
     :publish(version, file) => {
-      quota.spend(quota.publications, envelope)
+      quota.spend(quota.orders, envelope)
       publish(context.inbox, version, file)
     }
     :preview(file) => {
-      quota.spend(quota.publications, envelope)
+      quota.spend(quota.previews, envelope)
       preview(context, file)
     }
     :forget(bus) => {
-      quota.spend(quota.publications, envelope)
+      quota.spend(quota.orders, envelope)
       forget(context.network, bus)
     }
     :fleet_status => {

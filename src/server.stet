@@ -3,7 +3,6 @@ import net
 import settings
 import tasks
 import ./envelope
-import ./orders
 import ./requests { Context }
 
 const max_datagram_size = 8_192
@@ -45,10 +44,9 @@ fn handle_datagram(
 ) {
   // A stranger gets no reply, since its address may be forged.
   request = envelope.open_request(secret, datagram.bytes) else return
-  if orders.is_copy(request) { return }
 
   sender = datagram.sender.endpoint() else panic("a UDP sender has an address")
-  reply = requests.answer(context, "{sender.address}", request)
+  reply = requests.answer(context, "{sender.address}", request) else return
 
   // If the reply is lost, the caller asks again.
   _ = Udp.reply(socket, datagram.sender, request.seal_reply(reply))

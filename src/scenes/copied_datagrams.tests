@@ -1,12 +1,12 @@
 // Anyone can copy a datagram, and send it again.
 import tasks
 import server/scenarios { move_clock, set_disk_fault, wait, write_file }
+import ../copies
 import ../envelope
 import ../main {
   ask_to_switch, call, digest_of, fleet, forget, four_pieces, hear, here, key_of, report, send,
   send_copies, status_of, timing_file, with_rollout, with_server,
 }
-import ../quota
 import ../samples { lettered, one_line }
 import ../status { BusStatus }
 
@@ -48,13 +48,6 @@ test "a copy of a `forget` doesn't wipe what the bus has gained since" {
   })
 }
 
-// Stands for a server that's so busy that the quotas have forgotten each request by the next.
-type Swamped {}
-
-Swamped is quota.SeenTags {
-  fn add(self, _tag: Int) -> Bool { true }
-}
-
 // What's in the way when a datagram first arrives.
 type Obstacle = nothing | missing_file | fast_clock | spent_quota | full_disk
 
@@ -73,8 +66,9 @@ fn send_first(body: Str, obstacle: Obstacle) -> (Text, List<u8>) {
   (datagram, reply)
 }
 
+// Only one other request is remembered, which stands for a server that's very busy.
 test "a copy of an operator's datagram changes nothing, however and whenever it was first answered"
-    with quota.SeenTags = Swamped {} {
+    with copies.Seen = copies.Tags.new(1) {
   body = each("publish 2 g", "forget A", "preview g", "status")
   obstacle = each(Obstacle.all)
   with_rollout(one_line(), four_pieces(), () => {
