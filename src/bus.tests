@@ -1,5 +1,5 @@
 import ./rollout { Earlier }
-import ./samples { receipt, sample_network, sample_release, sample_rollout, second }
+import ./samples { calling, receipt, sample_network, sample_release, sample_rollout, second }
 
 fn Bus.hear(edit self, heard: Receipt, lag: Duration = 0s) -> Bool {
   @accept(sample_network(), sample_release(4), heard, lag, none)
@@ -52,13 +52,7 @@ test "a terminal whose clock is slow has that much less time to ask" {
 }
 
 fn Bus.ask_at(edit self, now: Int, slow_by: Int) {
-  caller = Caller {
-    unit: "depot",
-    address: "",
-    stamp: second(now - slow_by),
-    received: second(now),
-  }
-
+  caller = calling("depot", second(now), fast_by: -1s * slow_by)
   request = SwitchRequest { bus: "r1", version: 1, digest: sample_release(1).digest }
   @allow_switch(sample_network(), sample_release(1), caller, request, second(now))
 }

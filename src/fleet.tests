@@ -7,13 +7,11 @@ import ./bus { Receipt, SwitchRequest }
 import ./contact { Contact }
 import ./network { Network, NetworkFile, Radio, Route, Stop }
 import ./pieces { Holding }
-import ./protocol { Report }
 import ./release { piece_size }
-import ./reports
-import ./samples { sample_release, sample_rollout, second }
+import ./samples { calling, published_state, sample_release, sample_rollout, second, send_report }
 import ./state { State }
 import ./status
-import ./unit { Caller, Space }
+import ./unit { Caller }
 
 const piece_count = 120
 const travel_seconds = 90
@@ -73,12 +71,10 @@ fn new_world(seed: Int, obeys_server: Bool = true) -> World {
     }
   }
 
-  var state = State.new()
-  state.publish(sample_release(piece_count), List.filled(piece_count * piece_size, u8(0)))
   World {
     rng: random.new(seed),
     network: Network(file),
-    state,
+    state: published_state(piece_count),
     units: List.filled(usual_stop_seconds.size, RealUnit {}),
     buses,
     obeys_server,
@@ -90,25 +86,17 @@ fn holding(pieces: Set<Int>) -> Holding {
 }
 
 fn World.caller(self, unit: Int) -> Caller {
-  Caller {
-    unit: "u{unit}",
-    address: "",
-    stamp: second(@now) + @units[unit].fast_by,
-    received: second(@now),
-  }
+  calling("u{unit}", second(@now), @units[unit].fast_by)
 }
 
 fn World.report(edit self, number: Int) {
   if @rng.chance(0.1) { return }  // The request is lost.
   if @rng.chance(0.02) { @units[number].slots = @rng.between(8, 24) }
   unit = copy @units[number]
-  report = Report {
-    space: Space { free: unit.slots * piece_size + @rng.below(piece_size), used: 0 },
-    holding: holding(unit.held),
-    receipts: unit.unsent,
-  }
-
-  stock = reports.take_report(edit @state, @network, @caller(number), report).stock.pieces.list()
+  free = unit.slots * piece_size + @rng.below(piece_size)
+  outcome =
+    send_report(edit @state, @network, @caller(number), unit.unsent, free, holding(unit.held))
+  stock = outcome.stock.pieces.list()
   expect stock.size <= unit.slots
   for receipt in unit.unsent {
     edit bus = @buses.first_where(bus => bus.name == receipt.bus) else panic("it's in the fleet")

@@ -1,8 +1,9 @@
 // These tests follow one bus, r1, around the ring, with a file of 40 pieces. The other buses
 // already have it all.
-import ./samples { receipt, sample_network, sample_release, sample_rollout, second }
+import ./samples {
+  calling, published_state, receipt, sample_network, sample_rollout, second, send_report,
+}
 import ./status { Place }
-import ./unit { Space }
 
 fn span(from: Size, to: Size) -> List<Size> { List.filled_by(to - from, i => from + i) }
 
@@ -16,21 +17,13 @@ fn State.report(
   receipts: List<Receipt> = [],
   fast_by: Duration = 0s,
 ) -> List<Size> {
-  report = Report {
-    space: Space { free: slots * piece_size, used: 0 },
-    holding: Holding {},
-    receipts: receipts.map(made => Receipt {
-      ..made,
-      contact: Contact { ..made.contact, at: made.contact.at + fast_by },
-    }),
-  }
+  dated = receipts.map(made => Receipt {
+    ..made,
+    contact: Contact { ..made.contact, at: made.contact.at + fast_by },
+  })
 
-  outcome = take_report(
-    edit self,
-    sample_network(),
-    Caller { unit, address: "", stamp: second(at) + fast_by, received: second(at) },
-    report,
-  )
+  caller = calling(unit, second(at), fast_by)
+  outcome = send_report(edit self, sample_network(), caller, dated, slots * piece_size)
   expect outcome.verdicts.all(verdict => verdict is :accepted)
   outcome.stock.pieces.list()
 }
@@ -42,8 +35,7 @@ fn State.outstanding(self, bus: Str) -> List<Size> {
 // The bus leaves the depot at second 0, with nothing. It's due at a from 100 to 110, and at b
 // at 210.
 fn after_leaving_depot() -> State {
-  var state = State.new()
-  state.publish(sample_release(40), List.filled(40 * piece_size, u8(0)))
+  var state = published_state(40)
   _ = state.report("depot", 0, 0, [
     receipt("r1", "depot", 0, []),
     receipt("r2", "depot", 0, span(0, 40)),

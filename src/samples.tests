@@ -1,11 +1,15 @@
-// The networks, files and receipts that tests share.
+// The networks, files and reports that tests share.
 import bitset { BitSet }
 import ./bus { Receipt }
 import ./contact { Contact }
 import ./network { Network, NetworkFile, Radio, Route, Stop }
 import ./pieces { Holding }
+import ./protocol { Report }
 import ./release { piece_size, Release }
+import ./reports { Outcome }
 import ./rollout { Rollout }
+import ./state { State }
+import ./unit { Caller, Space }
 
 // ## Networks
 
@@ -70,12 +74,19 @@ pub fn sample_rollout(piece_count: Int) -> Rollout {
   Rollout { release: sample_release(piece_count) }
 }
 
+// Version 1 is `sample_release`, and all of its bytes are 0.
+pub fn published_state(piece_count: Int) -> State {
+  var state = State.new()
+  state.publish(sample_release(piece_count), List.filled(piece_count * piece_size, u8(0)))
+  state
+}
+
 // Returns a file that has a whole piece for each letter, which is filled with that letter.
 pub fn lettered(letters: Str) -> List<u8> {
   letters.bytes.flat_map(letter => List.filled(piece_size, letter))
 }
 
-// ## Receipts
+// ## Reports
 
 pub fn second(number: Int) -> Moment { Moment.from_seconds(number) }
 
@@ -93,4 +104,21 @@ pub fn receipt(
     running: 0,
     holding: Holding { version: 1, pieces: BitSet.of(pieces) },
   }
+}
+
+// A request that arrives at once, from a unit whose clock adds `fast_by` to the true time.
+pub fn calling(unit: Str, now: Moment, fast_by: Duration = 0s) -> Caller {
+  Caller { unit, address: "", stamp: now + fast_by, received: now }
+}
+
+pub fn send_report(
+  edit state: State,
+  network: Network,
+  caller: Caller,
+  receipts: [Receipt],
+  free: Size = 0,
+  holding: Holding = Holding {},
+) -> Outcome {
+  report = Report { space: Space { free, used: 0 }, holding, receipts }
+  reports.take_report(edit state, network, caller, report)
 }

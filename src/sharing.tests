@@ -4,14 +4,11 @@ import random
 import ./bus { SwitchRequest }
 import ./network { Network }
 import ./pieces { Holding }
-import ./protocol { Report }
 import ./refusal { Refusal }
 import ./release { piece_size, Release }
-import ./reports
-import ./samples { receipt, sample_network, second }
+import ./samples { calling, receipt, sample_network, second, send_report }
 import ./state { State }
 import ./status
-import ./unit { Caller, Space }
 
 const buses = ["r1", "r2", "s1"]
 const max_file_pieces = 4
@@ -95,9 +92,8 @@ fn World.hear(edit self) {
   var made = receipt(bus, "depot", @now, [], has_left: false)
   made.holding = listed
   made.running = @rng.below(@version() + 1)
-  caller = Caller { unit: "depot", address: "", stamp: second(@now), received: second(@now) }
-  report = Report { space: Space { free: 0, used: 0 }, holding: Holding {}, receipts: [made] }
-  expect reports.take_report(edit @state, @network, caller, report).verdicts == [:accepted]
+  caller = calling("depot", second(@now))
+  expect send_report(edit @state, @network, caller, [made]).verdicts == [:accepted]
   @listed[bus] = listed
 
   request = SwitchRequest { bus, version: @version(), digest: @state.current_release().digest }

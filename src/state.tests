@@ -1,5 +1,5 @@
 // These tests break the rules in `State.rules` on purpose, which the requests never do.
-import ./samples { receipt, sample_network, second }
+import ./samples { calling, receipt, sample_network, second }
 
 // Returns whether the rules allow this edit of a State that has version 2.
 fn is_allowed<E>(make_edit: fn(edit State) fails E) -> Bool {
@@ -41,7 +41,7 @@ test "no bus is ahead of the published version" {
 // Gives r1 a permission as if that were the time and the published version.
 fn State.permit(edit self, at: Int, version: Version) {
   release = Release(version, "green")
-  caller = Caller { unit: "depot", address: "", stamp: second(at), received: second(at) }
+  caller = calling("depot", second(at))
   request = SwitchRequest { bus: "r1", version, digest: release.digest }
   @hear(at_depot(at, version))
   var bus = @traffic.bus("r1")

@@ -6,12 +6,9 @@ import ./journey { Leg }
 import ./network { Network, NetworkFile, Radio, Route, Stop }
 import ./pieces { Holding }
 import ./planning
-import ./protocol { Report }
 import ./release { piece_size, Release }
-import ./reports
-import ./samples { receipt, second }
+import ./samples { calling, receipt, second, send_report }
 import ./state { State }
-import ./unit { Caller, Space }
 
 // A set of this many pieces takes several words, and only part of the last.
 const piece_count = 200
@@ -152,10 +149,8 @@ fn World.report(edit self) {
 
   slots = Size(@rng.below(piece_count / 2))
   holding = @draw_holding()
-  caller = Caller { unit, address: "", stamp: @now, received: @now }
-  space = Space { free: slots * piece_size, used: 0 }
-  outcome =
-    reports.take_report(edit @state, @network, caller, Report { space, holding, receipts: [heard] })
+  caller = calling(unit, @now)
+  outcome = send_report(edit @state, @network, caller, [heard], slots * piece_size, holding)
   expect outcome.stock.pieces.list() == @expected_stock(unit, slots, holding)
 }
 

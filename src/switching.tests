@@ -2,15 +2,13 @@
 // receipt. The bus is r1, and the file has one piece.
 import ./bus { SwitchRequest }
 import ./network { Network }
-import ./pieces { Holding }
-import ./protocol { Report }
 import ./refusal { Refusal }
-import ./release { piece_size }
-import ./reports
-import ./samples { receipt, sample_release, second, two_bays }
+import ./samples {
+  calling, published_state, receipt, sample_release, second, send_report, two_bays,
+}
 import ./state { State }
 import ./status
-import ./unit { Caller, Space }
+import ./unit { Caller }
 
 const terminals = ["bay-a", "bay-b"]
 const units = ["bay-a", "bay-b", "calle-170"]
@@ -24,25 +22,23 @@ type ClockError = Int where -30 <= it <= 30
 data Step { pause: Pause, unit: UnitNumber, has_left: Bool, age: Age, is_empty: Bool }
 
 // A receipt, with its true time.
-data Heard { unit: Text, at: Moment, has_left: Bool, is_empty: Bool }
+data TrueReceipt { unit: Text, at: Moment, has_left: Bool, is_empty: Bool }
 
 data World {
   network: Network,
   state: State,
   fast_by: [ClockError; 3],
   now: Moment = second(0),
-  heard: List<Heard> = [],
+  heard: List<TrueReceipt> = [],
 }
 
 fn new_world(fast_by: [ClockError; 3] = [0; 3]) -> World {
-  var state = State.new()
-  state.publish(sample_release(1), List.filled(piece_size, u8(0)))
-  World { network: Network(two_bays()), state, fast_by }
+  World { network: Network(two_bays()), state: published_state(1), fast_by }
 }
 
 fn World.caller(self, unit: Str) -> Caller {
   number = units.find_where(name => name == unit) else panic("it's in the network")
-  Caller { unit, address: "", stamp: @now + 1s * @fast_by[number], received: @now }
+  calling(unit, @now, 1s * @fast_by[number])
 }
 
 fn World.hear(edit self, unit: Str, has_left: Bool, age: Duration, is_empty: Bool = false) {
@@ -50,9 +46,8 @@ fn World.hear(edit self, unit: Str, has_left: Bool, age: Duration, is_empty: Boo
   var made = receipt("r1", unit, 0, [0], has_left: has_left)
   if is_empty { made.holding.pieces.clear() }
   made.contact.at = caller.stamp - age
-  @heard.push(Heard { unit, at: @now - age, has_left, is_empty })
-  report = Report { space: Space { free: 0, used: 0 }, holding: Holding {}, receipts: [made] }
-  _ = reports.take_report(edit @state, @network, caller, report)
+  @heard.push(TrueReceipt { unit, at: @now - age, has_left, is_empty })
+  _ = send_report(edit @state, @network, caller, [made])
 }
 
 fn World.take_step(edit self, step: Step) {
