@@ -7,8 +7,6 @@ It does that for buses that have half of the pieces, for buses that have none, a
 that has been running long enough to have a full history at every stop.
 """
 import contextlib
-import hashlib
-import json
 import os
 import resource
 import selectors
@@ -69,22 +67,11 @@ def fill_histories(network):
 
 
 def keeps_up(title, draw_pieces, has_histories=False):
-    network = city.make_network()
-    with open("network.json", "w") as file:
-        json.dump(network, file)
-    contents = city.rng.randbytes(city.PIECES * city.PIECE_SIZE)
-
-    server = city.start_server()
-    try:
+    with city.City() as running:
         if has_histories:
-            fill_histories(network)
-        city.publish(contents, hashlib.sha256(contents).hexdigest())
-        held, ahead = city.report_every_bus(network, draw_pieces)
-        city.restock_together(network["units"])
-        delays, refusals = time_replies(city.rush_hour(network, held, ahead))
-    finally:
-        server.kill()
-        server.wait()
+            fill_histories(running.network)
+        city.begin_rollout(running, draw_pieces)
+        delays, refusals = time_replies(city.rush_hour(running))
 
     lost, slow = RATE * SECONDS - len(delays), sum(delay > 1 for delay in delays)
     typical, most, worst = (1000 * delays[(len(delays) - 1) * n // 100] for n in (50, 99, 100))

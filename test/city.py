@@ -27,6 +27,8 @@ RUSH_HOUR_RATE = 300  # requests a second, of which 200 are reports
 rng = random.Random(1)
 
 
+# ## The protocol
+
 def open_socket(host="127.0.0.1", timeout=60):
     opened = socket.socket(socket.AF_INET, socket.SOCK_DGRAM)
     opened.bind((host, 0))
@@ -66,6 +68,10 @@ def call(caller, body, over=connection):
     return receive(*send(caller, body, over), over)
 
 
+def status(bus=""):
+    return json.loads(call("operator", f"status {bus}".strip()))
+
+
 def report(unit, receipts=(), over=connection, version=1):
     """Returns how many pieces the unit is assigned."""
     time.sleep(0.001)  # Each of a unit's reports needs a later stamp than the one before.
@@ -75,6 +81,8 @@ def report(unit, receipts=(), over=connection, version=1):
     assert verdicts == "receipts" + " accepted" * len(receipts), verdicts
     return bin(int(stock.split()[3], 16)).count("1")
 
+
+# ## The city
 
 def make_network():
     """A quarter of the routes share one terminal, which so has 2,500 buses to plan for."""
@@ -101,72 +109,102 @@ def start_server():
     return server
 
 
-def timed(title, work):
+class City:
+    """Keeps its files in the current folder, and has a server running inside a `with`."""
+
+    def __init__(self):
+        self.network = make_network()
+        self.contents = rng.randbytes(PIECES * PIECE_SIZE)
+        self.digest = hashlib.sha256(self.contents).hexdigest()
+        self.held = {}  # each bus's pieces of version 1, as a bitmap
+        self.ahead = {}  # the units that each bus will pass next
+        self.shared = EVERY_PIECE  # the pieces that version 1 shares with the current one
+        with open("network.json", "w") as file:
+            json.dump(self.network, file)
+        os.mkdir("inbox")
+        write_file("inbox/timings", self.contents)
+
+    def __enter__(self):
+        self.server = start_server()
+        return self
+
+    def __exit__(self, *_):
+        self.kill()
+
+    def kill(self):
+        self.server.kill()
+        self.server.wait()
+
+    def restart(self):
+        self.kill()
+        self.server = start_server()
+
+    def outstanding(self):
+        return sum(PIECES - bin(pieces & self.shared).count("1") for pieces in self.held.values())
+
+
+def write_file(path, contents):
+    with open(path, "wb") as file:
+        file.write(contents)
+
+
+@contextlib.contextmanager
+def timed(title):
     began = time.monotonic()
-    result = work()
+    yield
     print(f"{title}: {time.monotonic() - began:.2f} s")
-    return result
-
-
-def publish(contents, digest):
-    os.mkdir("inbox")
-    for name, data in [("timings", contents), ("too-large", contents + b"x")]:
-        with open(f"inbox/{name}", "wb") as file:
-            file.write(data)
-    os.mkdir("inbox/folder")
-    os.mkfifo("inbox/pipe")
-    os.symlink("loop", "inbox/loop")
-    for name in ["folder", "pipe", "loop"]:
-        assert call("operator", f"publish 1 {name}") == b"error no_such_file", name
-    assert call("operator", "publish 1 too-large") == b"error bad_file_size"
-    assert call("operator", "preview too-large") == b"error bad_file_size"
-    assert call("operator", "publish 1 timings").decode() == f"published 1 {len(contents)} {digest}"
-
-
-def refuse_link_out_of_inbox():
-    with open("outside", "w") as file:
-        file.write("green")
-    os.symlink("../outside", "inbox/out")
-    assert call("operator", "preview out") == b"error unavailable"
-    assert call("operator", "publish 2 out") == b"error unavailable"
-    assert json.loads(call("operator", "status"))["version"] == 1
 
 
 def random_half():
     return rng.getrandbits(PIECES)
 
 
-def report_every_bus(network, draw_pieces=random_half):
-    """Each bus is at a random stop. With a random half of the pieces, no two want the same.
+def begin_rollout(city, draw_pieces=random_half):
+    """Publishes version 1, has every bus heard, and stocks every unit."""
+    with timed("publishing 32 MiB"):
+        reply = call("operator", "publish 1 timings").decode()
+        assert reply == f"published 1 {len(city.contents)} {city.digest}"
+    with timed("receipts from 10,000 buses"):
+        report_every_bus(city, draw_pieces)
+    with timed("restocking 1,500 units, 500 at once"), ThreadPoolExecutor(500) as pool:
+        assert list(pool.map(restock, city.network["units"])) == [SLOTS] * UNITS
 
-    Returns each bus's pieces, as a bitmap, and the units that it will pass from there.
-    """
-    receipts, held, ahead = {unit: [] for unit in network["units"]}, {}, {}
-    for route in network["routes"].values():
+
+def report_every_bus(city, draw_pieces):
+    """Each bus is at a random stop. With a random half of the pieces, no two want the same."""
+    receipts = {unit: [] for unit in city.network["units"]}
+    for route in city.network["routes"].values():
         path = [stop["unit"] for stop in route["stops"]]
         for bus in route["buses"]:
             stop = rng.randrange(STOPS)
-            ahead[bus] = itertools.cycle(path[stop:] + path[:stop])
-            receipts[next(ahead[bus])].append(bus)
-            held[bus] = draw_pieces()
+            city.ahead[bus] = itertools.cycle(path[stop:] + path[:stop])
+            receipts[next(city.ahead[bus])].append(bus)
+            city.held[bus] = draw_pieces()
     for unit, buses in receipts.items():
         for first in range(0, len(buses), 12):
             at = now_ms() - TRAVEL_SECONDS * 1000  # It may be at its next stop by now.
-            report(unit, [f"left {bus} {at} 9 0 1 {held[bus]:0512x}"
+            report(unit, [f"left {bus} {at} 9 0 1 {city.held[bus]:0512x}"
                           for bus in buses[first:first + 12]])
-    return held, ahead
 
 
-def rush_hour(network, held, ahead):
+def restock(unit):
+    """Tries again if a datagram is lost, as a real unit does."""
+    for _ in range(5):
+        with open_socket(timeout=20) as own, contextlib.suppress(TimeoutError):
+            return report(unit, over=own)
+
+
+def rush_hour(city):
     """Yields a caller, a request and how its reply starts, for as long as it's asked.
 
     The units report in turn. Between each two, one reports a bus at its next stop, and one fetches.
     """
-    units, buses = list(network["units"]), rng.sample(list(held), len(held))
+    units, buses = list(city.network["units"]), rng.sample(list(city.held), len(city.held))
     space, stock = f"report {SLOTS * PIECE_SIZE} 0 0 0", f"stock 1 {PIECES * PIECE_SIZE} "
     for unit, bus in zip(itertools.cycle(units), itertools.cycle(buses)):
         yield unit, space, stock
-        yield next(ahead[bus]), f"{space}\nleft {bus} {now_ms()} 9 0 1 {held[bus]:0512x}", stock
+        receipt = f"left {bus} {now_ms()} 9 0 1 {city.held[bus]:0512x}"
+        yield next(city.ahead[bus]), f"{space}\n{receipt}", stock
         offset = rng.randrange(0, PIECES * PIECE_SIZE, CHUNK_SIZE)
         yield rng.choice(units), f"fetch 1 {offset}", f"chunk 1 {offset}\n"
 
@@ -177,111 +215,126 @@ def processor_seconds(process):
     return (int(fields[11]) + int(fields[12])) / os.sysconf("SC_CLK_TCK")  # its own and the kernel's
 
 
-def check_pace(server, requests, seconds=10):
+# ## The checks
+# They share one server, since the city takes a while to set up.
+
+def check_refused_files(city):
+    write_file("inbox/too-large", city.contents + b"x")
+    os.mkdir("inbox/folder")
+    os.mkfifo("inbox/pipe")
+    os.symlink("loop", "inbox/loop")
+    for name in ["folder", "pipe", "loop"]:
+        assert call("operator", f"publish 1 {name}") == b"error no_such_file", name
+    assert call("operator", "publish 1 too-large") == b"error bad_file_size"
+    assert call("operator", "preview too-large") == b"error bad_file_size"
+
+
+def check_link_out_of_inbox():
+    write_file("outside", b"green")
+    os.symlink("../outside", "inbox/out")
+    assert call("operator", "preview out") == b"error unavailable"
+    assert call("operator", "publish 2 out") == b"error unavailable"
+    assert status()["version"] == 1
+
+
+def check_busiest_terminal():
+    with timed("restocking the busiest unit"):
+        assert restock("u0") == SLOTS
+    assert "will_switch" in status("b0-1")
+
+
+def check_switch_outlasts_kill(city, bus):
+    report("u0", [f"here {bus} {now_ms()} 9 0 1 {'f' * 512}"])
+    assert call("u0", f"switch {bus} 1 {city.digest}").decode() == f"switch {bus} 1"
+    city.held[bus] = EVERY_PIECE
+
+    city.restart()
+    assert status(bus)["may_switch_to"] == 1
+    assert status() == {
+        "version": 1, "collecting": 9999, "complete": 1, "switched": 0,
+        "outstanding": city.outstanding()}
+
+
+def check_fetches(city):
+    assert call("u0", "fetch 1 0", open_socket("127.0.0.2")) == b"error report_first"
+    with timed("fetching 32 MiB"):
+        for offset in range(0, len(city.contents), CHUNK_SIZE):
+            expected = f"chunk 1 {offset}\n".encode() + city.contents[offset:offset + CHUNK_SIZE]
+            assert call("u0", f"fetch 1 {offset}") == expected
+
+
+def check_pace(city, seconds=10):
     """Requests take turns on one core, so rush hour has to take less of its time than it lasts.
 
     Unlike the delays that slow/rush_hour.py measures, that doesn't depend on what else is running.
     """
-    before = processor_seconds(server)
-    for caller, body, expected in itertools.islice(requests, RUSH_HOUR_RATE * seconds):
+    before = processor_seconds(city.server)
+    for caller, body, expected in itertools.islice(rush_hour(city), RUSH_HOUR_RATE * seconds):
         assert call(caller, body).startswith(expected.encode())
         time.sleep(0.001)  # Each of a unit's reports needs a later stamp than the one before.
-    share = (processor_seconds(server) - before) / seconds
+    share = (processor_seconds(city.server) - before) / seconds
     print(f"rush hour takes {share:.0%} of a core")
     assert share < 1, "the server would fall behind"
 
 
-def outstanding(held, shared=EVERY_PIECE):
-    return sum(PIECES - bin(pieces & shared).count("1") for pieces in held.values())
-
-
-def restock(unit):
-    """Tries again if a datagram is lost, as a real unit does."""
-    for _ in range(5):
-        with open_socket(timeout=20) as own, contextlib.suppress(TimeoutError):
-            return report(unit, over=own)
-
-
-def restock_together(units):
-    with ThreadPoolExecutor(500) as pool:
-        assert list(pool.map(restock, units)) == [SLOTS] * len(units)
-
-
-def fetch_whole_file(contents):
-    for offset in range(0, len(contents), CHUNK_SIZE):
-        expected = f"chunk 1 {offset}\n".encode() + contents[offset:offset + CHUNK_SIZE]
-        assert call("u0", f"fetch 1 {offset}") == expected
-
-
-def change_pieces(contents, held):
+@timed("publishing eight small changes")
+def check_small_changes(city):
     """Publishes versions 2 to 9, each of which changes one more piece of version 1."""
-    contents, shared = bytearray(contents), EVERY_PIECE
+    contents = bytearray(city.contents)
     for version in range(2, 10):
         piece = PIECES - version + 1
         contents[(piece + 1) * PIECE_SIZE - 1] ^= 1
-        shared &= ~(1 << (PIECES - 1 - piece))
-        with open("inbox/timings", "wb") as file:
-            file.write(contents)
+        city.shared &= ~(1 << (PIECES - 1 - piece))
+        write_file("inbox/timings", contents)
 
-        total = outstanding(held, shared)
+        total = city.outstanding()
         if version == 9:
             time.sleep(1)  # The operator's quota is a burst of eight.
-            cost = timed("previewing 32 MiB", lambda: call("operator", "preview timings"))
-            assert cost.decode() == f"preview {PIECES} 1 {total}"
+            with timed("previewing 32 MiB"):
+                assert call("operator", "preview timings").decode() == f"preview {PIECES} 1 {total}"
         assert call("operator", f"publish {version} timings").startswith(b"published ")
-        assert json.loads(call("operator", "status"))["outstanding"] == total
-    return shared
+        assert status()["outstanding"] == total
+
+
+def check_forget_outlasts_kill(city, bus):
+    time.sleep(1)  # for the operator's quota
+    with timed("forgetting a bus"):
+        assert call("operator", f"forget {bus}").decode() == f"forgotten {bus}"
+    city.held[bus] = 0
+
+    city.restart()
+    assert status(bus) == {
+        "route": "r0", "stage": "collecting", "running": 0, "may_switch_to": 0,
+        "outstanding": PIECES}
+    assert status()["outstanding"] == city.outstanding()
+
+
+def check_shared_pieces(city, version):
+    with timed("restocking the busiest unit again"):
+        assert report("u0", version=version) == SLOTS
+    same = f"same 1 {version}"
+    assert call("u0", same).decode() == f"{same} {city.shared:0512x}".rstrip("0")
+    assert call("u0", same, open_socket("127.0.0.2")) == b"error report_first"
+
+
+def check_clean_stop(city):
+    city.server.terminate()
+    assert city.server.wait(30) == 0
 
 
 def main():
-    network = make_network()
-    with open("network.json", "w") as file:
-        json.dump(network, file)
-    contents = rng.randbytes(PIECES * PIECE_SIZE)
-    digest = hashlib.sha256(contents).hexdigest()
-
-    server = start_server()
-    try:
-        timed("publishing 32 MiB", lambda: publish(contents, digest))
-        refuse_link_out_of_inbox()
-        held, ahead = timed("receipts from 10,000 buses", lambda: report_every_bus(network))
-        timed("restocking 1,500 units, 500 at once", lambda: restock_together(network["units"]))
-        timed("restocking the busiest unit", lambda: restock("u0"))
-        assert "will_switch" in json.loads(call("operator", "status b0-1"))
-        report("u0", [f"here b0-0 {now_ms()} 9 0 1 {'f' * 512}"])
-        assert call("u0", f"switch b0-0 1 {digest}") == b"switch b0-0 1"
-        held["b0-0"] = EVERY_PIECE
-
-        server.kill()
-        server.wait()
-        server = start_server()
-        assert json.loads(call("operator", "status b0-0"))["may_switch_to"] == 1
-        assert json.loads(call("operator", "status")) == {
-            "version": 1, "collecting": 9999, "complete": 1, "switched": 0,
-            "outstanding": outstanding(held)}
-        assert call("u0", "fetch 1 0", open_socket("127.0.0.2")) == b"error report_first"
-        timed("fetching 32 MiB", lambda: fetch_whole_file(contents))
-        check_pace(server, rush_hour(network, held, ahead))
-
-        shared = timed("publishing eight small changes", lambda: change_pieces(contents, held))
-        time.sleep(1)  # for the operator's quota
-        assert timed("forgetting a bus", lambda: call("operator", "forget b0-0")) == b"forgotten b0-0"
-        held["b0-0"] = 0
-        server.kill()
-        server.wait()
-        server = start_server()
-        assert json.loads(call("operator", "status b0-0")) == {
-            "route": "r0", "stage": "collecting", "running": 0, "may_switch_to": 0,
-            "outstanding": PIECES}
-        assert json.loads(call("operator", "status"))["outstanding"] == outstanding(held, shared)
-        assert timed("restocking the busiest unit again", lambda: report("u0", version=9)) == SLOTS
-        assert call("u0", "same 1 9").decode() == f"same 1 9 {shared:0512x}".rstrip("0")
-        assert call("u0", "same 1 9", open_socket("127.0.0.2")) == b"error report_first"
-
-        server.terminate()
-        assert server.wait(30) == 0
-    finally:
-        server.kill()
+    with City() as city:
+        check_refused_files(city)
+        begin_rollout(city)
+        check_link_out_of_inbox()
+        check_busiest_terminal()
+        check_switch_outlasts_kill(city, "b0-0")
+        check_fetches(city)
+        check_pace(city)
+        check_small_changes(city)
+        check_forget_outlasts_kill(city, "b0-0")
+        check_shared_pieces(city, version=9)
+        check_clean_stop(city)
 
 
 if __name__ == "__main__":
