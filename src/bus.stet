@@ -7,7 +7,7 @@ import ./holdups { Holdups, Wait }
 import ./network { Network }
 import ./pieces { Holding }
 import ./refusal { Refusal }
-import ./release { Digest, Release, Version }
+import ./release { Digest, Release, Version, version_of }
 import ./rollout { Rollout }
 import ./unit { Caller }
 
@@ -42,7 +42,7 @@ pub fn Receipt.is_possible(self, release: Release?, stamp: Moment) -> Bool {
       and @holding.version <= published
       and not has_extra_piece)
 
-  @contact.at <= stamp and @running <= (release?.version else 0) and @holding.is_possible(release)
+  @contact.at <= stamp and @running <= version_of(release) and @holding.is_possible(release)
 }
 
 // The bus works out `digest` from the file that it has put together.
@@ -80,7 +80,7 @@ pub fn Bus.outstanding(self, rollout: Rollout) -> BitSet {
       == (0 <= piece < rollout.release.piece_count() and not @has_counted(rollout, piece))
   }
 
-  rollout.pieces_in(@confirmed).complement(rollout.release.piece_count())
+  rollout.counted_pieces(@confirmed).complement(rollout.release.piece_count())
 }
 
 pub spec fn Bus.has_counted(self, rollout: Rollout, piece: Int) -> Bool {

@@ -8,7 +8,7 @@ const pieces_per_digit = 4
 pub data Holding { version: Int = 0, pieces: BitSet = BitSet.new() }
 
 // Returns nothing for any other version, even one that shares pieces with this one.
-pub fn Holding.pieces_of(self, release: Release) -> BitSet {
+pub fn Holding.pieces_listed_under(self, release: Release) -> BitSet {
   claim every piece: Int {
     result.has(piece) == (@version == release.version and @pieces.has(piece))
   }
@@ -21,7 +21,7 @@ pub fn Holding.is_whole(self, release: Release) -> Bool {
     == (@version == release.version
       and every piece in 0..release.piece_count() { @pieces.has(piece) })
 
-  @pieces_of(release).complement(release.piece_count()).first_from(0) is none
+  @pieces_listed_under(release).complement(release.piece_count()).first_from(0) is none
 }
 
 // Returns false if it names a version or a piece that hasn't been published.

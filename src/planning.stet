@@ -23,7 +23,7 @@ pub fn is_live(unit: Unit, now: Moment) -> Bool { now - unit.stamp <= max_silenc
 // A unit whose stock is of an earlier version hasn't heard of this one yet.
 fn stock_at(state: State, rollout: Rollout, name: Str, now: Moment) -> BitSet {
   state.read_unit(name, unit => {
-    if is_live(unit, now) { unit.stock.pieces_of(rollout.release) } else { BitSet.new() }
+    if is_live(unit, now) { unit.stock.pieces_listed_under(rollout.release) } else { BitSet.new() }
   }) else BitSet.new()
 }
 

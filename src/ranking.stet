@@ -15,7 +15,7 @@ pub data Demand {
 // 1. As many as each bus can collect of those that it will lack, starting with the nearest bus.
 // 2. The rest of what they will lack, in case they stop for longer than usual.
 // 3. What they're expected to collect on the way, in case they miss a contact.
-pub fn rank(take demands: List<Demand>, held: BitSet, count: Size = max_pieces) -> List<Size> {
+pub fn rank(take demands: List<Demand>, held: BitSet, count: Size) -> List<Size> {
   var lacked = BitSet.new(), outstanding = BitSet.new()
   for demand in demands {
     lacked.add_all(demand.will_lack)

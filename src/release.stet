@@ -36,3 +36,14 @@ pub fn Release.piece_count(self) -> Size {
 
   @size.ceil_div(piece_size)
 }
+
+// Only the last piece may be short.
+pub fn cut_into_pieces(contents: [u8]) -> List<[u8]> {
+  List.filled_by(contents.size.ceil_div(piece_size), piece => {
+    contents[piece * piece_size..].first_items(piece_size)
+  })
+}
+
+// Version 0 stands for no file. Claims and the store's rules spell this out, so that a slip here
+// can't change them too.
+pub fn version_of(release: Release?) -> Int { release?.version else 0 }

@@ -8,7 +8,7 @@ import ./planning
 import ./protocol { Report }
 import ./ranking
 import ./refusal { Refusal }
-import ./release { piece_size, Release }
+import ./release { piece_size, Release, version_of }
 import ./state { State }
 import ./unit { Caller, Unit }
 
@@ -76,7 +76,7 @@ pub fn take_report(edit state: State, network: Network, caller: Caller, report: 
   }
 
   wanted = wanted_pieces(edit state, network, caller, report)
-  unit = Unit(caller, report.space, state.release?.version else 0, wanted)
+  unit = Unit(caller, report.space, version_of(state.release), wanted)
   state.put_unit(caller.unit, unit)
   Outcome { stock: unit.stock, file_size: state.release?.size else 0, verdicts }
 }
@@ -91,7 +91,7 @@ fn wanted_pieces(
   routes = state.routes_through(network, caller.unit)
   ranking.rank(
     planning.demands_at(state, routes, rollout, caller.unit, caller.received),
-    rollout.pieces_in(report.holding),
+    rollout.counted_pieces(report.holding),
     report.space.slots(),
   )
 }

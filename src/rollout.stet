@@ -2,7 +2,7 @@
 import bitset { BitSet }
 import sha256
 import ./pieces { Holding }
-import ./release { Digest, piece_size, Release }
+import ./release { cut_into_pieces, Digest, Release }
 
 // How many versions are remembered besides the current one.
 const max_earlier = 8
@@ -52,10 +52,7 @@ pub fn remember(versions: [Earlier], contents: [u8]) -> List<Earlier> {
       and one.is_compared_with(contents)
   }
 
-  digests = List.filled_by(contents.size.ceil_div(piece_size), piece => {
-    sha256.sha256(contents[piece * piece_size..].first_items(piece_size))
-  })
-
+  digests = cut_into_pieces(contents).map(piece => sha256.sha256(piece))
   versions.first_items(max_earlier)
     .map(one => Earlier { ..one, shared: matching_pieces(one.digests, digests) })
 }
@@ -87,8 +84,8 @@ pub fn Rollout.shared_by(self, version: Int) -> BitSet {
   @earlier.first_where(one => one.version == version)?.shared else BitSet.new()
 }
 
-// Returns the pieces that count toward the current version.
-pub fn Rollout.pieces_in(self, holding: Holding) -> BitSet {
+// Returns the pieces that count toward the current version, including those that are shared.
+pub fn Rollout.counted_pieces(self, holding: Holding) -> BitSet {
   var counted = @shared_by(holding.version)
   counted.retain_all(holding.pieces)
   counted

@@ -1,5 +1,6 @@
 // Checks shared pieces and previews against a plain model that keeps every file. The runs are long,
-// so that versions are forgotten, and the files are alike, so that pieces often come back.
+// so that old versions stop being remembered, and the files are alike, so that pieces often come
+// back.
 import random
 import ./bus { SwitchRequest }
 import ./network { Network }

@@ -6,7 +6,7 @@ import ./bus { Bus, Receipt, SwitchRequest }
 import ./history { Passage }
 import ./network { Network }
 import ./refusal { Refusal }
-import ./release { chunk_size, ChunkOffset, piece_size, Release, Version }
+import ./release { chunk_size, ChunkOffset, cut_into_pieces, piece_size, Release, Version }
 import ./rollout { are_digests_of, Earlier, Rollout }
 import ./traffic { RouteCopy, StopKey, Traffic }
 import ./unit { Caller, Unit }
@@ -35,7 +35,8 @@ pub State is saved_state.Stored {
   // This runs after every change, and nothing is saved if a rule is broken. It's also proved that
   // no request breaks one.
   fn rules(before: State, after: State, edit tx: saved_state.Tx) {
-    is_newer = (after.release?.version else 0) > (before.release?.version else 0)
+    published = after.release?.version else 0
+    is_newer = published > (before.release?.version else 0)
     is_unchanged = after.release == before.release
       and after.pieces.all_changes(before.pieces, (_, _, _) => false)
       and after.earlier.all_changes(before.earlier, (_, _, _) => false)
@@ -44,7 +45,6 @@ pub State is saved_state.Stored {
     proved require kept_file
 
     // So a new version starts with no bus listing its pieces, or running it.
-    published = after.release?.version else 0
     is_published = after.traffic.buses.all_new_values(
       before.traffic.buses,
       bus => bus.confirmed.version,
@@ -163,10 +163,10 @@ pub fn State.publish(edit self, release: Release, contents: [u8]) {
   @earlier.put(earlier_key, @earlier_after(contents))
   @release = release
   @pieces.clear()
-  for index in 0..release.piece_count() {
+  for index, bytes in cut_into_pieces(contents) {
     invariant @holds_pieces(contents, index)
 
-    @pieces.insert(index, Piece { bytes: contents[index * piece_size..].first_items(piece_size) })
+    @pieces.insert(index, Piece { bytes })
   }
 }
 

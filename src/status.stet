@@ -6,7 +6,7 @@ import ./journey { Leg, Visit }
 import ./network { Network }
 import ./planning
 import ./refusal { Refusal }
-import ./release { Release }
+import ./release { Release, version_of }
 import ./rollout { Rollout }
 import ./state { State }
 
@@ -63,7 +63,7 @@ pub data Preview { count: Size, changed: Int, outstanding: Int }
 
 pub fn preview(state: State, network: Network, contents: [u8]) -> Preview {
   // No bus is ahead of the current version, so any higher one would give the same answer.
-  current = state.release?.version else 0
+  current = version_of(state.release)
   rollout = Rollout {
     release: Release(current + 1, contents),
     earlier: state.earlier_after(contents),

@@ -6,7 +6,7 @@ import ./journey { Leg }
 import ./network { Network, NetworkFile, Radio, Route, Stop }
 import ./pieces { Holding }
 import ./planning
-import ./release { piece_size, Release }
+import ./release { piece_size, Release, version_of }
 import ./samples { calling, receipt, second, send_report }
 import ./state { State }
 
@@ -75,7 +75,7 @@ fn World.expected_stock(self, unit: Str, slots: Size, holding: Holding) -> List<
 
   for piece in wants.flat_map(want => want.will_lack) { lacked_by[piece] += 1 }
 
-  held = @state.current_rollout().pieces_in(holding)
+  held = @state.current_rollout().counted_pieces(holding)
   var ranked = Set<Size>()
   for want in wants.sorted_by(want => (want.arrives is none, want.arrives else second(0))) {
     var has = want.will_lack.count(piece => ranked.has(piece))
@@ -119,7 +119,7 @@ fn World.publish(edit self) {
   var contents = List.filled(piece_count * piece_size, u8(0))
   for _ in 0..20 { contents[@rng.below(contents.size)] = 1 }
 
-  @state.publish(Release((@state.release?.version else 0) + 1, contents), contents)
+  @state.publish(Release(version_of(@state.release) + 1, contents), contents)
 }
 
 fn World.draw_bus(edit self) -> Text { "{routes[@rng.below(routes.size)]}-{@rng.below(3)}" }
