@@ -18,19 +18,7 @@ pub fn four_pieces() -> List<u8> { lettered("abcd") }
 
 pub fn digest_of(contents: [u8]) -> Text { codec.hex(sha256.sha256(contents)) }
 
-pub fn with_server(network: NetworkFile = ring_and_shuttle(), scenario: fn()) {
-  scenarios.run(
-    main,
-    settings: ["JUNCTIONS_SECRET={secret}"] + arguments.words().list(),
-    files: [
-      ("network.json", json.encode(network)),
-      ("inbox/timings", timing_file()),
-      ("inbox/small", "green"),
-      ("outside", "x"),
-    ],
-    scenario,
-  )
-}
+// ## Datagrams
 
 pub fn key_of(caller: Str) -> Key { sha256.hmac_bytes(secret, caller) }
 
@@ -54,19 +42,6 @@ pub fn call_at(stamp: Moment, caller: Str, body: Str) -> List<u8> {
   envelope.open_reply(key_of(caller), request, reply) else panic("the reply isn't signed")
 }
 
-// Starts a server on which this file has been published as version 1.
-pub fn with_rollout(
-  network: NetworkFile = ring_and_shuttle(),
-  file: List<u8> = timing_file(),
-  scenario: fn(),
-) {
-  with_server(network, () => {
-    write_file("inbox/timings", file)
-    expect call("operator", "publish 1 timings").starts_with("published 1 ")
-    scenario()
-  })
-}
-
 // The server's time, in the whole milliseconds that a datagram gives.
 pub fn time_now() -> Moment { Clock.now().round_down(1ms) }
 
@@ -78,6 +53,35 @@ pub fn call(caller: Str, body: Str, stamp: Moment? = none) -> Text {
 pub fn send_copies(count: Size, caller: Str, body: Str) -> List<Text> {
   datagram = envelope.seal_request(key_of(caller), caller, Clock.now(), body)
   tasks.map_index(count, i => send("copier-{i}", datagram).utf8_lossy())
+}
+
+// ## Starting a scene
+
+pub fn with_server(network: NetworkFile = ring_and_shuttle(), scenario: fn()) {
+  scenarios.run(
+    main,
+    settings: ["JUNCTIONS_SECRET={secret}"] + arguments.words().list(),
+    files: [
+      ("network.json", json.encode(network)),
+      ("inbox/timings", timing_file()),
+      ("inbox/small", "green"),
+      ("outside", "x"),
+    ],
+    scenario,
+  )
+}
+
+// Starts a server on which this file has been published as version 1.
+pub fn with_rollout(
+  network: NetworkFile = ring_and_shuttle(),
+  file: List<u8> = timing_file(),
+  scenario: fn(),
+) {
+  with_server(network, () => {
+    write_file("inbox/timings", file)
+    expect call("operator", "publish 1 timings").starts_with("published 1 ")
+    scenario()
+  })
 }
 
 // ## The operator's requests
